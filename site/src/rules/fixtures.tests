@@ -1,5 +1,6 @@
 // Small values that the tests of the rules share.
 import ./agreement { Agreement, Buyers, Goods, Kind, Tier }
+import ./agreements { Agreements }
 import ./catalog { Customer, CustomerId, GroupId, Product, ProductId }
 import ./days { Day, Period }
 import ./money { Price, Quantity }
@@ -39,4 +40,50 @@ pub fn deal(
     period: Period { first, last },
     tiers: tiers.map(((quantity, amount)) => Tier { quantity, amount }),
   }
+}
+
+// Their ids count up from 1.
+pub fn saved(deals: [Agreement]) -> Agreements {
+  var all = Agreements()
+  for one in deals { all.save(none, one) }
+
+  all
+}
+
+// A generated agreement. There are few choices for each part, so that they often meet.
+pub type Few = Int where 0 <= it <= 6
+
+pub data Sketch {
+  kind: Kind,
+  buyers: Few,
+  goods: Few,
+  first: Few,
+  length: Few?,
+  tiers: [(Few, Few); 2],
+}
+
+pub fn Sketch.agreement(self) -> Agreement {
+  buyers: List<Buyers> = [:everyone, :group(cafes), :customer(ann.id), :customer(bob.id)]
+  goods: List<Goods> = [:product(tea().id), :product(jam().id), :category("Drinks"), :everything]
+  length = if @kind == :promise { some(@length else 3) } else { @length }
+  deal(
+    @kind,
+    @tiers.map(
+      ((quantity, amount)) => (Quantity(quantity + 1), Price(money.Usd.units(amount * 151)))
+    ),
+    buyers: buyers[@buyers % 4],
+    goods: goods[@goods % (if @kind == :discount { 4 } else { 2 })],
+    first: @first,
+    last: length.map(more => Day(@first + more)),
+  )
+}
+
+// Saves those of the sketches that can be saved.
+pub fn sketched(sketches: [Sketch]) -> Agreements {
+  var all = Agreements()
+  for sketch in sketches {
+    if all.refusal(none, sketch.agreement()) is none { all.save(none, sketch.agreement()) }
+  }
+
+  all
 }

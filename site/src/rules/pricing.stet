@@ -1,0 +1,61 @@
+// The one price of an order, and how that changes as the order grows.
+import ./agreement { Agreement, AgreementId }
+import ./agreements { Agreements }
+import ./catalog { Customer, Order, Product }
+import ./days { Day }
+import ./money { Price, Quantity }
+
+// A unit price, and the agreement behind it. With no `source`, it's the list price.
+pub data Quote { price: Price, source: AgreementId? }
+
+pub fn quote(all: Agreements, order: Order) -> Quote {
+  // Whichever agreement covers the order, and is outranked by none that does, sets the price.
+  claim every id, one in all.by_id {
+    if is_unbeaten(all, one, order) { result.source == id and result.price == one.price(order) }
+  }
+
+  claim if all.by_id.all((_, one) => not one.covers(order)) {
+    result.source is none and result.price == order.list_price()
+  }
+
+  id = all.winner(order) else return Quote { price: order.list_price(), source: none }
+  Quote { price: (all.by_id.get(id) else never).price(order), source: id }
+}
+
+spec fn is_unbeaten(all: Agreements, one: Agreement, order: Order) -> Bool {
+  one.covers(order)
+    and every _, other in all.by_id { not other.covers(order) or other.rank() <= one.rank() }
+}
+
+// The quote that holds from this quantity up to the next step.
+pub data Step { quantity: Quantity, quote: Quote }
+
+// What a customer pays for a product at every quantity, from 1 up.
+pub fn steps(all: Agreements, customer: Customer, product: Product, day: Day) -> List<Step> {
+  var found = List<Step>()
+  for quantity in breaks(all, customer, product) {
+    next = quote(all, Order { customer, product, quantity, day })
+    if found.last()?.quote != next { found.push(Step { quantity, quote: next }) }
+  }
+
+  found
+}
+
+// The quantities at which this customer's price for this product could change, in order.
+pub fn breaks(all: Agreements, customer: Customer, product: Product) -> List<Quantity> {
+  claim every _, one in all.by_id {
+    if one.buyers.has(customer) and one.goods.has(product) {
+      every tier in one.tiers { result.has(tier.quantity) }
+    }
+  }
+
+  var found: List<Quantity> = [1]
+  for _, one in all.by_id {
+    if not (one.buyers.has(customer) and one.goods.has(product)) { continue }
+    for tier in one.tiers {
+      if not found.has(tier.quantity) { found.push(tier.quantity) }
+    }
+  }
+
+  found.sorted()
+}
