@@ -1,7 +1,8 @@
 // Small values that the tests of the rules share.
 import ./agreement { Agreement, Buyers, Goods, Kind, Tier }
 import ./agreements { Agreements }
-import ./catalog { Customer, CustomerId, GroupId, Product, ProductId }
+import ./book { Book }
+import ./catalog { Customer, CustomerId, Group, GroupId, Product, ProductId }
 import ./days { Day, Period }
 import ./money { Price, Quantity }
 import ./schedule { Schedule }
@@ -86,4 +87,13 @@ pub fn sketched(sketches: [Sketch]) -> Agreements {
   }
 
   all
+}
+
+pub fn book_with(agreements: Agreements) -> Book {
+  Book {
+    groups: [Group { id: cafes, name: "Cafés" }],
+    customers: [ann, bob],
+    products: [tea(), jam()],
+    agreements,
+  }
 }

@@ -1,0 +1,68 @@
+// Everything that the wholesaler keeps, as one value.
+import json { Json }
+import ./agreements { Agreements }
+import ./catalog { Customer, Group, Order, Product }
+import ./days { Day }
+import ./increase { Increase, have_same_promises, is_promised }
+import ./money { Quantity, Rate }
+import ./pricing { quote }
+
+pub data Book {
+  groups: List<Group> = [],
+  customers: List<Customer> = [],
+  products: List<Product> = [],
+  agreements: Agreements = Agreements(),
+  margin_floor: Rate = 15,
+  increases: List<Increase> = [],
+}
+
+pub Book is Json
+
+// The book as it would be after an increase. The preview and the real thing both come from here.
+pub fn Book.increased(self, plan: Increase, today: Day) -> Book {
+  claim if plan.start < today { fails }
+  claim if succeeds {
+    result.customers == @customers and result.products.size == @products.size
+  }
+
+  claim if succeeds {
+    every at in 0..@products.size { result.products[at].id == @products[at].id }
+  }
+
+  claim if succeeds { have_same_promises(@agreements, result.agreements) }
+
+  if plan.start < today { fail increase.Refusal.in_the_past }
+  Book {
+    ..self,
+    products: @products.map(product => plan.on_product(product)),
+    agreements: plan.on_agreements(@agreements),
+    increases: @increases + [plan],
+  }
+}
+
+// A bulk increase never alters the price of an order that a promise covers.
+pub proof fn increases_keep_promises(
+  book: Book,
+  plan: Increase,
+  today: Day,
+  customer: Customer,
+  at: Size,
+  quantity: Quantity,
+  day: Day,
+) {
+  require at < book.products.size
+
+  spec order = Order { customer, product: book.products[at], quantity, day }
+
+  require is_promised(book.agreements, order)
+
+  claim if book.increased(plan, today) returns after {
+    quote(after.agreements, Order { ..order, product: after.products[at] })
+      == quote(book.agreements, order)
+  }
+
+  if book.increased(plan, today) returns after {
+    later = Order { ..order, product: after.products[at] }
+    increase.promises_decide(book.agreements, after.agreements, order, later)
+  }
+}

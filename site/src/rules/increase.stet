@@ -1,0 +1,93 @@
+// What a bulk increase does to products and to agreements.
+import ./agreement { Agreement, AgreementId, Tier }
+import ./agreements { Agreements }
+import ./catalog { Order, Product, ProductId }
+import ./days { Day, Period }
+import ./money { Rate, Rise }
+import ./pricing { quote }
+
+// `cost_rate` is what the suppliers add on the same day. It's what squeezes a fixed price's margin.
+pub data Increase {
+  start: Day,
+  products: Set<ProductId>,
+  rise: Rise,
+  cost_rate: Rate = 0,
+  raises_net_prices: Bool = false,
+}
+
+pub type Refusal = in_the_past | over_the_limit
+
+pub fn Increase.on_product(self, product: Product) -> Product {
+  claim if succeeds {
+    result.id == product.id and result.category == product.category
+  }
+
+  if not @products.has(product.id) { return product }
+  list = product.list.raised(@start, @rise) else fail Refusal.over_the_limit
+  cost = product.cost.raised(@start, Rise { rate: @cost_rate }) else fail Refusal.over_the_limit
+  Product { ..product, list, cost }
+}
+
+// A net price that has already begun is ended, and followed by a dearer one, so that earlier days
+// keep their prices.
+pub fn Increase.on_agreements(self, before: Agreements) -> Agreements {
+  claim if succeeds { have_same_promises(before, result) }
+
+  var after = copy before
+  for id, one in before.by_id {
+    invariant have_same_promises(before, after)
+
+    if not @reaches(one) { continue }
+    dearer = @raised(one)
+    if one.period.first < @start {
+      var ended = copy one
+      ended.period.last = @start - 1
+      put(edit after, id, ended)
+      put(edit after, none, dearer)
+    } else {
+      put(edit after, id, dearer)
+    }
+  }
+
+  after
+}
+
+fn Increase.reaches(self, one: Agreement) -> Bool {
+  @raises_net_prices
+    and @rise.rate > 0
+    and one.kind == :net
+    and not one.period.ends_before(@start)
+    and one.goods is :product(id)
+    and @products.has(id)
+}
+
+fn Increase.raised(self, one: Agreement) -> Agreement {
+  var tiers = List<Tier>()
+  for tier in one.tiers {
+    tiers.push(Tier { ..tier, amount: @rise.on(tier.amount) else fail Refusal.over_the_limit })
+  }
+
+  Agreement { ..one, tiers, period: Period { ..one.period, first: max(one.period.first, @start) } }
+}
+
+fn put(edit all: Agreements, id: AgreementId?, part: Agreement) {
+  _ = all.save(id, part) catch _ { panic("the parts of an agreement fit where the whole did") }
+}
+
+pub spec fn have_same_promises(before: Agreements, after: Agreements) -> Bool {
+  (every id, one in before.by_id { one.kind != :promise or after.by_id.get(id) == one })
+    and every id, one in after.by_id { one.kind != :promise or before.by_id.get(id) == one }
+}
+
+pub spec fn is_promised(all: Agreements, order: Order) -> Bool {
+  any _, one in all.by_id { one.kind == :promise and one.covers(order) }
+}
+
+// An order that a promise covers depends on nothing but the promises. `later` is the same order,
+// though its product may have another list price by then.
+pub proof fn promises_decide(before: Agreements, after: Agreements, order: Order, later: Order) {
+  require have_same_promises(before, after) and is_promised(before, order)
+  require later.customer == order.customer and later.product.id == order.product.id
+  require later.quantity == order.quantity and later.day == order.day
+  claim quote(after, later) == quote(before, order)
+}
