@@ -1,7 +1,8 @@
 // Everything that the wholesaler keeps, as one value.
 import json { Json }
+import ./agreement { Agreement, AgreementId }
 import ./agreements { Agreements }
-import ./catalog { Customer, Group, Order, Product }
+import ./catalog { Customer, CustomerId, Group, GroupId, Order, Product, ProductId }
 import ./days { Day }
 import ./increase { Increase, have_same_promises, is_promised }
 import ./money { Quantity, Rate }
@@ -14,9 +15,26 @@ pub data Book {
   agreements: Agreements = Agreements(),
   margin_floor: Rate = 15,
   increases: List<Increase> = [],
+  next_id: Int = 1,  // For the next group, customer or product.
 }
 
 pub Book is Json
+
+pub fn Book.group(self, id: GroupId) -> read Group? { @groups.first_where(one => one.id == id) }
+
+pub fn Book.customer(self, id: CustomerId) -> read Customer? {
+  @customers.first_where(one => one.id == id)
+}
+
+pub fn Book.product(self, id: ProductId) -> read Product? {
+  @products.first_where(one => one.id == id)
+}
+
+pub fn Book.agreement(self, id: AgreementId?) -> read Agreement? { @agreements.by_id.get(try id) }
+
+pub fn Book.categories(self) -> List<Text> {
+  Set.of(@products.map(product => copy product.category)).keys().sorted()
+}
 
 // The book as it would be after an increase. The preview and the real thing both come from here.
 pub fn Book.increased(self, plan: Increase, today: Day) -> Book {
