@@ -1,0 +1,59 @@
+// What one customer pays for each product.
+import fields
+import ./agreement { Kind }
+import ./book { Book }
+import ./catalog { Customer, Order, ProductId }
+import ./days { Day }
+import ./money { Percent, Price, Quantity, Usd }
+import ./pricing { Step }
+
+// With no `kind`, the price is the list price. `next_step` is where a larger order's price changes.
+pub data Line {
+  id: ProductId,
+  product: Text,
+  category: Text,
+  list: Price,
+  price: Price,
+  total: Usd,
+  kind: Kind?,
+  agreement: Text,
+  last_day: Day?,
+  margin: Percent?,
+  is_thin: Bool,
+  next_step: Step?,
+}
+
+pub Line is fields.Fields
+
+pub fn lines(book: Book, customer: Customer, quantity: Quantity, day: Day) -> List<Line> {
+  claim result.size == book.products.size
+  claim every at, product in book.products {
+    result[at].id == product.id
+      and result[at].price
+        == pricing.quote(book.agreements, Order { customer, product, quantity, day }).price
+  }
+
+  book.products.map(product => line(book, Order { customer, product, quantity, day }))
+}
+
+fn line(book: Book, order: Order) -> Line {
+  quote = pricing.quote(book.agreements, order)
+  source = book.agreement(quote.source)
+  steps = pricing.steps(book.agreements, order.customer, order.product, order.day)
+  Line {
+    id: order.product.id,
+    product: order.product.name,
+    category: order.product.category,
+    list: order.list_price(),
+    price: quote.price,
+    total: quote.price * order.quantity,
+    kind: source?.kind,
+    agreement: source?.name else "List price",
+    last_day: source?.period.last,
+    margin: money.margin(quote.price, order.cost()),
+    is_thin: money.is_thin(quote.price, order.cost(), book.margin_floor),
+    next_step: steps.first_where(
+      step => step.quantity > order.quantity and step.quote.price != quote.price
+    ),
+  }
+}

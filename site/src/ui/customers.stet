@@ -1,0 +1,90 @@
+// The list of customers, beside the prices of the one who's open.
+import router
+import text_search
+import ../rules/catalog { Customer, CustomerId, Group }
+import ../store
+import ./layout { Layout }
+import ./price_table { PriceTable }
+import ./words { by_name, group_name }
+
+live customers = by_name(store.book.customers, one => one.name)
+
+view Directory(children: view()) in Layout {
+  var search = ""
+  live matches = @customers.filter(one => text_search.contains(one.name, @search))
+  live chosen = router.segments().get(1)?.to_int().map(id => CustomerId(id))
+  live open = if @chosen is none { @customers.first()?.id } else { @chosen }
+
+  <div class="with-sidebar" class.has-open={@chosen is not none}>
+    <aside aria-label="Customers">
+      <div class="row">
+        <input
+          type="search"
+          aria-label="Find a customer"
+          placeholder="Find a customer"
+          value={edit @search}
+        />
+      </div>
+      for group in by_name(store.book.groups, one => one.name) {
+        members = @matches.filter(one => one.group == group.id)
+        if @search.is_blank() or not members.is_empty() {
+          <Members group={group} members={members} open={@open}/>
+        }
+      }
+      loners = @matches.filter(one => one.group is none)
+      if not loners.is_empty() { <Members group={none} members={loners} open={@open}/> }
+      if @matches.is_empty() and not @search.is_blank() {
+        <p class="muted">"Nobody has that name."</p>
+      }
+    </aside>
+    <article>children()</article>
+  </div>
+}
+
+view Members(group: Group?, members: List<Customer>, open: CustomerId?) {
+  <section>
+    <h2>{group?.name else "No group"}</h2>
+    for one in members {
+      <a href="/customers/{Int(one.id)}" aria-current={if open == one.id { "page" }}>
+        {one.name}
+      </a>
+    }
+    if members.is_empty() { <small>"No customers"</small> }
+  </section>
+}
+
+view Home() at "/" in Directory {
+  <title>"Pricebook"</title>
+  if @customers.first() is some(first) {
+    <Account key={first.id} customer={first}/>
+  } else {
+    <div class="empty">
+      <h1>"No customers yet"</h1>
+      <p>"Add one, and some products, to see what they pay and why."</p>
+    </div>
+  }
+}
+
+view CustomerScreen(id: Int) at "/customers/{id}" in Directory {
+  live found: Customer? = store.book.customer(CustomerId(id))
+
+  <title>"{@found?.name else "Not found"} · Pricebook"</title>
+  if @found is some(customer) {
+    <Account customer={customer}/>
+  } else {
+    <div class="empty"><h1>"That customer isn't in the book."</h1></div>
+  }
+}
+
+view Account(customer: Customer) {
+  <a class="narrow-only" href="/">"← All customers"</a>
+  <header class="heading">
+    <hgroup>
+      <h1>{customer.name}</h1>
+      <p>
+        "{group_name(store.book, customer.group)} · Pick any product to see why it costs what it does."
+      </p>
+    </hgroup>
+  </header>
+  <PriceTable customer={customer}/>
+}

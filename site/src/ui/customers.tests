@@ -1,0 +1,56 @@
+import test_tabs { css, open_tab }
+import ./pages { figures, rows }
+
+with test_tabs
+
+test "the first customer's prices show, each with its agreement" {
+  tab = open_tab("/")
+  expect tab.texts(css("h1")) == ["Alder Street Coffee"]
+  expect figures(tab) == ["16", "1", "0"]
+  expect rows(tab, having: "Espresso") == [
+    "Espresso beans, 5 lb Beverages Alder espresso contract through Oct 31, 2027 $58.00 $49.50 17.17%",
+  ]
+  expect rows(tab, having: "House")
+    == ["House blend, 5 lb Beverages Café coffee program $46.00 $42.32 $40.48 from 12 24.38%"]
+}
+
+test "a larger quantity reaches a break, and shows its total" {
+  tab = open_tab("/")
+  tab.click("Northside Catering")
+  expect rows(tab, having: "flour")
+    == ["Bread flour, 50 lb Dry goods List price $26.00 $26.00 $24.70 from 20 34.61%"]
+  tab.type("Quantity", "50")
+  expect rows(tab, having: "flour")
+    == ["Bread flour, 50 lb Dry goods Flour by the pallet $26.00 $22.36 $1,118.00 23.97%"]
+  expect figures(tab) == ["2", "0", "0"]
+}
+
+test "a promise holds on its last day, and not the day after" {
+  tab = open_tab("/")
+  tab.type("As of", "2027-10-31")
+  tab.press("enter")
+  expect rows(tab, having: "Espresso")[0].contains("$49.50")
+  tab.type("As of", "2027-11-01")
+  tab.press("enter")
+  expect rows(tab, having: "Espresso")[0].contains("Café coffee program $58.00 $53.36")
+  tab.click("Back to today")
+  expect tab.value("As of") == "2027-03-01"
+}
+
+test "a thin margin is counted and marked" {
+  tab = open_tab("/customers/12")
+  expect figures(tab) == ["16", "0", "1"]
+  expect tab.texts(css(".margin.thin")) == ["7.89%"]
+}
+
+test "customers are found without their accents" {
+  tab = open_tab("/")
+  tab.type("Find a customer", "cafe")
+  expect tab.texts(css("aside a")) == ["Juniper Café"]
+  tab.type("Find a customer", "zz")
+  expect tab.is_visible("Nobody has that name.")
+}
+
+test "a link to a customer who has gone says so" {
+  expect open_tab("/customers/999").is_visible("That customer isn't in the book.")
+}

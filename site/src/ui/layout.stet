@@ -1,0 +1,44 @@
+// The bar that's above every screen.
+import icons { Icon }
+import router
+import time
+import ../store
+import ./words { date }
+
+pub view Layout(children: view()) {
+  live section = router.segments().first() else "customers"
+
+  <div class="shell">
+    <header>
+      <a class="brand" href="/"><Icon name={icons.tag}/>"Pricebook"</a>
+      <nav aria-label="Sections">
+        <a href="/" aria-current={if @section == "customers" { "page" }}>
+          <Icon name={icons.users}/>"Customers"
+        </a>
+      </nav>
+      <div class="row tools"><DayPicker/></div>
+    </header>
+    <main>
+      if store.day != store.today {
+        <p class="other-day" role="status">
+          "You're looking at the book as of {date(store.day)}. "
+          <button class="link" on.click={store.show_day(store.today)}>"Back to today"</button>
+        </p>
+      }
+      children()
+    </main>
+  </div>
+}
+
+view DayPicker() {
+  <label class="inline">
+    <span class="wide-only">"As of"</span>
+    <input
+      type="date"
+      aria-label="As of"
+      required
+      value={time.Date.from_day_number(store.day)}
+      on.change={store.show_day(value.day_number())}
+    />
+  </label>
+}

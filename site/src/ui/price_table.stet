@@ -1,0 +1,85 @@
+// One customer's price for each product, and the agreement behind it.
+import extra/data_table { column }
+import ../rules/catalog { Customer }
+import ../rules/money { Quantity }
+import ../rules/price_sheet { Line }
+import ../store
+import ./parts { Margin, Source, Stat }
+import ./words { date, dollars, percent }
+
+// This stays as it is from one customer to the next, so that they can be compared.
+var quantity: Quantity = 1
+
+pub view PriceTable(customer: Customer) {
+  live lines = price_sheet.lines(store.book, customer, @quantity, store.day)
+  live columns = [
+    column("product", "Product"),
+    column("category", "Category", filter: true, hidden: true),
+    column("agreement", "Set by"),
+    column("list", "List"),
+    column("price", "Their price"),
+    column("total", "Order total", hidden: @quantity == 1),
+    column("margin", "Margin"),
+  ]
+  live table = data_table.table(@lines, line => "{Int(line.id)}", @columns)
+
+  <Summary lines={@lines}/>
+  <div class="row">
+    <data_table.Search table={@table} label="Find a product"/>
+    <data_table.Filter table={@table} field="category"/>
+    <label class="inline end">
+      "Quantity" <input class="short" type="number" min="1" value={edit @quantity}/>
+    </label>
+  </div>
+  <data_table.Table table={@table} label="Prices" empty="The price list has no products yet.">
+    view cell(line, field) {
+      <Cell line={line} field={field}/>
+    }
+  </data_table.Table>
+  <data_table.Footer table={@table}/>
+}
+
+view Cell(line: Line, field: Str) {
+  match field {
+    "product" => <span class="two-lines">{line.product} <small>{line.category}</small></span>
+    "agreement" => <Source kind={line.kind} name={line.agreement}>
+      if line.last_day is some(last) { <small>"through {date(last)}"</small> }
+    </Source>
+    "list" => <span class="muted">{dollars(line.list)}</span>
+    "price" => <span class="two-lines">
+      <strong>{dollars(line.price)}</strong>
+      if line.next_step is some(step) {
+        <small>"{dollars(step.quote.price)} from {step.quantity}"</small>
+      }
+    </span>
+    "total" => "{dollars(line.total)}"
+    else => <Margin margin={line.margin} is_thin={line.is_thin}/>
+  }
+}
+
+view Summary(lines: List<Line>) {
+  live promised = lines.filter(line => line.kind == :promise)
+  live first_end = @promised.filter_map(line => line.last_day).min()
+  live thin = lines.count(line => line.is_thin)
+
+  <dl class="stats">
+    <Stat
+      label="Set by an agreement"
+      figure="{lines.count(line => line.kind is not none)}"
+      note="of {lines.size.with_noun("price", "prices")}"
+    />
+    <Stat
+      label="Promised"
+      figure="{@promised.size}"
+      note={
+        if @first_end is some(last) { "safe through {date(last)}" } else { "nothing is locked in" }
+      }
+    />
+    <Stat
+      label="Thin margins"
+      figure="{@thin}"
+      note="under the {percent(store.book.margin_floor)} floor"
+      is_alarming={@thin > 0}
+    />
+  </dl>
+}
