@@ -90,9 +90,19 @@ pub fn Agreement.tier_for(self, quantity: Quantity) -> Tier? {
   @tiers.filter(tier => tier.quantity <= quantity).max_by(tier => tier.quantity)
 }
 
+// The smallest order that it covers.
+pub fn Agreement.minimum(self) -> Quantity {
+  require not @tiers.is_empty()
+
+  @tiers.map(tier => tier.quantity).min() else never
+}
+
+pub fn Agreement.is_for(self, customer: Customer, product: Product) -> Bool {
+  @buyers.has(customer) and @goods.has(product)
+}
+
 pub fn Agreement.covers(self, order: Order) -> Bool {
-  @buyers.has(order.customer)
-    and @goods.has(order.product)
+  @is_for(order.customer, order.product)
     and @period.has(order.day)
     and @tiers.any(tier => tier.quantity <= order.quantity)
 }

@@ -10,6 +10,8 @@ pub fn Period.has(self, day: Day) -> Bool { @first <= day and not @ends_before(d
 
 pub fn Period.ends_before(self, day: Day) -> Bool { @last is some(last) and last < day }
 
+pub fn Period.day_after(self) -> Day? { Day.of((try @last) + 1) }
+
 pub fn Period.overlaps(self, other: Period) -> Bool {
   claim result == any day: Day { @has(day) and other.has(day) }
 

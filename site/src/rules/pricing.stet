@@ -44,14 +44,14 @@ pub fn steps(all: Agreements, customer: Customer, product: Product, day: Day) ->
 // The quantities at which this customer's price for this product could change, in order.
 pub fn breaks(all: Agreements, customer: Customer, product: Product) -> List<Quantity> {
   claim every _, one in all.by_id {
-    if one.buyers.has(customer) and one.goods.has(product) {
+    if one.is_for(customer, product) {
       every tier in one.tiers { result.has(tier.quantity) }
     }
   }
 
   var found: List<Quantity> = [1]
   for _, one in all.by_id {
-    if not (one.buyers.has(customer) and one.goods.has(product)) { continue }
+    if not one.is_for(customer, product) { continue }
     for tier in one.tiers {
       if not found.has(tier.quantity) { found.push(tier.quantity) }
     }

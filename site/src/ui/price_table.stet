@@ -1,9 +1,10 @@
 // One customer's price for each product, and the agreement behind it.
 import extra/data_table { column }
-import ../rules/catalog { Customer }
+import ../rules/catalog { Customer, ProductId }
 import ../rules/money { Quantity }
 import ../rules/price_sheet { Line }
 import ../store
+import ./explanation { Explanation, Question }
 import ./parts { Margin, Source, Stat }
 import ./words { date, dollars, percent }
 
@@ -11,6 +12,7 @@ import ./words { date, dollars, percent }
 var quantity: Quantity = 1
 
 pub view PriceTable(customer: Customer) {
+  var explained: ProductId? = none
   live lines = price_sheet.lines(store.book, customer, @quantity, store.day)
   live columns = [
     column("product", "Product"),
@@ -33,15 +35,23 @@ pub view PriceTable(customer: Customer) {
   </div>
   <data_table.Table table={@table} label="Prices" empty="The price list has no products yet.">
     view cell(line, field) {
-      <Cell line={line} field={field}/>
+      <Cell line={line} field={field} on.explain={@explained = line.id}/>
     }
   </data_table.Table>
   <data_table.Footer table={@table}/>
+  if @explained is some(product) {
+    question = Question { customer: customer.id, product, quantity: @quantity, day: store.day }
+    <Explanation book={store.book} question={question} on.close={@explained = none}/>
+  }
 }
 
-view Cell(line: Line, field: Str) {
+view Cell(line: Line, field: Str, on.explain) {
   match field {
-    "product" => <span class="two-lines">{line.product} <small>{line.category}</small></span>
+    "product" => <span class="two-lines">
+      <button class="plain row-link" on.click={on.explain()}>{line.product}</button> <small>
+        {line.category}
+      </small>
+    </span>
     "agreement" => <Source kind={line.kind} name={line.agreement}>
       if line.last_day is some(last) { <small>"through {date(last)}"</small> }
     </Source>

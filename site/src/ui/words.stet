@@ -1,6 +1,7 @@
 // How amounts, days and the things in the book are put into words.
 import locale
 import time
+import ../rules/agreement { Agreement, Buyers, Goods, Kind, Tier }
 import ../rules/book { Book }
 import ../rules/catalog { GroupId }
 import ../rules/days { Day }
@@ -18,4 +19,33 @@ pub fn by_name<T: Copy + Owned>(items: [T], name_of: fn(T) -> Text) -> List<T> {
   var sorted: List<T> = copy items
   locale.sort_by(edit sorted, name_of)
   sorted
+}
+
+pub fn buyers_name(book: Book, buyers: Buyers) -> Text {
+  match buyers {
+    :everyone => "Everyone"
+    :group(id) => group_name(book, id)
+    :customer(id) => book.customer(id)?.name else "A deleted customer"
+  }
+}
+
+pub fn goods_name(book: Book, goods: Goods) -> Text {
+  match goods {
+    :everything => "All products"
+    :category(name) => name
+    :product(id) => book.product(id)?.name else "A deleted product"
+  }
+}
+
+pub fn amount(kind: Kind, tier: Tier) -> Text {
+  if kind == :discount { "{locale.number(tier.amount)}% off" } else { dollars(tier.amount) }
+}
+
+// Such as "8% off, 12% off from 12".
+pub fn terms(one: Agreement) -> Text {
+  parts = one.tiers.sorted_by(tier => tier.quantity).map(tier => {
+    amount(one.kind, tier) + if tier.quantity == 1 { "" } else { " from {tier.quantity}" }
+  })
+
+  parts.join(", ")
 }

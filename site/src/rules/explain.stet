@@ -1,0 +1,84 @@
+// Why an order has its price, and what's going to happen to that price.
+import ./agreement { Agreement, AgreementId }
+import ./agreements { Agreements }
+import ./catalog { Order }
+import ./days { Day }
+import ./money { Price, Quantity }
+import ./pricing { Quote, quote }
+
+pub data Story {
+  quantity: Quantity,
+  price: Price,
+  list: Price,
+  cost: Price,
+  winner: Agreement?,
+  candidates: List<Candidate>,
+  changes: List<Change>,
+}
+
+pub fn story(all: Agreements, order: Order) -> Story {
+  claim result.price == quote(all, order).price
+
+  found = candidates(all, order)
+  Story {
+    quantity: order.quantity,
+    price: quote(all, order).price,
+    list: order.list_price(),
+    cost: order.cost(),
+    winner: found.first_where(it => it.verdict == :applies)?.agreement,
+    candidates: found,
+    changes: changes_ahead(all, order),
+  }
+}
+
+pub type Verdict =
+  | applies
+  | outranked(would_give: Price)
+  | needs(Quantity)
+  | starts(Day)
+  | ended(Day)
+
+pub data Candidate { key id: AgreementId, agreement: Agreement, verdict: Verdict }
+
+// Every agreement that's for this customer and this product, with the highest rank first.
+fn candidates(all: Agreements, order: Order) -> List<Candidate> {
+  winner = all.winner(order)
+  var found = List<Candidate>()
+  for id, one in all.by_id {
+    if not one.is_for(order.customer, order.product) { continue }
+    verdict = if winner == id { Verdict.applies } else { why_not(one, order) }
+    found.push(Candidate { id, agreement: copy one, verdict })
+  }
+
+  found.sorted_by(it => (-it.agreement.rank(), it.agreement.period.first))
+}
+
+fn why_not(one: Agreement, order: Order) -> Verdict {
+  proved require one.flaw() is none
+
+  if one.covers(order) { return :outranked(one.price(order)) }
+  if one.period.last is some(last) and last < order.day { return :ended(last) }
+  if one.period.first > order.day { return :starts(one.period.first) }
+  :needs(one.minimum())
+}
+
+pub data Change { key day: Day, quote: Quote }
+
+// Each later day on which the same order would get another price, or get it for another reason.
+fn changes_ahead(all: Agreements, order: Order) -> List<Change> {
+  var turns = order.product.list.changes.keys()
+  for _, one in all.by_id {
+    if not one.is_for(order.customer, order.product) { continue }
+    turns.push(one.period.first)
+    if one.period.day_after() is some(day) { turns.push(day) }
+  }
+
+  var found = List<Change>(), latest = quote(all, order)
+  for day in turns.filter(day => day > order.day).sorted() {
+    next = quote(all, Order { ..order, day })
+    if next != latest { found.push(Change { day, quote: next }) }
+    latest = next
+  }
+
+  found
+}

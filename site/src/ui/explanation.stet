@@ -1,0 +1,137 @@
+// The drawer that explains one price.
+import icons { Icon }
+import widgets/dialog
+import ../rules/book { Book }
+import ../rules/catalog { CustomerId, Order, ProductId }
+import ../rules/days { Day }
+import ../rules/explain { Story, Verdict }
+import ../rules/money { Quantity }
+import ./parts { Margin, Source }
+import ./words { date, dollars }
+
+// An order, by its ids, so that the drawer follows changes to the book.
+pub data Question { customer: CustomerId, product: ProductId, quantity: Quantity, day: Day }
+
+pub view Explanation(book: Book, question: Question, notice: Str = "", on.close) {
+  var quantity = question.quantity
+
+  customer = book.customer(question.customer) else return
+  product = book.product(question.product) else return
+  story = explain.story(book.agreements, Order {
+    customer,
+    product,
+    quantity: @quantity,
+    day: question.day,
+  })
+
+  <dialog.Sheet side={:right} class="explanation" aria-label="Why this price" on.close={on.close()}>
+    <header class="heading">
+      <hgroup><h2>{product.name}</h2><p>"For {customer.name}, on {date(question.day)}"</p></hgroup>
+      <button class="ghost icon" aria-label="Close" on.click={on.close()}>
+        <Icon name={icons.x}/>
+      </button>
+    </header>
+    if notice != "" { <p class="alert">{notice}</p> }
+    <Answer book={book} story={story}>
+      <label class="inline end">
+        "Quantity"
+        <input
+          class="short"
+          type="number"
+          min="1"
+          aria-label="Quantity to explain"
+          value={edit @quantity}
+        />
+      </label>
+    </Answer>
+    <Ladder book={book} story={story}/>
+    <Outlook book={book} story={story}/>
+  </dialog.Sheet>
+}
+
+view Answer(book: Book, story: Story, children: view()) {
+  is_thin = money.is_thin(story.price, story.cost, book.margin_floor)
+
+  <section class="answer" data-kind={story.winner?.kind}>
+    <div class="row"><strong>{dollars(story.price)}</strong> "each" children()</div>
+    <p>{reason(story)}</p>
+    <dl>
+      <div><dt>"Order total"</dt><dd>{dollars(story.price * story.quantity)}</dd></div>
+      <div><dt>"Cost each"</dt><dd>{dollars(story.cost)}</dd></div>
+      <div>
+        <dt>"Margin"</dt>
+        <dd><Margin margin={money.margin(story.price, story.cost)} is_thin={is_thin}/></dd>
+      </div>
+    </dl>
+  </section>
+}
+
+fn reason(story: Story) -> Text {
+  list = "the list price of {dollars(story.list)}"
+  winner = story.winner else return "No agreement covers this order, so it gets the list price."
+
+  match winner.kind {
+    :discount =>
+      "That's {words.amount(:discount, winner.tier_for(story.quantity) else never)} {list}."
+    :net =>
+      "That's a net price, in place of {list}. It isn't promised, so an increase may raise it."
+    :promise =>
+      "That's promised through {date(winner.period.last else never)}, whatever happens to {list}."
+  }
+}
+
+view Ladder(book: Book, story: Story) {
+  is_list_price = story.candidates.all(it => it.verdict != :applies)
+
+  <section>
+    <h3>"The highest rank that covers the order wins"</h3>
+    <ol class="ladder">
+      for candidate in story.candidates {
+        one = candidate.agreement
+        <li class.applies={candidate.verdict == :applies}>
+          <Source kind={one.kind} name={one.name}>
+            <small>
+              "{words.buyers_name(book, one.buyers)} · {words.goods_name(book, one.goods)}"
+            </small>
+            <small>{words.terms(one)}</small>
+          </Source>
+          <span class="verdict">{verdict_text(candidate.verdict)}</span>
+        </li>
+      }
+      <li class.applies={is_list_price}>
+        <Source kind={none} name="List price"><small>{dollars(story.list)}</small></Source>
+        <span class="verdict">
+          if is_list_price { "Applies" } else { "Outranked" }
+        </span>
+      </li>
+    </ol>
+  </section>
+}
+
+fn verdict_text(verdict: Verdict) -> Text {
+  match verdict {
+    :applies => "Applies"
+    :outranked(price) => "Outranked, would be {dollars(price)}"
+    :needs(quantity) => "Needs {quantity} or more"
+    :starts(day) => "Starts {date(day)}"
+    :ended(day) => "Ended {date(day)}"
+  }
+}
+
+view Outlook(book: Book, story: Story) {
+  <section>
+    <h3>"What's ahead"</h3>
+    if story.changes.is_empty() {
+      <p class="muted">"Nothing in the book will change this price."</p>
+    }
+    <ol class="outlook">
+      for change in story.changes {
+        <li>
+          <span>"From {date(change.day)}"</span>
+          <span class="muted">{book.agreement(change.quote.source)?.name else "List price"}</span>
+          <strong>{dollars(change.quote.price)}</strong>
+        </li>
+      }
+    </ol>
+  </section>
+}
