@@ -2,9 +2,10 @@
 import ./agreement { Agreement, AgreementId }
 import ./agreements { Agreements }
 import ./catalog { Order }
+import ./cliffs { Cliff }
 import ./days { Day }
 import ./money { Price, Quantity }
-import ./pricing { Quote, quote }
+import ./pricing { Quote, Step, quote }
 
 pub data Story {
   quantity: Quantity,
@@ -14,6 +15,8 @@ pub data Story {
   winner: Agreement?,
   candidates: List<Candidate>,
   changes: List<Change>,
+  steps: List<Step>,
+  cliffs: List<Cliff>,
 }
 
 pub fn story(all: Agreements, order: Order) -> Story {
@@ -28,6 +31,8 @@ pub fn story(all: Agreements, order: Order) -> Story {
     winner: found.first_where(it => it.verdict == :applies)?.agreement,
     candidates: found,
     changes: changes_ahead(all, order),
+    steps: pricing.steps(all, order.customer, order.product, order.day),
+    cliffs: cliffs.find(all, order.customer, order.product, order.day),
   }
 }
 

@@ -1,6 +1,6 @@
 .explanation { width: min(35rem, 100vw); max-width: none }
 .heading { align-items: start; flex-wrap: nowrap }
-h2 { font-size: 1.4rem }
+h2 { font: 700 1.5rem var(--font-heading) }
 h3 { margin-bottom: .5rem; font: 600 .875rem var(--font-sans) }
 section { margin-top: .5rem }
 
@@ -18,5 +18,8 @@ li > :last-child { margin-inline-start: auto; text-align: end }
 .ladder .applies { border-color: var(--ring); background: var(--card) }
 .verdict { font-size: .8rem; color: var(--muted-foreground) }
 .applies .verdict { font-weight: 700; color: var(--primary-text) }
+
+.steps [aria-pressed="true"] { background: var(--primary); color: var(--primary-foreground) }
+.alert + .alert { margin-top: .4rem }
 
 .outlook li { padding: .45rem 0; border-top: 1px solid var(--border) }

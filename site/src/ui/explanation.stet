@@ -7,6 +7,7 @@ import ../rules/days { Day }
 import ../rules/explain { Story, Verdict }
 import ../rules/money { Quantity }
 import ./parts { Margin, Source }
+import ./total_chart { TotalChart }
 import ./words { date, dollars }
 
 // An order, by its ids, so that the drawer follows changes to the book.
@@ -45,6 +46,7 @@ pub view Explanation(book: Book, question: Question, notice: Str = "", on.close)
       </label>
     </Answer>
     <Ladder book={book} story={story}/>
+    if story.steps.size > 1 { <Breaks story={story} on.pick={@quantity = value}/> }
     <Outlook book={book} story={story}/>
   </dialog.Sheet>
 }
@@ -116,6 +118,32 @@ fn verdict_text(verdict: Verdict) -> Text {
     :starts(day) => "Starts {date(day)}"
     :ended(day) => "Ended {date(day)}"
   }
+}
+
+view Breaks(story: Story, on.pick: Quantity) {
+  reached = story.steps.last_where(step => step.quantity <= story.quantity)?.quantity
+
+  <section>
+    <h3>"What the whole order costs, as it grows"</h3>
+    <div class="row steps">
+      for step in story.steps key step.quantity {
+        <button
+          class="small"
+          aria-pressed={reached == step.quantity}
+          on.click={on.pick(step.quantity)}
+        >
+          "{step.quantity}+ at {dollars(step.quote.price)}"
+        </button>
+      }
+    </div>
+    <TotalChart story={story}/>
+    for cliff in story.cliffs {
+      <p class="alert warning">
+        "An order of {cliff.quantity} costs {dollars(cliff.total())}, "
+        "which is {dollars(cliff.drop())} less than one of {cliff.quantity - 1}."
+      </p>
+    }
+  </section>
 }
 
 view Outlook(book: Book, story: Story) {

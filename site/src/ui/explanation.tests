@@ -35,3 +35,19 @@ test "a list price is explained too" {
   expect tab.texts(css(".ladder li")) == ["List price $47.50 Applies"]
   expect tab.is_visible("Nothing in the book will change this price.")
 }
+
+test "the chart draws the totals, and marks a larger order that costs less" {
+  tab = open_tab("/customers/21")
+  tab.click("Bread flour, 50 lb")
+  expect tab.texts(css(".steps button")) == ["1+ at $26.00", "20+ at $24.70", "50+ at $22.36"]
+
+  // 19 and 20 both cost $494.00, which is no cliff. The chart ends at 75, for $1,677.00.
+  expect tab.texts(css("dialog .alert"))
+    == ["An order of 50 costs $1,118.00, which is $92.30 less than one of 49."]
+  expect tab.attribute(css(".totals"), "points") == "14,138 126,105 132,105 311,53 317,60 472,20"
+  expect tab.attribute(css(".drop"), "y1") == "53" and tab.attribute(css(".drop"), "y2") == "60"
+
+  tab.click("50+ at $22.36")
+  expect tab.texts(css(".answer strong")) == ["$22.36"]
+  expect tab.attribute(css(".here"), "cx") == "317" and tab.attribute(css(".here"), "cy") == "60"
+}
