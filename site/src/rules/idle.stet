@@ -1,0 +1,150 @@
+// Finds the agreements that will never set a price.
+import ./agreement { Agreement, AgreementId }
+import ./agreements { Agreements }
+import ./book { Book }
+import ./catalog { Customer, Order, Product }
+import ./days { Day }
+import ./money { Quantity }
+
+pub type Reason = ended | no_customers | no_products | outranked(by: List<AgreementId>)
+
+// Why an agreement sets no price on `from` or any later day, or none if it does set one.
+pub fn reason(book: Book, id: AgreementId, from: Day) -> Reason? {
+  require book.agreements.by_id.has(id)
+  claim (result is none) == any customer in book.customers {
+    any product in book.products {
+      wins_some_order(book.agreements, id, customer, product, from)
+    }
+  }
+
+  all = book.agreements
+  if book.customers.any(
+    customer => book.products.any(product => wins_a_trial(all, id, customer, product, from))
+  ) {
+    return none
+  }
+
+  one = all.by_id.get(id) else never
+  if one.period.ends_before(from) { return :ended }
+  if not book.customers.any(customer => one.buyers.has(customer)) { return :no_customers }
+  if not book.products.any(product => one.goods.has(product)) { return :no_products }
+  :outranked(rivals(book, one, from))
+}
+
+spec fn wins_some_order(
+  all: Agreements,
+  id: AgreementId,
+  customer: Customer,
+  product: Product,
+  from: Day,
+) -> Bool {
+  any quantity: Quantity {
+    any day: Day {
+      day >= from and all.winner(Order { customer, product, quantity, day }) == id
+    }
+  }
+}
+
+// An agreement has the fewest rivals at its smallest quantity, and on its first day or just after
+// a rival has ended. If it loses all of those orders, it loses every order.
+fn wins_a_trial(
+  all: Agreements,
+  id: AgreementId,
+  customer: Customer,
+  product: Product,
+  from: Day,
+) -> Bool {
+  claim result == wins_some_order(all, id, customer, product, from)
+
+  one = all.by_id.get(id) else return false
+  if not one.is_for(customer, product) { return false }
+  days = trial_days(all, one, customer, product, from)
+  wins =
+    days.any(day => all.winner(Order { customer, product, quantity: one.minimum(), day }) == id)
+
+  prove every quantity: Quantity {
+    every day: Day {
+      wins or day < from or all.winner(Order { customer, product, quantity, day }) != id
+    }
+  } by {
+    trials_are_enough(all, id, one, Order { customer, product, quantity, day }, from, days)
+  }
+
+  wins
+}
+
+fn trial_days(
+  all: Agreements,
+  one: Agreement,
+  customer: Customer,
+  product: Product,
+  from: Day,
+) -> List<Day> {
+  claim are_openings(result, all, customer, product, max(from, one.period.first))
+
+  start = max(from, one.period.first)
+  var days: List<Day> = [start]
+  for _, rival in all.by_id {
+    if rival.is_for(customer, product) and rival.period.day_after() is some(day) and day > start {
+      days.push(day)
+    }
+  }
+
+  days
+}
+
+spec fn are_openings(
+  days: [Day],
+  all: Agreements,
+  customer: Customer,
+  product: Product,
+  start: Int,
+) -> Bool {
+  days.any(day => day == start) and days.all(day => day >= start) and every _, rival in all.by_id {
+    if rival.is_for(customer, product) and rival.period.day_after() is some(day) {
+      day <= start or days.has(day)
+    } else {
+      true
+    }
+  }
+}
+
+proof fn trials_are_enough(
+  all: Agreements,
+  id: AgreementId,
+  one: Agreement,
+  order: Order,
+  from: Day,
+  days: [Day],
+) {
+  require all.by_id.get(id) == one
+  require are_openings(days, all, order.customer, order.product, max(from, one.period.first))
+  claim if order.day >= from and all.winner(order) == id {
+    any day in days {
+      all.winner(Order { ..order, quantity: one.minimum(), day }) == id
+    }
+  }
+
+  if order.day < from or all.winner(order) != id { return }
+  latest = days.filter(day => day <= order.day).max() else never
+  trial = Order { ..order, quantity: one.minimum(), day: latest }
+  prove one.covers(trial)
+  prove every _, rival in all.by_id { rival.covers(order) or not rival.covers(trial) }
+  prove days.has(latest) and all.winner(trial) == id
+}
+
+// The agreements that win in place of one that never does.
+fn rivals(book: Book, one: Agreement, from: Day) -> List<AgreementId> {
+  var found = Set<AgreementId>()
+  for customer in book.customers {
+    for product in book.products {
+      if not one.is_for(customer, product) { continue }
+      for day in trial_days(book.agreements, one, customer, product, from) {
+        order = Order { customer, product, quantity: one.minimum(), day }
+        if one.covers(order) and book.agreements.winner(order) is some(rival) { found.add(rival) }
+      }
+    }
+  }
+
+  found.keys()
+}
