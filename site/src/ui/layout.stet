@@ -15,6 +15,9 @@ pub view Layout(children: view()) {
         <a href="/" aria-current={if @section == "customers" { "page" }}>
           <Icon name={icons.users}/>"Customers"
         </a>
+        <a href="/agreements" aria-current={if @section == "agreements" { "page" }}>
+          <Icon name={icons.handshake}/>"Agreements"
+        </a>
       </nav>
       <div class="row tools"><DayPicker/></div>
     </header>

@@ -4,7 +4,7 @@ import time
 import ../rules/agreement { Agreement, Buyers, Goods, Kind, Tier }
 import ../rules/book { Book }
 import ../rules/catalog { GroupId }
-import ../rules/days { Day }
+import ../rules/days { Day, Period }
 import ../rules/money { Percent, Usd }
 
 pub fn dollars(amount: Usd) -> Text { locale.money(amount, "USD") }
@@ -48,4 +48,12 @@ pub fn terms(one: Agreement) -> Text {
   })
 
   parts.join(", ")
+}
+
+pub fn period(span: Period) -> Text {
+  if span.last is some(last) {
+    "{date(span.first)} to {date(last)}"
+  } else {
+    "From {date(span.first)}"
+  }
 }
