@@ -1,0 +1,87 @@
+// An agreement while it's being written, when any part may still be missing.
+import time { Date }
+import unicode
+import ./agreement { Agreement, Buyers, Goods, Kind, Tier }
+import ./days { Day, Period }
+import ./money { Price, Quantity }
+
+pub data TierRow { key id: Int, quantity: Quantity?, amount: Price? = none }
+
+pub data Form {
+  name: Text = "",
+  kind: Kind = :discount,
+  buyers: Buyers?,
+  goods: Goods? = none,
+  first: Date?,
+  last: Date? = none,
+  tiers: List<TierRow> = [TierRow { id: 0, quantity: 1 }],
+}
+
+pub fn Form.blank(buyers: Buyers?, first: Day) -> Form {
+  Form { buyers, first: Date.from_day_number(first) }
+}
+
+pub fn Form.from(one: Agreement) -> Form {
+  tiers = one.tiers.map(tier => TierRow {
+    id: tier.quantity,
+    quantity: tier.quantity,
+    amount: tier.amount,
+  })
+
+  Form {
+    name: one.name,
+    kind: one.kind,
+    buyers: one.buyers,
+    goods: one.goods,
+    first: Date.from_day_number(one.period.first),
+    last: one.period.last.map(Date.from_day_number),
+    tiers,
+  }
+}
+
+// The amounts are cleared when their unit changes, so that 5% off can't turn into $5 each.
+pub fn Form.set_kind(edit self, kind: Kind) {
+  if (kind == :discount) != (@kind == :discount) {
+    for edit row in @tiers { row.amount = none }
+  }
+
+  @kind = kind
+}
+
+pub fn Form.add_tier(edit self) {
+  id = (@tiers.map(row => row.id).max() else 0) + 1
+  @tiers.push(TierRow { id, quantity: none })
+}
+
+pub table Gap | message: Str {
+  buyers      | "Pick who it's for from the list."
+  goods       | "Pick what it's on from the list."
+  first_day   | "Give it a first day."
+  backward    | "Its last day is before its first."
+  tier        | "Each row needs a quantity and an amount."
+  unnamed     | "Give it a name."
+}
+
+pub fn Form.agreement(self) -> Agreement {
+  name = unicode.trim(@name)
+  if name.is_empty() { fail Gap.unnamed }
+  buyers = @buyers else fail Gap.buyers
+  goods = @goods else fail Gap.goods
+  first = (@first else fail Gap.first_day).day_number()
+  last = @last.map(date => date.day_number())
+  if (last else first) < first { fail Gap.backward }
+
+  tiers = @tiers.map(row => Tier {
+    quantity: row.quantity else fail Gap.tier,
+    amount: row.amount else fail Gap.tier,
+  })
+
+  Agreement {
+    name,
+    kind: @kind,
+    buyers,
+    goods,
+    period: Period { first, last },
+    tiers: tiers.sorted_by(tier => tier.quantity),
+  }
+}

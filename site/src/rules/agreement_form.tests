@@ -1,0 +1,23 @@
+import ./fixtures { deal }
+
+test "an agreement comes back from its form as it went in" {
+  one = deal(:promise, [(1, 9), (12, 8.50)], first: 5, last: 5)
+  expect Form.from(one).agreement() == one
+}
+
+test "a form says what it lacks" {
+  var form = Form.from(deal(:net, [(1, 9)], first: 5))
+  expect Form { ..form, name: " " }.agreement() fails :unnamed
+  expect Form { ..form, goods: none }.agreement() fails :goods
+  expect Form { ..form, last: Date.from_day_number(4) }.agreement() fails :backward
+  form.add_tier()
+  expect form.agreement() fails :tier
+}
+
+test "an amount is kept only while it means the same" {
+  var form = Form.from(deal(:net, [(1, 9)]))
+  form.set_kind(:promise)
+  expect form.tiers[0].amount == 9
+  form.set_kind(:discount)
+  expect form.tiers[0].amount is none
+}
