@@ -64,6 +64,16 @@ input.short { width: 6rem }
 .margin, .margin > span { display: inline-flex; align-items: center; gap: .3rem }
 .margin.thin { color: var(--destructive); font-weight: 600 }
 
+/* Editors */
+dialog.editor { width: min(35rem, 100vw - 1.5rem); max-width: none }
+.editor .delete { margin-inline-end: auto }
+.pair { display: grid; grid-template-columns: repeat(auto-fit, minmax(12rem, 1fr)); gap: 1rem; align-items: start }
+.pair input { width: 100% }
+.kinds { --gap: .4rem; justify-items: start }
+.tiers { display: grid; grid-template-columns: 1fr 1fr auto; gap: .4rem .75rem; font-weight: 500 }
+.tiers input { width: 100%; min-width: 0; font-weight: 400 }
+.tiers .link { grid-column: 1 / -1; justify-self: start }
+
 /* A phone shows either the sidebar or what was opened from it. */
 @media (max-width: 48rem) {
   .with-sidebar { display: block }

@@ -1,6 +1,7 @@
 // The book that's saved in this browser, and the day that it's being read for.
 import locale
 import storage
+import extra/undo
 import ./rules/book { Book }
 import ./rules/days { Day }
 import ./rules/sample { sample_book }
@@ -26,5 +27,32 @@ pub fn show_day(chosen: Day) {
   @chosen_day = if chosen == @today { none } else { chosen }
 }
 
-live slot = storage.slot("book", sample_book(@today), area: :unsent)
+var history = undo.History<Book>.new(max_steps: 50)
+
+// Once another tab has saved, an Undo here would erase its work.
+live slot =
+  storage.slot("book", sample_book(@today), area: :unsent, on.outside_change: @history.clear())
+
 pub live book: Book = @slot.value
+pub live can_undo = @history.can_undo()
+pub live can_redo = @history.can_redo()
+
+// Saves a change as one step that can be undone. If it fails, nothing is saved.
+pub fn change<E>(make_change: fn(edit Book) fails E) fails E {
+  @slot.read_again()
+  var next = copy @book
+  @history.change(edit next, make_change)
+  @slot.set(next)
+}
+
+pub fn undo_change() {
+  @slot.read_again()
+  var next = copy @book
+  if @history.undo(edit next) { @slot.set(next) }
+}
+
+pub fn redo_change() {
+  @slot.read_again()
+  var next = copy @book
+  if @history.redo(edit next) { @slot.set(next) }
+}

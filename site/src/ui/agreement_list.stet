@@ -6,8 +6,9 @@ import ../rules/book { Book }
 import ../rules/days { Day }
 import ../rules/idle
 import ../store
+import ./agreement_editor
 import ./layout { Layout }
-import ./parts { Source }
+import ./parts { KindMark }
 import ./words
 
 data Row {
@@ -70,6 +71,7 @@ view AgreementList() at "/agreements" in Layout {
           "One agreement sets each price, and they never stack. Three questions decide which ranks highest."
         </p>
       </hgroup>
+      <button class="primary" on.click={agreement_editor.start(none)}>"New agreement"</button>
     </header>
     <ol class="ranking">
       <li>
@@ -87,7 +89,12 @@ view AgreementList() at "/agreements" in Layout {
     >
       view cell(row, field) {
         match field {
-          "name" => <Source kind={row.kind} name={row.name}/>
+          "name" => <span class="source">
+            <KindMark kind={row.kind}/>
+            <button class="plain row-link" on.click={agreement_editor.open(row.id)}>
+              {row.name}
+            </button>
+          </span>
           "status" => <span class="two-lines">
             <span class.danger={row.is_idle}>{row.status}</span>
             <small>{row.period}</small>

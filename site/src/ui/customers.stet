@@ -3,6 +3,7 @@ import router
 import text_search
 import ../rules/catalog { Customer, CustomerId, Group }
 import ../store
+import ./agreement_editor
 import ./layout { Layout }
 import ./price_table { PriceTable }
 import ./words { by_name, group_name }
@@ -85,6 +86,9 @@ view Account(customer: Customer) {
         "{group_name(store.book, customer.group)} · Pick any product to see why it costs what it does."
       </p>
     </hgroup>
+    <button class="primary" on.click={agreement_editor.start(:customer(customer.id))}>
+      "New agreement"
+    </button>
   </header>
   <PriceTable customer={customer}/>
 }

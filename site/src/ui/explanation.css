@@ -12,9 +12,9 @@ section { margin-top: .5rem }
 
 ol { margin: 0; padding: 0; list-style: none }
 li { display: flex; align-items: center; gap: .75rem; margin: 0 }
-li > :last-child { margin-inline-start: auto; text-align: end }
+.verdict, .outlook strong { margin-inline-start: auto; text-align: end }
 
-.ladder li { padding: .5rem .75rem; border: 1px solid transparent; border-radius: .6rem }
+.ladder li { display: grid; grid-template-columns: 1fr auto 1.5rem; padding: .5rem .75rem; border: 1px solid transparent; border-radius: .6rem }
 .ladder .applies { border-color: var(--ring); background: var(--card) }
 .verdict { font-size: .8rem; color: var(--muted-foreground) }
 .applies .verdict { font-weight: 700; color: var(--primary-text) }

@@ -6,6 +6,7 @@ import ../rules/catalog { CustomerId, Order, ProductId }
 import ../rules/days { Day }
 import ../rules/explain { Story, Verdict }
 import ../rules/money { Quantity }
+import ./agreement_editor
 import ./parts { Margin, Source }
 import ./total_chart { TotalChart }
 import ./words { date, dollars }
@@ -13,7 +14,8 @@ import ./words { date, dollars }
 // An order, by its ids, so that the drawer follows changes to the book.
 pub data Question { customer: CustomerId, product: ProductId, quantity: Quantity, day: Day }
 
-pub view Explanation(book: Book, question: Question, notice: Str = "", on.close) {
+// With `is_preview`, the book is one that hasn't been saved, so nothing in it can be edited.
+pub view Explanation(book: Book, question: Question, is_preview: Bool = false, on.close) {
   var quantity = question.quantity
 
   customer = book.customer(question.customer) else return
@@ -32,7 +34,9 @@ pub view Explanation(book: Book, question: Question, notice: Str = "", on.close)
         <Icon name={icons.x}/>
       </button>
     </header>
-    if notice != "" { <p class="alert">{notice}</p> }
+    if is_preview {
+      <p class="alert">"This is how it would be after the increase."</p>
+    }
     <Answer book={book} story={story}>
       <label class="inline end">
         "Quantity"
@@ -45,7 +49,7 @@ pub view Explanation(book: Book, question: Question, notice: Str = "", on.close)
         />
       </label>
     </Answer>
-    <Ladder book={book} story={story}/>
+    <Ladder book={book} story={story} can_edit={not is_preview}/>
     if story.steps.size > 1 { <Breaks story={story} on.pick={@quantity = value}/> }
     <Outlook book={book} story={story}/>
   </dialog.Sheet>
@@ -82,7 +86,7 @@ fn reason(story: Story) -> Text {
   }
 }
 
-view Ladder(book: Book, story: Story) {
+view Ladder(book: Book, story: Story, can_edit: Bool) {
   is_list_price = story.candidates.all(it => it.verdict != :applies)
 
   <section>
@@ -98,6 +102,15 @@ view Ladder(book: Book, story: Story) {
             <small>{words.terms(one)}</small>
           </Source>
           <span class="verdict">{verdict_text(candidate.verdict)}</span>
+          if can_edit {
+            <button
+              class="ghost icon small"
+              aria-label="Edit {one.name}"
+              on.click={agreement_editor.open(candidate.id)}
+            >
+              <Icon name={icons.pencil}/>
+            </button>
+          }
         </li>
       }
       <li class.applies={is_list_price}>

@@ -2,7 +2,10 @@
 import icons { Icon }
 import router
 import time
+import widgets/toasts
+import widgets/tooltips
 import ../store
+import ./agreement_editor { AgreementEditor }
 import ./words { date }
 
 pub view Layout(children: view()) {
@@ -19,7 +22,27 @@ pub view Layout(children: view()) {
           <Icon name={icons.handshake}/>"Agreements"
         </a>
       </nav>
-      <div class="row tools"><DayPicker/></div>
+      <div class="row tools">
+        <DayPicker/>
+        <button
+          class="ghost icon"
+          aria-label="Undo"
+          data-tip="Undo"
+          disabled={not store.can_undo}
+          on.click={store.undo_change()}
+        >
+          <Icon name={icons.undo_2}/>
+        </button>
+        <button
+          class="ghost icon"
+          aria-label="Redo"
+          data-tip="Redo"
+          disabled={not store.can_redo}
+          on.click={store.redo_change()}
+        >
+          <Icon name={icons.redo_2}/>
+        </button>
+      </div>
     </header>
     <main>
       if store.day != store.today {
@@ -30,6 +53,9 @@ pub view Layout(children: view()) {
       }
       children()
     </main>
+    <AgreementEditor/>
+    <toasts.ToastList/>
+    <tooltips.Tooltips/>
   </div>
 }
 

@@ -7,3 +7,10 @@ pub fn rows(tab: BrowserTab, having: Str = "") -> List<Text> {
 }
 
 pub fn figures(tab: BrowserTab) -> List<Text> { tab.texts(css(".stats .figure")) }
+
+pub fn pick(tab: BrowserTab, field: Str, typed: Str) {
+  tab.type(field, typed)
+  tab.press("enter")
+}
+
+pub fn alerts(tab: BrowserTab) -> List<Text> { tab.texts(css(".alert")) }

@@ -5,6 +5,7 @@ import ../rules/agreement { Agreement, Buyers, Goods, Kind, Tier }
 import ../rules/book { Book }
 import ../rules/catalog { GroupId }
 import ../rules/days { Day, Period }
+import ../rules/idle
 import ../rules/money { Percent, Usd }
 
 pub fn dollars(amount: Usd) -> Text { locale.money(amount, "USD") }
@@ -55,5 +56,26 @@ pub fn period(span: Period) -> Text {
     "{date(span.first)} to {date(last)}"
   } else {
     "From {date(span.first)}"
+  }
+}
+
+pub fn why_idle(book: Book, reason: idle.Reason) -> Text {
+  match reason {
+    :ended => "It has ended."
+    :no_customers => "It has no customers."
+    :no_products => "It has no products."
+    :outranked(rivals) => {
+      names = rivals.filter_map(id => "“{(try book.agreement(id)).name}”")
+      "It's always outranked, by {some_of(names)}."
+    }
+  }
+}
+
+// Names up to three, and counts the rest.
+pub fn some_of(names: [Text]) -> Text {
+  if names.size <= 3 {
+    locale.list(names)
+  } else {
+    "{names[..2].join(", ")}, and {names.size - 2} others"
   }
 }

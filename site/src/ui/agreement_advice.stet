@@ -1,0 +1,58 @@
+// What the editor says about an agreement while it's being written.
+import ../rules/agreement { AgreementId, Flaw }
+import ../rules/agreement_form { Form }
+import ../rules/agreements { Refusal }
+import ../rules/book { Book }
+import ../rules/days { Day }
+import ../rules/idle
+import ../rules/money
+import ./words
+
+// A gap or a refusal stops the save, and a warning doesn't.
+pub data Advice { gap: Text? = none, refusal: Text? = none, warnings: List<Text> = [] }
+
+pub fn advice_on(book: Book, id: AgreementId?, form: Form, today: Day) -> Advice {
+  new = form.agreement() catch gap { return Advice { gap: gap.message } }
+  var trial = copy book
+  saved = trial.agreements.save(id, new) catch refusal {
+    return Advice { refusal: refusal_text(book, refusal) }
+  }
+
+  var warnings = List<Text>()
+  if idle.reason(trial, saved, today) is some(reason) {
+    warnings.push("From today on, this would never apply. {words.why_idle(trial, reason)}")
+  }
+
+  if new.kind != :discount
+      and new.goods is :product(product_id)
+      and book.product(product_id) is some(product) {
+    cost = product.cost.on(max(today, new.period.first))
+    if new.tiers.any(tier => money.is_thin(tier.amount, cost, book.margin_floor)) {
+      warnings.push(
+        "At a cost of {words.dollars(cost)}, the margin is under {words.percent(book.margin_floor)}."
+      )
+    }
+  }
+
+  Advice { warnings }
+}
+
+fn refusal_text(book: Book, refusal: Refusal) -> Text {
+  match refusal {
+    :flawed(flaw) => flaw_text(flaw)
+    :deleted => "This agreement has been deleted in another tab."
+    :clash(id) => {
+      other = book.agreement(id) else panic("a clash is with an agreement in the book")
+      "This overlaps “{other.name}” ({words.period(other.period)}), which has the same rank. "
+        + "Change the dates of one of them."
+    }
+  }
+}
+
+table flaw_text(flaw: Flaw) -> Str {
+  :no_tiers          => "Add at least one row."
+  :repeated_quantity => "Two rows start at the same quantity."
+  :discount_over_100 => "A discount can't be over 100%."
+  :no_product        => "A net price or a promise has to be on one product."
+  :no_last_day       => "A promise needs a last day."
+}

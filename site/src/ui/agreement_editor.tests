@@ -1,0 +1,95 @@
+import test_tabs { BrowserTab, css, open_tab }
+import ./pages { alerts, pick, rows }
+
+with test_tabs
+
+fn write_discount(tab: BrowserTab, buyers: Str, goods: Str) {
+  tab.click("New agreement")
+  tab.type("Name", "Spring offer")
+  pick(tab, "Who it's for", buyers)
+  pick(tab, "What it's on", goods)
+  tab.type("Percent off, row 1", "10")
+}
+
+test "a new promise sets the customer's price, and outlasts a reload" {
+  tab = open_tab("/")
+  tab.click("New agreement")
+  tab.type("Name", "Butter lock")
+  tab.click("Promise")
+  pick(tab, "What it's on", "butter")
+  tab.type("Price each, row 1", "44")
+  tab.click("Add a quantity break")
+  tab.type("From quantity, row 2", "6")
+  tab.type("Price each, row 2", "41")
+  expect alerts(tab) == ["A promise needs a last day."]
+  tab.type("Promised through", "2027-06-30")
+  expect alerts(tab) == ["At a cost of $35.00, the margin is under 15%."]
+  tab.click("Save")
+  tab.reload()
+  expect rows(tab, having: "Butter")
+    == ["Butter, 10 lb Dairy Butter lock through Jun 30, 2027 $47.50 $44.00 $41.00 from 6 20.45%"]
+}
+
+test "an overlap of equal rank is refused until the other agreement has been ended" {
+  tab = open_tab("/agreements")
+  write_discount(tab, "cafes", "all products")
+  tab.click("Save")
+  expect alerts(tab)[0].starts_with("This overlaps “Café terms”")
+  tab.click("Cancel")
+  expect rows(tab).size == 22
+
+  tab.click("Café terms")
+  tab.type("Last day, if any", "2027-02-28")
+  tab.click("Save")
+  write_discount(tab, "cafes", "all products")
+  tab.click("Save")
+  expect rows(tab, having: "Spring")
+    == ["Spring offer Cafés All products 10% off In force From Mar 1, 2027"]
+}
+
+test "the editor warns of an agreement that would never apply" {
+  tab = open_tab("/agreements")
+  write_discount(tab, "hotels", "dairy")
+  expect alerts(tab)[0].ends_with("outranked, by “Meridian house account” and “Lakeview loyalty”.")
+}
+
+test "a name that's typed but not picked isn't saved as the earlier choice" {
+  tab = open_tab("/agreements")
+  tab.click("Café terms")
+  tab.type("Who it's for", "Nobody")
+  tab.click("Save")
+  expect alerts(tab) == ["Pick who it's for from the list."]
+}
+
+test "a deletion can be undone and redone" {
+  tab = open_tab("/agreements")
+  tab.click("Café terms")
+  tab.click("Delete")
+  expect rows(tab).size == 21
+  tab.click("Undo")
+  expect rows(tab).size == 22 and tab.is_disabled("Undo")
+  tab.click("Redo")
+  expect rows(tab, having: "Café terms").is_empty()
+}
+
+test "an agreement can be changed from a price's explanation" {
+  tab = open_tab("/")
+  tab.click("Butter, 10 lb")
+  tab.click("Edit Café terms")
+  tab.type("Percent off, row 1", "10")
+  tab.click("Save")
+  expect tab.texts(css(".answer strong")) == ["$42.75"]
+}
+
+test "two tabs can't save a clash between them, or undo each other's work" {
+  (first, second) = (open_tab("/agreements"), open_tab("/agreements"))
+  write_discount(first, "juniper", "dairy")
+  write_discount(second, "juniper", "dairy")
+  first.click("Save")
+  second.click("Save")
+  expect alerts(second)[0].starts_with("This overlaps “Spring offer”")
+
+  pick(second, "What it's on", "pantry")
+  second.click("Save")
+  expect rows(first, having: "Spring").size == 2 and first.is_disabled("Undo")
+}

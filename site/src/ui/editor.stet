@@ -1,0 +1,28 @@
+// The dialog that every editor's fields go in.
+import widgets/dialog
+
+// A click outside doesn't close it, since that would throw away what's been typed.
+pub view Editor(
+  title: Str,
+  problem: Str?,
+  can_delete: Bool = false,
+  children: view(),
+  on.save,
+  on.delete,
+  on.close,
+) {
+  <dialog.AlertDialog class="editor" aria-label={title} on.close={on.close()}>
+    <h2>{title}</h2>
+    <form on.submit={on.save()}>
+      children()
+      if problem is some(message) { <p class="alert danger" role="alert">{message}</p> }
+      <footer>
+        if can_delete {
+          <button type="button" class="ghost danger delete" on.click={on.delete()}>"Delete"</button>
+        }
+        <button type="button" on.click={on.close()}>"Cancel"</button>
+        <button class="primary">"Save"</button>
+      </footer>
+    </form>
+  </dialog.AlertDialog>
+}
