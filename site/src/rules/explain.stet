@@ -71,15 +71,8 @@ pub data Change { key day: Day, quote: Quote }
 
 // Each later day on which the same order would get another price, or get it for another reason.
 fn changes_ahead(all: Agreements, order: Order) -> List<Change> {
-  var turns = order.product.list.changes.keys()
-  for _, one in all.by_id {
-    if not one.is_for(order.customer, order.product) { continue }
-    turns.push(one.period.first)
-    if one.period.day_after() is some(day) { turns.push(day) }
-  }
-
   var found = List<Change>(), latest = quote(all, order)
-  for day in turns.filter(day => day > order.day).sorted() {
+  for day in pricing.turning_days(all, order.customer, order.product, order.day) {
     next = quote(all, Order { ..order, day })
     if next != latest { found.push(Change { day, quote: next }) }
     latest = next

@@ -59,3 +59,15 @@ pub fn breaks(all: Agreements, customer: Customer, product: Product) -> List<Qua
 
   found.sorted()
 }
+
+// The days after `from` on which this customer's price for this product could change, in order.
+pub fn turning_days(all: Agreements, customer: Customer, product: Product, from: Day) -> List<Day> {
+  var turns = product.list.changes.keys()
+  for _, one in all.by_id {
+    if not one.is_for(customer, product) { continue }
+    turns.push(one.period.first)
+    if one.period.day_after() is some(day) { turns.push(day) }
+  }
+
+  turns.filter(day => day > from).sorted()
+}
