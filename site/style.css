@@ -69,19 +69,18 @@ dialog.editor { width: min(35rem, 100vw - 1.5rem); max-width: none }
 .editor .delete { margin-inline-end: auto }
 .pair { display: grid; grid-template-columns: repeat(auto-fit, minmax(12rem, 1fr)); gap: 1rem; align-items: start }
 .pair input { width: 100% }
-.kinds { --gap: .4rem; justify-items: start }
+.tight { --gap: .4rem }
 .tiers { display: grid; grid-template-columns: 1fr 1fr auto; gap: .4rem .75rem; font-weight: 500 }
 .tiers input { width: 100%; min-width: 0; font-weight: 400 }
 .tiers .link { grid-column: 1 / -1; justify-self: start }
 
 /* A phone shows either the sidebar or what was opened from it. */
-@media (max-width: 48rem) {
+@media screen and (max-width: 48rem) {
   .with-sidebar { display: block }
-  .with-sidebar.has-open > aside, .with-sidebar:not(.has-open) > article { display: none }
+  .with-sidebar.has-open > aside, .with-sidebar:not(.has-open, .shows-both) > article { display: none }
 }
 
 @media print {
   .with-sidebar { display: block }
   .with-sidebar > aside { display: none }
-  .with-sidebar:not(.has-open) > article { display: grid }
 }

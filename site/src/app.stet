@@ -1,6 +1,7 @@
 // Pricebook. The rules are in rules/, the saved book is in store.stet, and the screens are in ui/.
 import calls { CallError }
 import ./ui/agreement_list
+import ./ui/bulk_increase
 import ./ui/customers
 import ./ui/layout { Layout }
 

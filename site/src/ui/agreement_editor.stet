@@ -86,7 +86,7 @@ table meaning(kind: Kind) -> Str {
 }
 
 view Kinds(chosen: Kind, on.pick: Kind) {
-  <div class="stack kinds">
+  <div class="stack tight">
     <div class="segmented" role="group" aria-label="Kind of agreement">
       for kind in Kind.all {
         <button type="button" aria-pressed={kind == chosen} on.click={on.pick(kind)}>

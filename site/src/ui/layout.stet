@@ -2,6 +2,7 @@
 import icons { Icon }
 import router
 import time
+import widgets/dialog
 import widgets/toasts
 import widgets/tooltips
 import ../store
@@ -20,6 +21,9 @@ pub view Layout(children: view()) {
         </a>
         <a href="/agreements" aria-current={if @section == "agreements" { "page" }}>
           <Icon name={icons.handshake}/>"Agreements"
+        </a>
+        <a href="/increase" aria-current={if @section == "increase" { "page" }}>
+          <Icon name={icons.trending_up}/>"Increase"
         </a>
       </nav>
       <div class="row tools">
@@ -54,6 +58,7 @@ pub view Layout(children: view()) {
       children()
     </main>
     <AgreementEditor/>
+    <dialog.ConfirmDialog/>
     <toasts.ToastList/>
     <tooltips.Tooltips/>
   </div>

@@ -14,3 +14,5 @@ pub fn pick(tab: BrowserTab, field: Str, typed: Str) {
 }
 
 pub fn alerts(tab: BrowserTab) -> List<Text> { tab.texts(css(".alert")) }
+
+pub fn show_day(tab: BrowserTab, date: Str) { pick(tab, "As of", date) }

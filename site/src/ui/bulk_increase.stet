@@ -1,0 +1,163 @@
+// The screen on which a bulk increase is planned, previewed and applied.
+import text_search
+import time { Date }
+import widgets/combobox { MultiSelect, Option }
+import widgets/dialog
+import widgets/toasts
+import ../rules/agreement { Goods }
+import ../rules/book { Book }
+import ../rules/increase { Increase }
+import ../rules/money { Rate, Rise, Rounding }
+import ../store
+import ./impact { Impact }
+import ./layout { Layout }
+import ./pickers { goods_choices }
+import ./words { date, percent }
+
+// The plan is kept while someone looks at other screens.
+var rate: Rate? = 5
+var cost_rate: Rate? = 0
+var start: Date? = Date.from_day_number(store.today).with_day(1).plus_months(1)
+var rounding = Rounding.cent
+var raises_net_prices = false
+var picked = List<Option>()
+
+fn option_for(choice: pickers.Choice<Goods>) -> Option {
+  value = match choice.value {
+    :everything => "everything"
+    :category(name) => "category {name}"
+    :product(id) => "product {Int(id)}"
+  }
+
+  Option { value, label: choice.label }
+}
+
+live goods = goods_choices(store.book)
+  .filter(choice => @picked.any(option => option.value == option_for(choice).value))
+
+live products = store.book.products.filter(
+  product => @picked.is_empty() or @goods.any(choice => choice.value.has(product))
+)
+
+type Preview = ready(plan: Increase, after: Book) | waiting(Text)
+
+fn current_preview() -> Preview {
+  rise = Rise {
+    rate: @rate else return :waiting("Enter a rise from 0 to 100% to see whom it would reach."),
+    rounding: @rounding,
+  }
+
+  costs = @cost_rate else return :waiting("Enter a rise in your costs from 0 to 100%.")
+  first_day = @start else return :waiting("Choose the day on which it starts.")
+  if rise.rate == 0 and costs == 0 { return :waiting("A rise of 0% would change nothing.") }
+  if @products.is_empty() { return :waiting("There are no products to raise.") }
+
+  plan = Increase {
+    start: first_day.day_number(),
+    products: Set.of(@products.map(product => product.id)),
+    rise,
+    cost_rate: costs,
+    raises_net_prices: @raises_net_prices,
+  }
+
+  after = store.book.increased(plan, store.today) catch refusal {
+    return :waiting(refusal_text(refusal))
+  }
+
+  :ready(plan, after)
+}
+
+table refusal_text(refusal: increase.Refusal) -> Str {
+  :in_the_past    => "An increase can't start before today."
+  :over_the_limit => "That would take an amount over $1,000,000."
+}
+
+fn describe(plan: Increase) -> Text {
+  var text = "{percent(plan.rise.rate)} on {plan.products.size.with_noun("product", "products")}"
+  text += " from {date(plan.start)}"
+  if plan.raises_net_prices { text += ", net prices included" }
+  if plan.cost_rate > 0 { text += ", with costs up {percent(plan.cost_rate)}" }
+  text
+}
+
+action apply() {
+  skip if running
+
+  :ready(plan, after) = current_preview() else return
+  previewed = copy store.book
+  if not await dialog.confirm(
+    "Apply this increase?",
+    detail: "{describe(plan)}.",
+    accept: "Apply",
+  ) {
+    return
+  }
+
+  if store.book != previewed {
+    return toasts.show("The book changed in another tab. Check the preview again.", kind: :warning)
+  }
+
+  store.change(book => book = copy after)
+  toasts.show("The increase has been applied.", kind: :success)
+
+  // Otherwise the same increase would be on offer again, on top of itself.
+  (@rate, @cost_rate) = (none, 0)
+}
+
+view BulkIncrease() at "/increase" in Layout {
+  live preview = current_preview()
+
+  <title>"Bulk increase · Pricebook"</title>
+  <div class="with-sidebar shows-both">
+    <aside aria-label="The increase"><Plan is_ready={@preview is :ready(_, _)}/></aside>
+    <article>
+      <hgroup>
+        <h1>"Whom would it really reach?"</h1>
+        <p>"Nothing changes until you apply it, and a promised price doesn't change even then."</p>
+      </hgroup>
+      match @preview {
+        :ready(plan, after) => <Impact before={store.book} after={after} plan={plan}/>
+        :waiting(message) => <p class="empty" role="status">{message}</p>
+      }
+    </article>
+  </div>
+}
+
+view Plan(is_ready: Bool) {
+  var search = ""
+  live offered =
+    goods_choices(store.book).filter(choice => text_search.contains(choice.label, @search))
+
+  <form on.submit={apply()}>
+    <label>"Raise prices by, in %" <input inputmode="decimal" value={edit @rate}/></label>
+    <div class="stack tight">
+      <label for="raised-goods">"On"</label>
+      <MultiSelect
+        id="raised-goods"
+        placeholder={if @picked.is_empty() { "All products" } else { "" }}
+        chosen={@picked}
+        options={@offered[..min(@offered.size, 100)].map(option_for)}
+        on.search={@search = value}
+        on.change={@picked = value}
+      />
+    </div>
+    <label>"Starting" <input type="date" value={edit @start}/></label>
+    <label>
+      "Round new prices"
+      <select value={edit @rounding}>
+        for choice in Rounding.all { <option value={choice.name}>{choice.label}</option> }
+      </select>
+    </label>
+    <label>"Your costs rise by, in %" <input inputmode="decimal" value={edit @cost_rate}/></label>
+    <label>
+      <input type="checkbox" role="switch" checked={edit @raises_net_prices}/>"Raise net prices too"
+    </label>
+    <button class="primary" disabled={not is_ready}>"Apply increase"</button>
+  </form>
+  if not store.book.increases.is_empty() {
+    <section class="applied">
+      <h2>"Already applied"</h2>
+      for at, plan in store.book.increases.reversed() key at { <small>{describe(plan)}</small> }
+    </section>
+  }
+}

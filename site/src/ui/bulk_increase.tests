@@ -1,0 +1,83 @@
+import test_tabs { BrowserTab, css, open_tab, role }
+import ./pages { figures, rows, show_day }
+
+with test_tabs
+
+fn plan(goods: Str) -> BrowserTab {
+  tab = open_tab("/increase")
+  tab.type("Raise prices by, in %", "10")
+  tab.type("On", goods)
+  tab.click(role(:option, goods))
+  tab
+}
+
+test "the preview shows who is reached, who is shielded, and whose margin is squeezed" {
+  tab = plan("Espresso beans, 5 lb")
+  tab.type("Your costs rise by, in %", "10")
+
+  // Two cafés and two grocers have a break each. The 16 prices go from $867.88 to $949.71.
+  expect figures(tab) == ["11 of 12", "9.43%", "1", "1"]
+  expect tab.is_visible("15 prices rise") and tab.is_visible("1 of them newly")
+
+  tab.click(role(:tab, "Raised"))
+  expect rows(tab).size == 15
+  expect rows(tab, having: "Lakeview")
+    == ["Lakeview Inn Espresso beans, 5 lb Lakeview loyalty $54.52 $59.97 24.79% 24.79%"]
+  for name in ["Shielded", "Thin margins"] {
+    tab.click(role(:tab, name))
+    expect rows(tab) == [
+      "Alder Street Coffee Espresso beans, 5 lb Alder espresso contract through Oct 31, 2027 $49.50 $49.50 17.17% 8.88%",
+    ]
+  }
+
+  tab.click("Alder Street Coffee")
+  expect tab.texts(css(".outlook li")) == ["From Nov 1, 2027 Café coffee program $58.70"]
+}
+
+test "a net price shields its customer until net prices are included" {
+  tab = plan("Butter, 10 lb")
+  expect figures(tab)[2..] == ["1", "1"] and tab.is_visible("0 of them newly")
+  tab.click("Raise net prices too")
+  expect figures(tab) == ["12 of 12", "10%", "0", "0"]
+}
+
+test "applying raises prices from the start, keeps promises, and can't be done twice by mistake" {
+  tab = open_tab("/increase")
+  tab.click("Raise net prices too")
+  tab.type("Round new prices", "Up to 10 cents")
+  tab.click("Apply increase")
+  tab.click("Apply")
+  expect tab.is_disabled("Apply increase")
+  expect tab.texts(css(".applied small"))
+    == ["5% on 16 products from Apr 1, 2027, net prices included"]
+
+  tab.click("Customers")
+  show_day(tab, "2027-03-31")
+  expect rows(tab, having: "Oat")[0].contains("$39.00 $36.00")
+  show_day(tab, "2027-04-01")
+  expect rows(tab, having: "Oat")[0].contains("$41.00 $37.80 $34.20 from 25")
+  expect rows(tab, having: "Espresso")[0].contains("$60.90 $49.50")
+  tab.click("Undo")
+  expect rows(tab, having: "Oat")[0].contains("$39.00 $36.00")
+}
+
+test "nothing is applied if it's declined, or if the book changed since the preview" {
+  (tab, other) = (open_tab("/increase"), open_tab("/agreements"))
+  tab.click("Apply increase")
+  tab.click("Cancel")
+  tab.click("Apply increase")
+  other.click("Café terms")
+  other.click("Delete")
+  tab.click("Apply")
+  expect tab.is_visible("The book changed in another tab. Check the preview again.")
+  expect tab.count(css(".applied")) == 0
+}
+
+test "a plan that can't be applied says why" {
+  tab = open_tab("/increase")
+  tab.type("Starting", "2027-02-28")
+  expect tab.is_visible("An increase can't start before today.")
+    and tab.is_disabled("Apply increase")
+  tab.type("Raise prices by, in %", "-3")
+  expect tab.is_visible("Enter a rise from 0 to 100% to see whom it would reach.")
+}

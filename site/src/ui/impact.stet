@@ -1,0 +1,131 @@
+// What an increase would do: its totals, and the prices behind each of them.
+import extra/data_table { DataTable, column }
+import widgets/tabs
+import ../rules/book { Book }
+import ../rules/days { Day }
+import ../rules/increase { Increase }
+import ../rules/preview { Line }
+import ./explanation { Explanation, Question }
+import ./parts { Margin, Source, Stat }
+import ./words { date, dollars, percent }
+
+table Tab  | label: Str     | when_empty: Str {
+  raised   | "Raised"       | "No price would rise."
+  shielded | "Shielded"     | "No fixed deal stands in the way."
+  thin     | "Thin margins" | "Every margin would meet the floor."
+}
+
+fn Tab.has(self, line: Line) -> Bool {
+  match self {
+    :raised => line.rises()
+    :shielded => line.is_shielded()
+    :thin => line.is_thin
+  }
+}
+
+// This outlasts the view, which goes whenever a field is half typed.
+var chosen_tab = Tab.raised
+
+pub view Impact(before: Book, after: Book, plan: Increase) {
+  var question: Question? = none
+  live lines = preview.lines(before, after, plan)
+
+  fn explain(line: Line) {
+    @question = Question {
+      customer: line.customer_id,
+      product: line.product_id,
+      quantity: line.quantity,
+      day: line.day,
+    }
+  }
+
+  <Totals lines={@lines} plan={plan} floor={percent(before.margin_floor)}/>
+  <tabs.Tabs
+    id="impact"
+    aria-label="Preview"
+    items={Tab.all}
+    selected={@chosen_tab}
+    on.select={@chosen_tab = value}
+  >
+    view label(item) { {item.label} }
+  </tabs.Tabs>
+  <tabs.Panel id="impact">
+    <Prices
+      key={@chosen_tab}
+      tab={@chosen_tab}
+      lines={@lines.filter(line => @chosen_tab.has(line))}
+      start={plan.start}
+      on.explain={explain(value)}
+    />
+  </tabs.Panel>
+  if @question is some(question) {
+    <Explanation book={after} question={question} is_preview={true} on.close={@question = none}/>
+  }
+}
+
+view Totals(lines: List<Line>, plan: Increase, floor: Str) {
+  live customers = preview.by_customer(lines)
+  live thin = lines.count(line => line.is_thin)
+  live newly_thin = lines.count(line => line.is_thin and not line.was_thin)
+
+  <dl class="stats">
+    <Stat
+      label="Customers reached"
+      figure="{@customers.count(it => it.raised > 0)} of {@customers.size}"
+      note="{lines.count(line => line.rises()).with_noun("price rises", "prices rise")}"
+    />
+    <Stat
+      label="Average rise"
+      figure={percent(preview.average_rise(lines))}
+      note="of the {percent(plan.rise.rate)} asked for"
+    />
+    <Stat
+      label="Prices shielded"
+      figure="{lines.count(line => line.is_shielded())}"
+      note="for {@customers.count(it => it.shielded > 0).with_noun("customer", "customers")}"
+    />
+    <Stat
+      label="Margins under {floor}"
+      figure="{@thin}"
+      note="{@newly_thin} of them newly"
+      is_alarming={@thin > 0}
+    />
+  </dl>
+}
+
+view Prices(tab: Tab, lines: List<Line>, start: Day, on.explain: Line) {
+  live columns = [
+    column("customer", "Customer", filter: true, also_shows: ["product"]),
+    column("agreement", "Set by"),
+    column("before", "Before"),
+    column("after", "After"),
+    column("margin_before", "Margin before"),
+    column("margin", "Margin after"),
+  ]
+  live table = data_table.table(
+    lines,
+    line => "{Int(line.customer_id)} {Int(line.product_id)} {line.quantity} {line.day}",
+    @columns,
+  )
+
+  <DataTable table={@table} label={tab.label} empty={tab.when_empty}>
+    view cell(line, field) {
+      match field {
+        "customer" => <span class="two-lines">
+          <button class="plain row-link" on.click={on.explain(line)}>{line.customer}</button>
+          <small>
+            {line.product} if line.quantity > 1 { " · {line.quantity} or more" }
+          </small>
+        </span>
+        "agreement" => <Source kind={line.kind} name={line.agreement}>
+          if line.day > start { <small>"from {date(line.day)}"</small> }
+          if line.last_day is some(last) { <small>"through {date(last)}"</small> }
+        </Source>
+        "before" => "{dollars(line.before)}"
+        "after" => <strong>{dollars(line.after)}</strong>
+        "margin_before" => <Margin margin={line.margin_before} is_thin={line.was_thin}/>
+        else => <Margin margin={line.margin} is_thin={line.is_thin}/>
+      }
+    }
+  </DataTable>
+}
