@@ -86,28 +86,3 @@ fn compare(before: Book, order: Order, after: Book, later: Order) -> Line {
     is_thin: money.is_thin(now.price, later.cost(), before.margin_floor),
   }
 }
-
-// How far the increase reaches one customer. `average` is over all their prices, raised or not.
-pub data Reach { id: CustomerId, customer: Text, raised: Int, shielded: Int, average: Percent }
-
-pub Reach is fields.Fields
-
-pub fn by_customer(all: [Line]) -> List<Reach> {
-  var grouped = Map<CustomerId, List<Line>>()
-  for line in all { grouped.get_or_insert(line.customer_id, []).push(copy line) }
-
-  grouped.map((id, theirs) => Reach {
-    id,
-    customer: copy theirs[0].customer,
-    raised: theirs.count(line => line.rises()),
-    shielded: theirs.count(line => line.is_shielded()),
-    average: average_rise(theirs),
-  })
-}
-
-// How much more it would cost to buy one unit at each of these prices.
-pub fn average_rise(all: [Line]) -> Percent {
-  (before, after) = (all.sum(line => line.before.units), all.sum(line => line.after.units))
-  if before == 0 { return 0 }
-  Percent.from_ratio((after - before) * 100, before, :half_up) else panic("a rise is a small ratio")
-}

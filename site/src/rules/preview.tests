@@ -1,5 +1,6 @@
 import ./agreement { Agreement }
 import ./fixtures { ann, book_with, deal, saved, tea }
+import ./reach
 
 // Tea goes from $10.00 to $11.00 on day 10, and its cost from $7.00 to $7.70.
 fn preview(deals: [Agreement]) -> List<Line> {
@@ -25,7 +26,7 @@ test "a promise with a minimum shields only the larger orders, and its margin is
   ]
   expect found[1].margin_before == 17.64 and found[1].margin == 9.41
   expect found[1].is_thin and not found[1].was_thin
-  expect by_customer(found).map(it => "{it.raised} {it.shielded} {it.average}")
+  expect reach.by_customer(found).map(it => "{it.raised} {it.shielded} {it.average}")
     == ["1 1 5.41", "1 0 10.00"]
 }
 

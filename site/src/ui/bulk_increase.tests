@@ -81,3 +81,19 @@ test "a plan that can't be applied says why" {
   tab.type("Raise prices by, in %", "-3")
   expect tab.is_visible("Enter a rise from 0 to 100% to see whom it would reach.")
 }
+
+test "the map has a square for each customer and product, which opens its explanation" {
+  tab = open_tab("/increase")
+  counts = ["raised", "partly", "promise", "net"].map(
+    kind => tab.count(css("td .square[data-kind={kind}]"))
+  )
+
+  // The restaurants' promise on olive oil ends in March, so it isn't among the five.
+  expect counts == [182, 1, 5, 4] and tab.count(css("td .square.thin")) == 1
+
+  // The hospital's tenders, at $68.20, stay. Its other $632.44 of prices and breaks rise by 5%.
+  expect rows(tab, having: "Hospital")[0].starts_with("Riverside Hospital 4.51%")
+
+  tab.click("Corner Pantry, Bread flour, 50 lb: $24.18 to $25.39")
+  expect tab.is_visible("That's 7% off the list price of $27.30.")
+}

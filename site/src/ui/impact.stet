@@ -5,11 +5,14 @@ import ../rules/book { Book }
 import ../rules/days { Day }
 import ../rules/increase { Increase }
 import ../rules/preview { Line }
+import ../rules/reach { Reach }
 import ./explanation { Explanation, Question }
 import ./parts { Margin, Source, Stat }
+import ./reach_map { ReachMap }
 import ./words { date, dollars, percent }
 
 table Tab  | label: Str     | when_empty: Str {
+  map      | "Map"          | ""
   raised   | "Raised"       | "No price would rise."
   shielded | "Shielded"     | "No fixed deal stands in the way."
   thin     | "Thin margins" | "Every margin would meet the floor."
@@ -17,6 +20,7 @@ table Tab  | label: Str     | when_empty: Str {
 
 fn Tab.has(self, line: Line) -> Bool {
   match self {
+    :map => true
     :raised => line.rises()
     :shielded => line.is_shielded()
     :thin => line.is_thin
@@ -24,11 +28,12 @@ fn Tab.has(self, line: Line) -> Bool {
 }
 
 // This outlasts the view, which goes whenever a field is half typed.
-var chosen_tab = Tab.raised
+var chosen_tab = Tab.map
 
 pub view Impact(before: Book, after: Book, plan: Increase) {
   var question: Question? = none
   live lines = preview.lines(before, after, plan)
+  live reached = reach.by_customer(@lines)
 
   fn explain(line: Line) {
     @question = Question {
@@ -39,7 +44,7 @@ pub view Impact(before: Book, after: Book, plan: Increase) {
     }
   }
 
-  <Totals lines={@lines} plan={plan} floor={percent(before.margin_floor)}/>
+  <Totals lines={@lines} customers={@reached} plan={plan} floor={percent(before.margin_floor)}/>
   <tabs.Tabs
     id="impact"
     aria-label="Preview"
@@ -50,39 +55,42 @@ pub view Impact(before: Book, after: Book, plan: Increase) {
     view label(item) { {item.label} }
   </tabs.Tabs>
   <tabs.Panel id="impact">
-    <Prices
-      key={@chosen_tab}
-      tab={@chosen_tab}
-      lines={@lines.filter(line => @chosen_tab.has(line))}
-      start={plan.start}
-      on.explain={explain(value)}
-    />
+    if @chosen_tab == :map {
+      <ReachMap customers={@reached} on.explain={explain(value)}/>
+    } else {
+      <Prices
+        key={@chosen_tab}
+        tab={@chosen_tab}
+        lines={@lines.filter(line => @chosen_tab.has(line))}
+        start={plan.start}
+        on.explain={explain(value)}
+      />
+    }
   </tabs.Panel>
   if @question is some(question) {
     <Explanation book={after} question={question} is_preview={true} on.close={@question = none}/>
   }
 }
 
-view Totals(lines: List<Line>, plan: Increase, floor: Str) {
-  live customers = preview.by_customer(lines)
+view Totals(lines: List<Line>, customers: List<Reach>, plan: Increase, floor: Str) {
   live thin = lines.count(line => line.is_thin)
   live newly_thin = lines.count(line => line.is_thin and not line.was_thin)
 
   <dl class="stats">
     <Stat
       label="Customers reached"
-      figure="{@customers.count(it => it.raised > 0)} of {@customers.size}"
+      figure="{customers.count(it => it.raised > 0)} of {customers.size}"
       note="{lines.count(line => line.rises()).with_noun("price rises", "prices rise")}"
     />
     <Stat
       label="Average rise"
-      figure={percent(preview.average_rise(lines))}
+      figure={percent(reach.average_rise(lines))}
       note="of the {percent(plan.rise.rate)} asked for"
     />
     <Stat
       label="Prices shielded"
       figure="{lines.count(line => line.is_shielded())}"
-      note="for {@customers.count(it => it.shielded > 0).with_noun("customer", "customers")}"
+      note="for {customers.count(it => it.shielded > 0).with_noun("customer", "customers")}"
     />
     <Stat
       label="Margins under {floor}"

@@ -1,0 +1,72 @@
+// Sums up a preview for each customer, and for each of their products.
+import fields
+import ./catalog { CustomerId }
+import ./money { Percent }
+import ./preview { Line }
+
+pub table Outcome | label: Str {
+  raised          | "Rises"
+  partly          | "Partly rises"
+  promise         | "Promised"
+  net             | "Net price stays"
+  unchanged       | "No change"
+}
+
+// What happens to all of one customer's prices for one product. `line` is the one that's most
+// worth a look.
+pub data Cell { outcome: Outcome, line: Line }
+
+fn cell(lines: [Line]) -> Cell {
+  require not lines.is_empty()
+
+  line = lines.first_where(it => it.is_thin) else lines[0]
+  outcome: Outcome = if lines.all(it => it.rises()) {
+    :raised
+  } else if lines.any(it => it.rises()) {
+    :partly
+  } else {
+    match line.kind {
+      some(:promise) => :promise
+      some(:net) => :net
+      else => :unchanged
+    }
+  }
+
+  Cell { outcome, line }
+}
+
+pub data Reach {
+  id: CustomerId,
+  customer: Text,
+  raised: Int,
+  shielded: Int,
+  average: Percent,
+  cells: List<Cell>,
+}
+
+pub Reach is fields.Fields
+
+pub fn by_customer(lines: [Line]) -> List<Reach> {
+  grouped(lines, line => Int(line.customer_id)).map(theirs => Reach {
+    id: theirs[0].customer_id,
+    customer: copy theirs[0].customer,
+    raised: theirs.count(line => line.rises()),
+    shielded: theirs.count(line => line.is_shielded()),
+    average: average_rise(theirs),
+    cells: grouped(theirs, line => Int(line.product_id)).map(prices => cell(prices)),
+  })
+}
+
+fn grouped(lines: [Line], key_of: fn(Line) -> Int) -> List<List<Line>> {
+  var groups = Map<Int, List<Line>>()
+  for line in lines { groups.get_or_insert(key_of(line), []).push(copy line) }
+
+  groups.values()
+}
+
+// How much more it would cost to buy one unit at each of these prices, raised or not.
+pub fn average_rise(lines: [Line]) -> Percent {
+  (before, after) = (lines.sum(line => line.before.units), lines.sum(line => line.after.units))
+  if before == 0 { return 0 }
+  Percent.from_ratio((after - before) * 100, before, :half_up) else panic("a rise is a small ratio")
+}
