@@ -47,6 +47,7 @@ h1 { font-size: 1.85rem; letter-spacing: -.01em }
 .with-sidebar > aside { display: flex; flex-direction: column; gap: .9rem; padding: 1.5rem 1rem; background: var(--sidebar); border-inline-end: 1px solid var(--border) }
 aside > .row { flex-wrap: nowrap }
 aside > .row input { flex: 1; min-width: 0 }
+aside > label { margin-top: .5rem; padding-top: 1rem; border-top: 1px solid var(--border) }
 aside section > h2 { display: flex; align-items: center; justify-content: space-between; min-height: 1.75rem; padding-inline-start: .6rem; font: 600 .72rem var(--font-sans); letter-spacing: .06em; text-transform: uppercase; color: var(--muted-foreground) }
 aside section > :is(a, small) { display: flex; align-items: center; justify-content: space-between; gap: .5rem; padding: .36rem .6rem; border-radius: var(--radius); overflow-wrap: anywhere }
 aside section > a { color: inherit; text-decoration: none }

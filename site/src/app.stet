@@ -4,6 +4,7 @@ import ./ui/agreement_list
 import ./ui/bulk_increase
 import ./ui/customers
 import ./ui/layout { Layout }
+import ./ui/saved_views
 
 view NotFound(error: CallError) at else in Layout {
   <title>"Not found · Pricebook"</title>

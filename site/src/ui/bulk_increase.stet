@@ -11,6 +11,7 @@ import ../rules/money { Rate, Rise, Rounding }
 import ../store
 import ./impact { Impact }
 import ./layout { Layout }
+import ./margin_floor { MarginFloor }
 import ./pickers { goods_choices }
 import ./words { date, percent }
 
@@ -154,6 +155,7 @@ view Plan(is_ready: Bool) {
     </label>
     <button class="primary" disabled={not is_ready}>"Apply increase"</button>
   </form>
+  <MarginFloor/>
   if not store.book.increases.is_empty() {
     <section class="applied">
       <h2>"Already applied"</h2>

@@ -121,9 +121,7 @@ view Prices(tab: Tab, lines: List<Line>, start: Day, on.explain: Line) {
       match field {
         "customer" => <span class="two-lines">
           <button class="plain row-link" on.click={on.explain(line)}>{line.customer}</button>
-          <small>
-            {line.product} if line.quantity > 1 { " · {line.quantity} or more" }
-          </small>
+          <small>{words.with_minimum(line.product, line.quantity)}</small>
         </span>
         "agreement" => <Source kind={line.kind} name={line.agreement}>
           if line.day > start { <small>"from {date(line.day)}"</small> }

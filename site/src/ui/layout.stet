@@ -25,6 +25,9 @@ pub view Layout(children: view()) {
         <a href="/increase" aria-current={if @section == "increase" { "page" }}>
           <Icon name={icons.trending_up}/>"Increase"
         </a>
+        <a href="/views" aria-current={if @section == "views" { "page" }}>
+          <Icon name={icons.scan_search}/>"Saved views"
+        </a>
       </nav>
       <div class="row tools">
         <DayPicker/>

@@ -60,11 +60,7 @@ pub view ReachMap(customers: List<Reach>, on.explain: Line) {
 // There are too many squares to tab through. The keyboard reaches the same prices in the lists.
 view Square(cell: Cell, ...button) {
   line = cell.line
-  product = if line.quantity == 1 {
-    line.product
-  } else {
-    "{line.product}, {line.quantity} or more"
-  }
+  product = words.with_minimum(line.product, line.quantity)
   change = if line.rises() {
     "{dollars(line.before)} to {dollars(line.after)}"
   } else {

@@ -79,3 +79,7 @@ pub fn some_of(names: [Text]) -> Text {
     "{names[..2].join(", ")}, and {names.size - 2} others"
   }
 }
+
+pub fn with_minimum(product: Str, quantity: Int) -> Text {
+  if quantity == 1 { product } else { "{product} · {quantity} or more" }
+}
