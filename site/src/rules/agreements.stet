@@ -1,6 +1,6 @@
 // All the agreements that have been saved, and which of them decides an order.
 import json { Json }
-import ./agreement { Agreement, AgreementId, Flaw }
+import ./agreement { Agreement, AgreementId, Buyers, Flaw, Goods }
 import ./catalog { Order }
 
 pub type Agreements {
@@ -52,6 +52,14 @@ pub fn Agreements.save(edit self, id: AgreementId?, new: Agreement) -> ignorable
 }
 
 pub fn Agreements.remove(edit self, id: AgreementId) { @by_id.retain((other, _) => other != id) }
+
+pub fn Agreements.remove_for(edit self, buyers: Buyers) {
+  @by_id.retain((_, one) => one.buyers != buyers)
+}
+
+pub fn Agreements.remove_on(edit self, goods: Goods) {
+  @by_id.retain((_, one) => one.goods != goods)
+}
 
 // The agreement that decides an order, or none if that's left to the list price.
 pub fn Agreements.winner(self, order: Order) -> AgreementId? {

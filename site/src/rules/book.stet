@@ -32,8 +32,14 @@ pub fn Book.product(self, id: ProductId) -> read Product? {
 
 pub fn Book.agreement(self, id: AgreementId?) -> read Agreement? { @agreements.by_id.get(try id) }
 
+// A category lasts for as long as a product or an agreement names it.
 pub fn Book.categories(self) -> List<Text> {
-  Set.of(@products.map(product => copy product.category)).keys().sorted()
+  var names = Set.of(@products.map(product => copy product.category))
+  for _, one in @agreements.by_id {
+    if one.goods is :category(name) { names.add(name) }
+  }
+
+  names.keys().sorted()
 }
 
 // The book as it would be after an increase. The preview and the real thing both come from here.
