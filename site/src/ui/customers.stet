@@ -1,9 +1,11 @@
 // The list of customers, beside the prices of the one who's open.
+import icons { Icon }
 import router
 import text_search
 import ../rules/catalog { Customer, CustomerId, Group }
 import ../store
 import ./agreement_editor
+import ./customer_editors { CustomerEditor, GroupEditor }
 import ./layout { Layout }
 import ./price_table { PriceTable }
 import ./words { by_name, group_name }
@@ -26,6 +28,7 @@ view Directory(children: view()) in Layout {
           value={edit @search}
         />
       </div>
+      <AddButtons/>
       for group in by_name(store.book.groups, one => one.name) {
         members = @matches.filter(one => one.group == group.id)
         if @search.is_blank() or not members.is_empty() {
@@ -42,9 +45,38 @@ view Directory(children: view()) in Layout {
   </div>
 }
 
+view AddButtons() {
+  var is_adding_customer = false
+  var is_adding_group = false
+
+  <div class="row">
+    <button class="small" on.click={@is_adding_customer = true}>"New customer"</button>
+    <button class="small ghost" on.click={@is_adding_group = true}>"New group"</button>
+  </div>
+  if @is_adding_customer {
+    <CustomerEditor key="new" customer={none} on.close={@is_adding_customer = false}/>
+  }
+  if @is_adding_group {
+    <GroupEditor key="new" group={none} on.close={@is_adding_group = false}/>
+  }
+}
+
 view Members(group: Group?, members: List<Customer>, open: CustomerId?) {
+  var is_editing = false
+
   <section>
-    <h2>{group?.name else "No group"}</h2>
+    <h2>
+      {group?.name else "No group"}
+      if group is some(named) {
+        <button
+          class="ghost icon small muted"
+          aria-label="Edit {named.name}"
+          on.click={@is_editing = true}
+        >
+          <Icon name={icons.pencil}/>
+        </button>
+      }
+    </h2>
     for one in members {
       <a href="/customers/{Int(one.id)}" aria-current={if open == one.id { "page" }}>
         {one.name}
@@ -52,6 +84,9 @@ view Members(group: Group?, members: List<Customer>, open: CustomerId?) {
     }
     if members.is_empty() { <small>"No customers"</small> }
   </section>
+  if @is_editing {
+    <GroupEditor key={group?.id} group={group} on.close={@is_editing = false}/>
+  }
 }
 
 view Home() at "/" in Directory {
@@ -71,13 +106,15 @@ view CustomerScreen(id: Int) at "/customers/{id}" in Directory {
 
   <title>"{@found?.name else "Not found"} · Pricebook"</title>
   if @found is some(customer) {
-    <Account customer={customer}/>
+    <Account key={customer.id} customer={customer}/>
   } else {
     <div class="empty"><h1>"That customer isn't in the book."</h1></div>
   }
 }
 
 view Account(customer: Customer) {
+  var is_editing = false
+
   <a class="narrow-only" href="/">"← All customers"</a>
   <header class="heading">
     <hgroup>
@@ -86,9 +123,13 @@ view Account(customer: Customer) {
         "{group_name(store.book, customer.group)} · Pick any product to see why it costs what it does."
       </p>
     </hgroup>
+    <button class="ghost" on.click={@is_editing = true}>"Edit customer"</button>
     <button class="primary" on.click={agreement_editor.start(:customer(customer.id))}>
       "New agreement"
     </button>
   </header>
   <PriceTable customer={customer}/>
+  if @is_editing {
+    <CustomerEditor customer={customer} on.close={@is_editing = false}/>
+  }
 }

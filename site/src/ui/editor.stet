@@ -26,3 +26,10 @@ pub view Editor(
     </form>
   </dialog.AlertDialog>
 }
+
+// A deletion can be undone, so this only asks if agreements would go along with it.
+pub fn may_delete(name: Text, agreements: Int) -> Bool {
+  if agreements == 0 { return true }
+  detail = "This also deletes {agreements.with_noun("agreement", "agreements")}."
+  await dialog.confirm("Delete {name}?", detail: detail, accept: "Delete all", is_destructive: true)
+}

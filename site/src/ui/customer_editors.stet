@@ -1,0 +1,95 @@
+// The dialogs that add, change and delete customers and their groups.
+import router
+import widgets/toasts
+import ../rules/catalog { Customer, Group, GroupId }
+import ../rules/edits
+import ../store
+import ./editor { Editor, may_delete }
+import ./words { by_name }
+
+pub view CustomerEditor(customer: Customer?, on.close) {
+  var name = customer?.name else ""
+  var group: Int? = customer?.group.map(id => Int(id))
+  var problem: Text? = none
+
+  fn save() {
+    (typed, group_id) = (copy @name, @group.map(id => GroupId(id)))
+    store.change(
+      book => edits.save_customer(edit book, customer?.id, typed, group_id)
+    ) catch refusal {
+      @problem = refusal.message
+      return
+    }
+
+    if customer is none and store.book.customers.last() is some(added) {
+      router.push("/customers/{Int(added.id)}")
+    }
+
+    on.close()
+  }
+
+  action delete(known: Customer) {
+    skip if running
+
+    theirs = store.book.agreements.by_id.count((_, one) => one.buyers == :customer(known.id))
+    if not await may_delete(known.name, theirs) { return }
+    store.change(book => edits.delete_customer(edit book, known.id))
+    toasts.show("Deleted “{known.name}”.")
+    router.push("/")
+  }
+
+  <Editor
+    title={if customer is none { "New customer" } else { "Edit customer" }}
+    problem={@problem}
+    can_delete={customer is not none}
+    on.save={save()}
+    on.delete={delete(customer else return)}
+    on.close={on.close()}
+  >
+    <label>"Name" <input autofocus value={edit @name}/></label>
+    <label>
+      "Group"
+      <select value={edit @group}>
+        <option value="">"No group"</option>
+        for one in by_name(store.book.groups, it => it.name) {
+          <option value={Int(one.id)}>{one.name}</option>
+        }
+      </select>
+    </label>
+  </Editor>
+}
+
+pub view GroupEditor(group: Group?, on.close) {
+  var name = group?.name else ""
+  var problem: Text? = none
+
+  fn save() {
+    typed = copy @name
+    store.change(book => edits.save_group(edit book, group?.id, typed)) catch refusal {
+      @problem = refusal.message
+      return
+    }
+
+    on.close()
+  }
+
+  action delete(known: Group) {
+    skip if running
+
+    theirs = store.book.agreements.by_id.count((_, one) => one.buyers == :group(known.id))
+    if not await may_delete(known.name, theirs) { return }
+    store.change(book => edits.delete_group(edit book, known.id))
+    toasts.show("Deleted “{known.name}”.")
+  }
+
+  <Editor
+    title={if group is none { "New group" } else { "Edit group" }}
+    problem={@problem}
+    can_delete={group is not none}
+    on.save={save()}
+    on.delete={delete(group else return)}
+    on.close={on.close()}
+  >
+    <label>"Name" <input autofocus value={edit @name}/></label>
+  </Editor>
+}

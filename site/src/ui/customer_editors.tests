@@ -1,0 +1,48 @@
+import test_tabs { css, open_tab }
+import ./pages { alerts, rows }
+
+with test_tabs
+
+test "a new customer is opened, with their group's prices" {
+  tab = open_tab("/")
+  tab.click("New customer")
+  tab.type("Name", "casa lucia")
+  tab.type("Group", "Hotels")
+  tab.click("Save")
+  expect alerts(tab) == ["That name is already in use."]
+  tab.type("Name", "Harbor Hotel")
+  tab.click("Save")
+  expect tab.texts(css("h1")) == ["Harbor Hotel"] and tab.count(css("dialog")) == 0
+  expect rows(tab, having: "Espresso")[0].contains("Hotel terms $58.00 $55.10")
+}
+
+test "a customer who moves to a new group loses the old one's terms" {
+  tab = open_tab("/")
+  tab.click("New group")
+  tab.type("Name", "Roasters")
+  tab.click("Save")
+  tab.click("Edit customer")
+  tab.type("Group", "Roasters")
+  tab.click("Save")
+  expect rows(tab, having: "Butter")[0].contains("List price $47.50 $47.50")
+}
+
+test "deleting a customer asks about their agreements, and takes those too" {
+  tab = open_tab("/customers/22")
+  tab.click("Edit customer")
+  tab.click("Delete")
+  expect tab.is_visible("This also deletes 3 agreements.")
+  tab.click("Delete all")
+  expect tab.address() == "/" and tab.count(css("dialog")) == 0
+  tab.click("Agreements")
+  expect rows(tab).size == 19
+}
+
+test "deleting a group keeps its customers" {
+  tab = open_tab("/")
+  tab.click("Edit Cafés")
+  tab.click("Delete")
+  tab.click("Delete all")
+  expect tab.count(css("aside a")) == 12 and tab.count(css("dialog")) == 0
+  expect rows(tab, having: "Butter")[0].contains("List price")
+}
