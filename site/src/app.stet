@@ -4,6 +4,7 @@ import ./ui/agreement_list
 import ./ui/bulk_increase
 import ./ui/customers
 import ./ui/layout { Layout }
+import ./ui/price_list
 import ./ui/saved_views
 
 view NotFound(error: CallError) at else in Layout {

@@ -10,25 +10,10 @@ import ./agreement_editor { AgreementEditor }
 import ./words { date }
 
 pub view Layout(children: view()) {
-  live section = router.segments().first() else "customers"
-
   <div class="shell">
     <header>
       <a class="brand" href="/"><Icon name={icons.tag}/>"Pricebook"</a>
-      <nav aria-label="Sections">
-        <a href="/" aria-current={if @section == "customers" { "page" }}>
-          <Icon name={icons.users}/>"Customers"
-        </a>
-        <a href="/agreements" aria-current={if @section == "agreements" { "page" }}>
-          <Icon name={icons.handshake}/>"Agreements"
-        </a>
-        <a href="/increase" aria-current={if @section == "increase" { "page" }}>
-          <Icon name={icons.trending_up}/>"Increase"
-        </a>
-        <a href="/views" aria-current={if @section == "views" { "page" }}>
-          <Icon name={icons.scan_search}/>"Saved views"
-        </a>
-      </nav>
+      <Sections/>
       <div class="row tools">
         <DayPicker/>
         <button
@@ -65,6 +50,26 @@ pub view Layout(children: view()) {
     <toasts.ToastList/>
     <tooltips.Tooltips/>
   </div>
+}
+
+view Sections() {
+  <nav aria-label="Sections">
+    <Section href="/" name="customers"><Icon name={icons.users}/>"Customers"</Section>
+    <Section href="/products" name="products"><Icon name={icons.list}/>"Price list"</Section>
+    <Section href="/agreements" name="agreements">
+      <Icon name={icons.handshake}/>"Agreements"
+    </Section>
+    <Section href="/increase" name="increase"><Icon name={icons.trending_up}/>"Increase"</Section>
+    <Section href="/views" name="views"><Icon name={icons.scan_search}/>"Saved views"</Section>
+  </nav>
+}
+
+view Section(name: Str, children: view(), ...a) {
+  live is_current = (router.segments().first() else "customers") == name
+
+  <a aria-current={if @is_current { "page" }} ...>
+    children()
+  </a>
 }
 
 view DayPicker() {

@@ -1,0 +1,86 @@
+// The screen with every product's list price and cost.
+import fields
+import extra/data_table { DataTable, column }
+import ../rules/catalog { Product, ProductId }
+import ../rules/days { Day }
+import ../rules/money { Percent, Price, Rate }
+import ../store
+import ./layout { Layout }
+import ./parts { Margin }
+import ./product_editor { ProductEditor }
+import ./words { date, dollars }
+
+data Row {
+  id: ProductId,
+  name: Text,
+  category: Text,
+  next: Text,
+  list: Price,
+  cost: Price,
+  margin: Percent?,
+  is_thin: Bool,
+}
+
+pub Row is fields.Fields
+
+fn row_for(product: Product, day: Day, floor: Rate) -> Row {
+  (list, cost) = (product.list.on(day), product.cost.on(day))
+  next = product.list.next_change(day)
+    .map(later => "{dollars(product.list.on(later))} from {date(later)}")
+  Row {
+    id: product.id,
+    name: product.name,
+    category: product.category,
+    next: next else "",
+    list,
+    cost,
+    margin: money.margin(list, cost),
+    is_thin: money.is_thin(list, cost, floor),
+  }
+}
+
+view PriceList() at "/products" in Layout {
+  var is_adding = false
+  var edited: ProductId? = none
+  live rows =
+    store.book.products.map(product => row_for(product, store.day, store.book.margin_floor))
+  live product: Product? = store.book.products.first_where(one => @edited == one.id)
+  live columns = [
+    column("name", "Product"),
+    column("category", "Category", filter: true),
+    column("next", "Next list price", sortable: false, hidden: @rows.all(row => row.next == "")),
+    column("list", "List price"),
+    column("cost", "Cost"),
+    column("margin", "Margin"),
+  ]
+  live table = data_table.table(@rows, row => "{Int(row.id)}", @columns)
+
+  <title>"Price list · Pricebook"</title>
+  <div class="screen">
+    <header class="heading">
+      <hgroup>
+        <h1>"Price list"</h1>
+        <p>"Discounts come off these prices, and an order with no agreement pays them in full."</p>
+      </hgroup>
+      <button class="primary" on.click={@is_adding = true}>"New product"</button>
+    </header>
+    <DataTable table={@table} label="Products" empty="There are no products yet.">
+      view cell(row, field) {
+        match field {
+          "name" => <button class="plain row-link" on.click={@edited = row.id}>{row.name}</button>
+          "list" => <strong>{dollars(row.list)}</strong>
+          "cost" => "{dollars(row.cost)}"
+          "margin" => <Margin margin={row.margin} is_thin={row.is_thin}/>
+          else => "{@table.cell_text(row, field)}"
+        }
+      }
+    </DataTable>
+  </div>
+  if @is_adding or @product is not none {
+    <ProductEditor
+      key={@edited}
+      product={@product}
+      on.close={(@is_adding, @edited) = (false, none)}
+    />
+  }
+}
