@@ -49,10 +49,12 @@ aside > .row { flex-wrap: nowrap }
 aside > .row input { flex: 1; min-width: 0 }
 aside > label { margin-top: .5rem; padding-top: 1rem; border-top: 1px solid var(--border) }
 aside section > h2 { display: flex; align-items: center; justify-content: space-between; min-height: 1.75rem; padding-inline-start: .6rem; font: 600 .72rem var(--font-sans); letter-spacing: .06em; text-transform: uppercase; color: var(--muted-foreground) }
-aside section > :is(a, small) { display: flex; align-items: center; justify-content: space-between; gap: .5rem; padding: .36rem .6rem; border-radius: var(--radius); overflow-wrap: anywhere }
-aside section > a { color: inherit; text-decoration: none }
-aside section > a:hover { background: var(--secondary) }
-aside section > a[aria-current] { background: var(--selected); color: var(--primary-text); font-weight: 600 }
+aside section :is(a, small) { display: flex; align-items: center; justify-content: space-between; gap: .5rem; padding: .36rem .6rem; border-radius: var(--radius); overflow-wrap: anywhere }
+aside section a { color: inherit; text-decoration: none }
+aside section a:hover { background: var(--secondary) }
+aside section a[aria-current] { background: var(--selected); color: var(--primary-text); font-weight: 600 }
+.own-view { --gap: 0; flex-wrap: nowrap }
+.own-view a { flex: 1 }
 
 /* Small parts */
 label.inline { display: flex; align-items: center; gap: .5rem; white-space: nowrap }

@@ -7,6 +7,7 @@ import ./days { Day }
 import ./increase { Increase, have_same_promises, is_promised }
 import ./money { Quantity, Rate }
 import ./pricing { quote }
+import ./saved_view { SavedView }
 
 pub data Book {
   groups: List<Group> = [],
@@ -15,6 +16,7 @@ pub data Book {
   agreements: Agreements = Agreements(),
   margin_floor: Rate = 15,
   increases: List<Increase> = [],
+  views: List<SavedView> = [],
   next_id: Int = 1,  // For the next group, customer or product.
 }
 

@@ -1,9 +1,10 @@
-// Changes to the book's groups, customers and products. Each `save` adds one if it has no id.
+// Changes to the book's groups, customers, products and views. A `save` with no id adds one.
 import unicode
 import ./book { Book }
 import ./catalog { Customer, CustomerId, Group, GroupId, Product, ProductId }
 import ./days { Day }
 import ./money { Price }
+import ./saved_view { SavedView }
 import ./schedule { Schedule }
 
 pub table Refusal | message: Str {
@@ -15,7 +16,7 @@ pub table Refusal | message: Str {
 
 fn is_same_name(a: Str, b: Str) -> Bool { unicode.name_key(a) == unicode.name_key(b) }
 
-pub fn checked_name(typed: Str, taken: [Text]) -> Text {
+fn checked_name(typed: Str, taken: [Text]) -> Text {
   name = unicode.trim(typed)
   if name.is_empty() { fail Refusal.unnamed }
   if taken.any(other => is_same_name(other, name)) { fail Refusal.name_taken }
@@ -95,4 +96,9 @@ pub fn delete_customer(edit book: Book, id: CustomerId) {
 pub fn delete_product(edit book: Book, id: ProductId) {
   book.products.retain(one => one.id != id)
   book.agreements.remove_on(:product(id))
+}
+
+pub fn save_view(edit book: Book, new: SavedView) {
+  name = checked_name(new.name, book.views.map(one => copy one.name))
+  book.views.push(SavedView { ..new, name })
 }

@@ -7,3 +7,5 @@ pub table Check | label: Str                     | summary: Str {
   overpaying    | "Deals that backfire"          | "These customers would pay less without the agreement that sets their price."
   ending        | "Promises ending soon"         | "These promises end within 60 days, and another price takes over."
 }
+
+pub data SavedView { key name: Text, show: Check, search: Text, filter: Text, sort: Text }

@@ -1,12 +1,13 @@
 // The screen that shows what's wrong in the book, one check at a time.
 import extra/data_table { Column, DataTable, Query, column }
-import ../rules/saved_view { Check }
+import ../rules/saved_view { Check, SavedView }
 import ../store
 import ./agreement_editor
 import ./explanation { Explanation, Question }
 import ./findings { Row, amount_label }
 import ./layout { Layout }
 import ./margin_floor { MarginFloor }
+import ./own_views { OwnViews, SaveButton }
 import ./parts { Source }
 import ./words { dollars }
 
@@ -19,6 +20,7 @@ view SavedViews(
   edit page_size: Int = 25,
 ) at "/views" in Layout {
   live rows = findings.rows(store.book, store.day)
+  live current = SavedView { name: "", show, search: @search, filter: @filter, sort: @sort }
   live query = Query {
     search: @search,
     filter: @filter,
@@ -39,11 +41,13 @@ view SavedViews(
           </a>
         }
       </section>
+      <OwnViews current={@current}/>
       <MarginFloor/>
     </aside>
     <article>
       <header class="heading">
         <hgroup><h1>{show.label}</h1><p>{show.summary}</p></hgroup>
+        <SaveButton current={@current}/>
       </header>
       <Results
         key={show}

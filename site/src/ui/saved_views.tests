@@ -55,3 +55,22 @@ test "a promise that's ending names the price that follows" {
   show_day(tab, "2027-03-22")
   expect tab.texts(css(".row-link")) == ["Casa Lucia"]
 }
+
+test "a view of one's own keeps its check, its search and its order" {
+  tab = open_tab("/views?show=cliffs")
+  tab.type("Search", "saffron")
+  tab.click("Less by")
+  tab.click("Save this view")
+  pick(tab, "Name", "Saffron's breaks")
+  tab.visit("/views")
+  tab.reload()
+  tab.click("Saffron's breaks")
+  expect tab.texts(css("td strong")) == ["$88.00", "$92.30"]
+
+  tab.click("Save this view")
+  pick(tab, "Name", "Saffron's breaks")
+  expect tab.is_visible("That name is already in use.")
+  tab.click("Cancel")
+  tab.click("Delete Saffron's breaks")
+  expect tab.count(css(".own-view")) == 0
+}
