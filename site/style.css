@@ -26,7 +26,7 @@
 .shell > main { padding: 0 }
 .brand { font: 700 1.25rem var(--font-heading); color: var(--primary-text) }
 .tools { --gap: .25rem; flex-wrap: nowrap }
-.other-day { margin: 0; padding: .5rem var(--gutter); background: var(--warning-soft); text-align: center }
+.banner { margin: 0; padding: .5rem var(--gutter); background: var(--warning-soft); text-align: center }
 
 .screen, .with-sidebar > article {
   display: grid;

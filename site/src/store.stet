@@ -2,6 +2,7 @@
 import locale
 import storage
 import extra/undo
+import ./rules/backup
 import ./rules/book { Book }
 import ./rules/days { Day }
 import ./rules/sample { sample_book }
@@ -30,10 +31,17 @@ pub fn show_day(chosen: Day) {
 var history = undo.History<Book>.new(max_steps: 50)
 
 // Once another tab has saved, an Undo here would erase its work.
-live slot =
-  storage.slot("book", sample_book(@today), area: :unsent, on.outside_change: @history.clear())
+live slot = storage.slot(
+  "book",
+  sample_book(@today),
+  from_text: backup.from_text,
+  to_text: backup.to_text,
+  area: :unsent,
+  on.outside_change: @history.clear(),
+)
 
 pub live book: Book = @slot.value
+pub live is_unreadable = @slot.is_unreadable
 pub live can_undo = @history.can_undo()
 pub live can_redo = @history.can_redo()
 

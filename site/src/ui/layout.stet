@@ -7,6 +7,7 @@ import widgets/toasts
 import widgets/tooltips
 import ../store
 import ./agreement_editor { AgreementEditor }
+import ./book_menu { BookMenu }
 import ./words { date }
 
 pub view Layout(children: view()) {
@@ -34,11 +35,17 @@ pub view Layout(children: view()) {
         >
           <Icon name={icons.redo_2}/>
         </button>
+        <BookMenu/>
       </div>
     </header>
     <main>
+      if store.is_unreadable {
+        <p class="banner" role="alert">
+          "Your saved book couldn't be read, so this is the sample. Restore a backup if you have one."
+        </p>
+      }
       if store.day != store.today {
-        <p class="other-day" role="status">
+        <p class="banner" role="status">
           "You're looking at the book as of {date(store.day)}. "
           <button class="link" on.click={store.show_day(store.today)}>"Back to today"</button>
         </p>

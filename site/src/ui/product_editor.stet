@@ -81,10 +81,15 @@ pub view ProductEditor(product: Product?, on.close) {
       <Amount
         label="New list price"
         current={@old_list}
-        schedule={product?.list}
+        schedule={copy product?.list}
         amount={edit @list}
       />
-      <Amount label="New cost" current={@old_cost} schedule={product?.cost} amount={edit @cost}/>
+      <Amount
+        label="New cost"
+        current={@old_cost}
+        schedule={copy product?.cost}
+        amount={edit @cost}
+      />
     </div>
     if product is not none {
       <label>

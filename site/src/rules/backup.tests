@@ -1,0 +1,27 @@
+import ./increase
+import ./money
+import ./sample { sample_book }
+
+test "a book reads back as it was written, even after an increase" {
+  before = sample_book(20_000)
+  products = Set.of(before.products.map(product => product.id))
+  plan = increase.Increase {
+    start: 20_010,
+    products,
+    rise: money.Rise { rate: 3 },
+    cost_rate: 2,
+    raises_net_prices: true,
+  }
+
+  after = before.increased(plan, 20_000)
+  expect from_text(to_text(after)) == after
+}
+
+test "other JSON isn't taken for an empty book" { expect from_text(`{"name":"a package"}`) is none }
+
+test "a book whose ids are muddled isn't read" {
+  sound = sample_book(20_000)
+  expect from_text(to_text(Book { ..sound, next_id: 20 })) is none
+  expect from_text(to_text(Book { ..sound, groups: [] })) is none
+  expect from_text(to_text(Book { ..sound, products: sound.products + sound.products })) is none
+}

@@ -1,0 +1,67 @@
+// The menu for the book as a whole: backing it up, and replacing it.
+import browser
+import icons { Icon }
+import time { Date }
+import uploads
+import widgets/dialog
+import widgets/menus
+import widgets/toasts
+import ../rules/backup
+import ../rules/book { Book }
+import ../rules/sample { sample_book }
+import ../store
+
+fn download() {
+  name = "pricebook-{Date.from_day_number(store.today)}.json"
+  Files.download(File([backup.to_text(store.book)], name))
+}
+
+action restore(file: File) {
+  queue if running
+
+  if await Files.read_text(file) is some(text) and backup.from_text(text) is some(restored) {
+    replace_book(restored, "the backup")
+  } else {
+    toasts.show("That isn't a Pricebook backup, or it breaks the book's rules.", kind: :error)
+  }
+}
+
+action replace_book(next: Book, description: Text) {
+  skip if running
+
+  detail = "You can undo this until the page is reloaded. To be safe, download a backup first."
+  if await dialog.confirm(
+    "Replace this book with {description}?",
+    detail: detail,
+    accept: "Replace",
+    is_destructive: true,
+  ) {
+    store.change(book => book = copy next)
+  }
+}
+
+pub view BookMenu() {
+  <menus.Popover
+    class="ghost icon"
+    aria-label="This book"
+    data-tip="This book"
+    popup_label="Backups"
+  >
+    view label() { <Icon name={icons.ellipsis}/> }
+    <div class="stack tight">
+      <p class="muted">"This book is kept only in this browser. It begins as a made-up sample."</p>
+      <button on.click={download()}>"Download a backup"</button>
+      <uploads.FileButton
+        accept=".json"
+        multiple={false}
+        on.files={for file in value { restore(file) }}
+      >
+        "Restore a backup"
+      </uploads.FileButton>
+      <button on.click={replace_book(Book {}, "an empty one")}>"Start an empty book"</button>
+      <button on.click={replace_book(sample_book(store.today), "the sample")}>
+        "Go back to the sample"
+      </button>
+    </div>
+  </menus.Popover>
+}

@@ -1,0 +1,50 @@
+import test_tabs { css, open_tab }
+import ./pages { rows }
+
+with test_tabs
+
+test "a backup brings back a book that was emptied" {
+  tab = open_tab("/agreements")
+  tab.click("This book")
+  tab.click("Download a backup")
+  [file] = tab.downloads() else panic("there's one download")
+  tab.click("Start an empty book")
+  tab.click("Replace")
+  expect tab.is_visible("There are no agreements, so everyone pays the list price.")
+
+  tab.reload()
+  tab.click("This book")
+  tab.add_file(file.name, "application/json", file.text().bytes)
+  tab.type(css("input[type=file]"), file.name)
+  tab.click("Replace")
+  expect rows(tab).size == 22
+}
+
+test "a file that isn't a backup changes nothing" {
+  tab = open_tab("/agreements")
+  tab.click("This book")
+  tab.add_file("other.json", "application/json", `{}`.bytes)
+  tab.type(css("input[type=file]"), "other.json")
+  expect tab.is_visible("That isn't a Pricebook backup, or it breaks the book's rules.")
+  expect rows(tab).size == 22
+}
+
+test "each screen has something to say about an empty book" {
+  tab = open_tab("/")
+  tab.click("This book")
+  tab.click("Start an empty book")
+  tab.click("Replace")
+  expect tab.is_visible("No customers yet")
+  tab.visit("/products")
+  expect tab.is_visible("There are no products yet.")
+  tab.visit("/increase")
+  expect tab.is_visible("There are no products to raise.")
+  tab.visit("/views")
+  expect tab.is_visible("There's nothing like that in the book.")
+}
+
+test "a saved book that can't be read isn't silently swapped for the sample" {
+  tab = open_tab("/")
+  tab.store(:unsent, "book", "damaged")
+  expect tab.has_text(css(".banner"), "couldn't be read")
+}
