@@ -1,4 +1,5 @@
 // What one customer pays for each product.
+import csv
 import fields
 import ./agreement { Kind }
 import ./book { Book }
@@ -56,4 +57,22 @@ fn line(book: Book, order: Order) -> Line {
       step => step.quantity > order.quantity and step.quote.price != quote.price
     ),
   }
+}
+
+// The sheet as a file to send to the customer, so it leaves out margins and agreements' names.
+pub fn to_csv(sheet: [Line], quantity: Quantity) -> Text {
+  var out = csv.Writer.for_people(',')
+  out.write_row(["Product", "Category", "Quantity", "List price", "Your price", "Total"])
+  for one in sheet {
+    out.write_row([
+      copy one.product,
+      copy one.category,
+      "{quantity}",
+      "{one.list}",
+      "{one.price}",
+      "{one.total}",
+    ])
+  }
+
+  out.take_text()
 }

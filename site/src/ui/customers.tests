@@ -54,3 +54,13 @@ test "customers are found without their accents" {
 test "a link to a customer who has gone says so" {
   expect open_tab("/customers/999").is_visible("That customer isn't in the book.")
 }
+
+test "the downloaded sheet has the prices on the screen, and no margins" {
+  tab = open_tab("/")
+  tab.type("Quantity", "12")
+  tab.type("Find a product", "house")
+  tab.click("Download as CSV")
+  [file] = tab.downloads() else panic("there's one download")
+  expect file.name == "Alder Street Coffee 2027-03-01.csv"
+  expect file.text().lines()[1..] == [`"House blend, 5 lb",Beverages,12,46.00,40.48,485.76`]
+}

@@ -1,4 +1,7 @@
 // One customer's price for each product, and the agreement behind it.
+import browser
+import icons { Icon }
+import time { Date }
 import extra/data_table { column }
 import ../rules/catalog { Customer, ProductId }
 import ../rules/money { Quantity }
@@ -25,6 +28,11 @@ pub view PriceTable(customer: Customer) {
   ]
   live table = data_table.table(@lines, line => "{Int(line.id)}", @columns)
 
+  fn download() {
+    text = price_sheet.to_csv(@table.matching_rows(), @quantity)
+    Files.download(File([text], "{customer.name} {Date.from_day_number(store.day)}.csv"))
+  }
+
   <Summary lines={@lines}/>
   <div class="row">
     <data_table.Search table={@table} label="Find a product"/>
@@ -32,6 +40,14 @@ pub view PriceTable(customer: Customer) {
     <label class="inline end">
       "Quantity" <input class="short" type="number" min="1" value={edit @quantity}/>
     </label>
+    <button
+      class="ghost icon"
+      aria-label="Download as CSV"
+      data-tip="Download as CSV"
+      on.click={download()}
+    >
+      <Icon name={icons.download}/>
+    </button>
   </div>
   <data_table.Table table={@table} label="Prices" empty="The price list has no products yet.">
     view cell(line, field) {
