@@ -25,8 +25,11 @@
 .shell > header { padding-inline: 1rem }
 .shell > main { padding: 0 }
 .brand { font: 700 1.25rem var(--font-heading); color: var(--primary-text) }
-.tools { --gap: .25rem; flex-wrap: nowrap }
+.tools { --gap: .25rem; flex: none; flex-wrap: nowrap }
+.backups button { width: 100% }
+.stats { grid-template-columns: repeat(auto-fit, minmax(6.25rem, 1fr)); column-gap: clamp(.75rem, 2vw, 2rem) }
 .banner { margin: 0; padding: .5rem var(--gutter); background: var(--warning-soft); text-align: center }
+.banner.welcome { background: var(--discount-soft) }
 
 .screen, .with-sidebar > article {
   display: grid;
@@ -43,7 +46,7 @@
 .heading > :first-child { flex: 1 1 16rem }
 h1 { font-size: 1.85rem; letter-spacing: -.01em }
 
-.with-sidebar { display: grid; grid-template-columns: var(--sidebar-width, 16.5rem) minmax(0, 1fr); min-height: calc(100dvh - var(--look-bars)) }
+.with-sidebar { display: grid; grid-template-columns: 17.25rem minmax(0, 1fr); min-height: calc(100dvh - var(--look-bars)) }
 .with-sidebar > aside { display: flex; flex-direction: column; gap: .9rem; padding: 1.5rem 1rem; background: var(--sidebar); border-inline-end: 1px solid var(--border) }
 aside > .row { flex-wrap: nowrap }
 aside > .row input { flex: 1; min-width: 0 }
@@ -76,6 +79,15 @@ dialog.editor { width: min(35rem, 100vw - 1.5rem); max-width: none }
 .tiers { display: grid; grid-template-columns: 1fr 1fr auto; gap: .4rem .75rem; font-weight: 500 }
 .tiers input { width: 100%; min-width: 0; font-weight: 400 }
 .tiers .link { grid-column: 1 / -1; justify-self: start }
+
+/* The top bar sheds its trimmings as the window narrows. */
+@media (max-width: 68rem) {
+  .brand span, .tools label span { display: none }
+}
+
+@media (48rem < width < 58rem) {
+  .shell > header nav svg { display: none }
+}
 
 /* A phone shows either the sidebar or what was opened from it. */
 @media screen and (max-width: 48rem) {

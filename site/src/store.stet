@@ -41,6 +41,7 @@ live slot = storage.slot(
 )
 
 pub live book: Book = @slot.value
+pub live is_first_visit = @slot.found is none and not @slot.is_unreadable
 pub live is_unreadable = @slot.is_unreadable
 pub live can_undo = @history.can_undo()
 pub live can_redo = @history.can_redo()

@@ -48,7 +48,7 @@ pub view BookMenu() {
     popup_label="Backups"
   >
     view label() { <Icon name={icons.ellipsis}/> }
-    <div class="stack tight">
+    <div class="stack tight backups">
       <p class="muted">"This book is kept only in this browser. It begins as a made-up sample."</p>
       <button on.click={download()}>"Download a backup"</button>
       <uploads.FileButton

@@ -17,7 +17,7 @@ test "the preview shows who is reached, who is shielded, and whose margin is squ
 
   // Two cafés and two grocers have a break each. The 16 prices go from $867.88 to $949.71.
   expect figures(tab) == ["11 of 12", "9.43%", "1", "1"]
-  expect tab.is_visible("15 prices rise") and tab.is_visible("1 of them newly")
+  expect tab.is_visible("15 prices rise") and tab.is_visible("1 new with this change")
 
   tab.click(role(:tab, "Raised"))
   expect rows(tab).size == 15
@@ -36,7 +36,7 @@ test "the preview shows who is reached, who is shielded, and whose margin is squ
 
 test "a net price shields its customer until net prices are included" {
   tab = plan("Butter, 10 lb")
-  expect figures(tab)[2..] == ["1", "1"] and tab.is_visible("0 of them newly")
+  expect figures(tab)[2..] == ["1", "1"] and tab.is_visible("0 new with this change")
   tab.click("Raise net prices too")
   expect figures(tab) == ["12 of 12", "10%", "0", "0"]
 }

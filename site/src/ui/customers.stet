@@ -18,6 +18,13 @@ view Directory(children: view()) in Layout {
   live chosen = router.segments().get(1)?.to_int().map(id => CustomerId(id))
   live open = if @chosen is none { @customers.first()?.id } else { @chosen }
 
+  if store.is_first_visit {
+    <p class="banner welcome">
+      "This is a made-up wholesaler's book. Open a price, "
+      <a href="/increase">"preview an increase"</a>
+      " or " <a href="/views">"see what's gone wrong"</a> ". Start your own from the ••• menu."
+    </p>
+  }
   <div class="with-sidebar" class.has-open={@chosen is not none}>
     <aside aria-label="Customers">
       <div class="row">

@@ -16,7 +16,7 @@ li { display: flex; align-items: center; gap: .75rem; margin: 0 }
 
 .ladder li { display: grid; grid-template-columns: 1fr auto 1.5rem; padding: .5rem .75rem; border: 1px solid transparent; border-radius: .6rem }
 .ladder .applies { border-color: var(--ring); background: var(--card) }
-.verdict { font-size: .8rem; color: var(--muted-foreground) }
+.verdict { max-width: 26vw; font-size: .8rem; color: var(--muted-foreground) }
 .applies .verdict { font-weight: 700; color: var(--primary-text) }
 
 .steps [aria-pressed="true"] { background: var(--primary); color: var(--primary-foreground) }

@@ -95,7 +95,7 @@ view Totals(lines: List<Line>, customers: List<Reach>, plan: Increase, floor: St
     <Stat
       label="Margins under {floor}"
       figure="{@thin}"
-      note="{@newly_thin} of them newly"
+      note="{@newly_thin} new with this change"
       is_alarming={@thin > 0}
     />
   </dl>
@@ -116,7 +116,7 @@ view Prices(tab: Tab, lines: List<Line>, start: Day, on.explain: Line) {
     @columns,
   )
 
-  <DataTable table={@table} label={tab.label} empty={tab.when_empty}>
+  <DataTable table={@table} class="in-pane" label={tab.label} empty={tab.when_empty}>
     view cell(line, field) {
       match field {
         "customer" => <span class="two-lines">

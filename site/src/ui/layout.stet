@@ -13,7 +13,9 @@ import ./words { date }
 pub view Layout(children: view()) {
   <div class="shell">
     <header>
-      <a class="brand" href="/"><Icon name={icons.tag}/>"Pricebook"</a>
+      <a class="brand" href="/" aria-label="Pricebook">
+        <Icon name={icons.tag}/><span>"Pricebook"</span>
+      </a>
       <Sections/>
       <div class="row tools">
         <DayPicker/>

@@ -49,7 +49,12 @@ pub view PriceTable(customer: Customer) {
       <Icon name={icons.download}/>
     </button>
   </div>
-  <data_table.Table table={@table} label="Prices" empty="The price list has no products yet.">
+  <data_table.Table
+    table={@table}
+    label="Prices"
+    class="in-pane"
+    empty="The price list has no products yet."
+  >
     view cell(line, field) {
       <Cell line={line} field={field} on.explain={@explained = line.id}/>
     }
@@ -90,7 +95,7 @@ view Summary(lines: List<Line>) {
 
   <dl class="stats">
     <Stat
-      label="Set by an agreement"
+      label="Agreed prices"
       figure="{lines.count(line => line.kind is not none)}"
       note="of {lines.size.with_noun("price", "prices")}"
     />

@@ -81,7 +81,12 @@ view Results(shown: Check, rows: List<Row>, query: Query, on.query: Query) {
     if row.question is none and row.source is some(id) { agreement_editor.open(id) }
   }
 
-  <DataTable table={@table} label={shown.label} empty="There's nothing like that in the book.">
+  <DataTable
+    table={@table}
+    class="in-pane"
+    label={shown.label}
+    empty="There's nothing like that in the book."
+  >
     view cell(row, field) {
       match field {
         "buyers" => <span class="two-lines">
