@@ -20,24 +20,34 @@ action restore(file: File) {
   queue if running
 
   if await Files.read_text(file) is some(text) and backup.from_text(text) is some(restored) {
-    replace_book(restored, "the backup")
+    offer_book(restored, "the backup")
   } else {
     toasts.show("That isn't a Pricebook backup, or it breaks the book's rules.", kind: :error)
   }
 }
 
-action replace_book(next: Book, description: Text) {
-  skip if running
+// A book that's waiting for a yes. `dialog.confirm` isn't used, since it can withdraw its question
+// when the file field resets itself.
+data Offer { book: Book, description: Text }
 
-  detail = "You can undo this until the page is reloaded. To be safe, download a backup first."
-  if await dialog.confirm(
-    "Replace this book with {description}?",
-    detail: detail,
-    accept: "Replace",
-    is_destructive: true,
-  ) {
-    store.change(book => book = copy next)
-  }
+var offer: Offer? = none
+
+fn offer_book(book: Book, description: Str) { @offer = Offer { book, description } }
+
+fn accept() {
+  accepted = @offer.take() else return
+  store.change(book => book = copy accepted.book)
+}
+
+view Question(description: Str) {
+  <dialog.AlertDialog class="confirm" aria-label="Replace this book" on.close={@offer = none}>
+    <h2>"Replace this book with {description}?"</h2>
+    <p>"You can undo this until the page is reloaded. To be safe, download a backup first."</p>
+    <div class="confirm-buttons">
+      <button type="button" on.click={@offer = none}>"Cancel"</button>
+      <button type="button" class="danger" on.click={accept()}>"Replace"</button>
+    </div>
+  </dialog.AlertDialog>
 }
 
 pub view BookMenu() {
@@ -58,10 +68,11 @@ pub view BookMenu() {
       >
         "Restore a backup"
       </uploads.FileButton>
-      <button on.click={replace_book(Book {}, "an empty one")}>"Start an empty book"</button>
-      <button on.click={replace_book(sample_book(store.today), "the sample")}>
+      <button on.click={offer_book(Book {}, "an empty one")}>"Start an empty book"</button>
+      <button on.click={offer_book(sample_book(store.today), "the sample")}>
         "Go back to the sample"
       </button>
     </div>
   </menus.Popover>
+  if @offer is some(offer) { <Question description={offer.description}/> }
 }
