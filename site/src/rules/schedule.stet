@@ -21,8 +21,10 @@ pub fn Schedule.next_change(self, day: Day) -> Day? {
   @changes.keys().filter(other => other > day).min()
 }
 
-// Sets the amount from `day` until the next change.
+// Sets the amount from `day` until the next change. Setting it back to what it was on the day
+// before cancels that day's change.
 pub fn Schedule.set(edit self, day: Day, price: Price) {
+  @changes.retain((other, _) => other != day)
   if @on(day) != price { @changes[day] = price }
 }
 

@@ -9,6 +9,13 @@ test "each change holds until the next, in whatever order they were made" {
   expect schedule.next_change(20) is none
 }
 
+test "a planned change is canceled by setting the old amount on its day" {
+  var schedule = Schedule { opening: 1 }
+  schedule.set(10, 2)
+  schedule.set(10, 1)
+  expect schedule.next_change(0) is none
+}
+
 test "a rise leaves the past alone, and carries into a change that's planned for later" {
   var planned = Schedule { opening: 10 }
   planned.set(20, 12)
