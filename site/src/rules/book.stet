@@ -1,6 +1,6 @@
 // Everything that the wholesaler keeps, as one value.
 import json { Json }
-import ./agreement { Agreement, AgreementId }
+import ./agreement { Agreement, AgreementId, Buyers, Goods }
 import ./agreements { Agreements }
 import ./catalog { Customer, CustomerId, Group, GroupId, Order, Product, ProductId }
 import ./days { Day }
@@ -33,6 +33,22 @@ pub fn Book.product(self, id: ProductId) -> read Product? {
 }
 
 pub fn Book.agreement(self, id: AgreementId?) -> read Agreement? { @agreements.by_id.get(try id) }
+
+pub fn Book.has_buyers(self, buyers: Buyers) -> Bool {
+  match buyers {
+    :everyone => true
+    :group(id) => @group(id) is not none
+    :customer(id) => @customer(id) is not none
+  }
+}
+
+pub fn Book.has_goods(self, goods: Goods) -> Bool {
+  match goods {
+    :everything => true
+    :category(name) => @categories().has(name)
+    :product(id) => @product(id) is not none
+  }
+}
 
 // A category lasts for as long as a product or an agreement names it.
 pub fn Book.categories(self) -> List<Text> {

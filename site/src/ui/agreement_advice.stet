@@ -1,6 +1,6 @@
 // What the editor says about an agreement while it's being written.
 import ../rules/agreement { AgreementId, Flaw }
-import ../rules/agreement_form { Form }
+import ../rules/agreement_form { Form, Gap }
 import ../rules/agreements { Refusal }
 import ../rules/book { Book }
 import ../rules/days { Day }
@@ -13,6 +13,9 @@ pub data Advice { gap: Text? = none, refusal: Text? = none, warnings: List<Text>
 
 pub fn advice_on(book: Book, id: AgreementId?, form: Form, today: Day) -> Advice {
   new = form.agreement() catch gap { return Advice { gap: gap.message } }
+  if not book.has_buyers(new.buyers) { return Advice { gap: Gap.buyers.message } }
+  if not book.has_goods(new.goods) { return Advice { gap: Gap.goods.message } }
+
   var trial = copy book
   saved = trial.agreements.save(id, new) catch refusal {
     return Advice { refusal: refusal_text(book, refusal) }

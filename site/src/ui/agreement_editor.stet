@@ -30,9 +30,11 @@ view Fields(id: AgreementId?, initial: Form) {
   var has_tried = false
   live advice = advice_on(store.book, id, @draft, store.today)
 
+  // Whenever this gives up, the advice says why.
   fn save() {
     @has_tried = true
-    new = @draft.agreement() catch _ { return }  // The advice says what's wrong.
+    if @advice.gap is not none { return }
+    new = @draft.agreement() catch _ { return }
     store.change(book => { book.agreements.save(id, new) }) catch _ { return }
     toasts.show("Saved “{new.name}”.")
     @editing = none

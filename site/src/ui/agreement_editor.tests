@@ -93,3 +93,12 @@ test "two tabs can't save a clash between them, or undo each other's work" {
   second.click("Save")
   expect rows(first, having: "Spring").size == 2 and first.is_disabled("Undo")
 }
+
+test "an agreement isn't saved for a customer who was deleted meanwhile" {
+  (tab, other) = (open_tab("/agreements"), open_tab("/customers/21"))
+  write_discount(tab, "northside", "dairy")
+  other.click("Edit customer")
+  other.click("Delete")
+  tab.click("Save")
+  expect alerts(tab) == ["Pick who it's for from the list."]
+}
