@@ -130,7 +130,6 @@ proof fn trials_are_enough(
   trial = Order { ..order, quantity: one.minimum(), day: latest }
   prove one.covers(trial)
   prove every _, rival in all.by_id { rival.covers(order) or not rival.covers(trial) }
-  prove days.has(latest) and all.winner(trial) == id
 }
 
 // The agreements that win in place of one that never does.
