@@ -97,3 +97,16 @@ test "the map has a square for each customer and product, which opens its explan
   tab.click("Corner Pantry, Bread flour, 50 lb: $24.18 to $25.39")
   expect tab.is_visible("That's 7% off the list price of $27.30.")
 }
+
+test "higher costs squeeze the fixed prices, even at a break" {
+  tab = open_tab("/increase")
+  tab.type("Your costs rise by, in %", "5")
+  expect figures(tab)[2..] == ["12", "7"] and tab.is_visible("for 7 customers")
+
+  // Alder's oat milk, Saffron's rice and the Meridian's coffee are thin only in larger orders.
+  expect tab.count(css("td .square.thin")) == 7
+
+  // Only Blue Door's butter is marked as thin before the increase too.
+  tab.click(role(:tab, "Thin margins"))
+  expect tab.count(css(".margin.thin")) == 8
+}

@@ -64,3 +64,8 @@ test "the downloaded sheet has the prices on the screen, and no margins" {
   expect file.name == "Alder Street Coffee 2027-03-01.csv"
   expect file.text().lines()[1..] == [`"House blend, 5 lb",Beverages,12,46.00,40.48,485.76`]
 }
+
+test "a customer's promises are called safe only until the first of them ends" {
+  tab = open_tab("/customers/18")
+  expect figures(tab)[1] == "2" and tab.is_visible("safe through Mar 21, 2027")
+}

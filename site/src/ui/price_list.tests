@@ -44,3 +44,27 @@ test "undoing a product's deletion doesn't reopen its editor" {
   tab.click("Undo")
   expect rows(tab).size == 16 and tab.count(css("dialog")) == 0
 }
+
+test "a cost that's left blank keeps an increase that comes before the new price" {
+  tab = open_tab("/increase")
+  tab.type("Your costs rise by, in %", "10")
+  tab.click("Apply increase")
+  tab.click("Apply")
+  tab.click("Price list")
+  tab.click("Butter, 10 lb")
+  tab.type("New list price", "55")
+  tab.type("Starting", "2027-05-01")
+  tab.click("Save")
+  show_day(tab, "2027-05-01")
+  expect rows(tab, having: "Butter") == ["Butter, 10 lb Dairy $55.00 $38.50 30.00%"]
+}
+
+test "a deleted product takes its agreements with it" {
+  tab = open_tab("/products")
+  tab.click("Oat milk, 12 qt")
+  tab.click("Delete")
+  expect tab.is_visible("This also deletes 2 agreements.")
+  tab.click("Delete all")
+  tab.click("Agreements")
+  expect rows(tab).size == 20
+}
