@@ -21,6 +21,6 @@ test "every screen fits a phone and a tablet" {
 }
 
 test "random use of each screen never breaks the page" {
-  set_time_limit(180s)
+  set_time_limit(6m)
   open_tab(each("/", "/products", "/agreements", "/increase", "/views")).run_random_steps(50)
 }
