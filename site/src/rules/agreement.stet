@@ -80,6 +80,25 @@ pub fn Agreement.rank(self) -> Int {
   (if @kind == :promise { 100 } else { 0 }) + buyers_rank(@buyers) * 10 + goods_rank(@goods)
 }
 
+// The ranking in README.md's words, with none of the numbers that `rank` uses for it.
+pub spec fn outranks(a: Agreement, b: Agreement) -> Bool {
+  if (a.kind == :promise) != (b.kind == :promise) { return a.kind == :promise }
+  if are_fewer_buyers(a.buyers, b.buyers) { return true }
+  not are_fewer_buyers(b.buyers, a.buyers) and are_fewer_goods(a.goods, b.goods)
+}
+
+spec fn are_fewer_buyers(a: Buyers, b: Buyers) -> Bool {
+  (a is :customer(_) and b is not :customer(_)) or (a is :group(_) and b is :everyone)
+}
+
+spec fn are_fewer_goods(a: Goods, b: Goods) -> Bool {
+  (a is :product(_) and b is not :product(_)) or (a is :category(_) and b is :everything)
+}
+
+pub proof fn rank_follows_the_rules(a: Agreement, b: Agreement) {
+  claim (a.rank() > b.rank()) == outranks(a, b)
+}
+
 // The highest tier that this quantity reaches.
 pub fn Agreement.tier_for(self, quantity: Quantity) -> Tier? {
   claim if result is some(found) { @tiers.has(found) and found.quantity <= quantity }
@@ -102,6 +121,23 @@ pub fn Agreement.is_for(self, customer: Customer, product: Product) -> Bool {
 }
 
 pub fn Agreement.covers(self, order: Order) -> Bool {
+  spec is_their_deal = match @buyers {
+    :everyone => true
+    :group(id) => order.customer.group == id
+    :customer(id) => order.customer.id == id
+  }
+
+  spec is_on_product = match @goods {
+    :everything => true
+    :category(name) => order.product.category == name
+    :product(id) => order.product.id == id
+  }
+
+  spec is_in_force = @period.first <= order.day <= (@period.last else order.day)
+  spec is_too_small = every tier in @tiers { order.quantity < tier.quantity }
+
+  claim result == (is_their_deal and is_on_product and is_in_force and not is_too_small)
+
   @is_for(order.customer, order.product)
     and @period.has(order.day)
     and @tiers.any(tier => tier.quantity <= order.quantity)
@@ -110,11 +146,27 @@ pub fn Agreement.covers(self, order: Order) -> Bool {
 pub fn Agreement.price(self, order: Order) -> Price {
   proved require @flaw() is none and @covers(order)
 
+  // Every unit gets the amount of the highest break that the order reaches.
+  claim every reached in @tiers {
+    if is_highest_reached(@tiers, reached, order.quantity) {
+      if @kind == :discount {
+        result == money.discounted(order.list_price(), Percent.units(reached.amount.units))
+      } else {
+        result == reached.amount
+      }
+    }
+  }
+
   tier = @tier_for(order.quantity) else never
   match @kind {
     :discount => money.discounted(order.list_price(), Percent.units(tier.amount.units))
     :net | :promise => tier.amount
   }
+}
+
+spec fn is_highest_reached(tiers: [Tier], tier: Tier, quantity: Quantity) -> Bool {
+  tier.quantity <= quantity
+    and every other in tiers { other.quantity <= tier.quantity or other.quantity > quantity }
 }
 
 // Quantities play no part, since a large enough order reaches the tiers of both.

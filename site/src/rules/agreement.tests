@@ -15,10 +15,13 @@ test "a promise ranks first, then the narrower buyers, then the narrower goods" 
     deal(:discount, [(1, 5)], goods: :category("Drinks")),
     deal(:net, [(1, 5)]),
     deal(:discount, [(1, 5)], buyers: :group(cafes), goods: :everything),
+    deal(:discount, [(1, 5)], buyers: :group(cafes), goods: :category("Drinks")),
     deal(:net, [(1, 5)], buyers: :group(cafes)),
     deal(:discount, [(1, 5)], buyers: :customer(ann.id), goods: :everything),
+    deal(:discount, [(1, 5)], buyers: :customer(ann.id), goods: :category("Drinks")),
     deal(:net, [(1, 5)], buyers: :customer(ann.id)),
     deal(:promise, [(1, 5)], last: 9),
+    deal(:promise, [(1, 5)], buyers: :group(cafes), last: 9),
     deal(:promise, [(1, 5)], buyers: :customer(ann.id), last: 9),
   ]
 

@@ -1,5 +1,5 @@
 // The one price of an order, and how that changes as the order grows.
-import ./agreement { Agreement, AgreementId }
+import ./agreement { Agreement, AgreementId, outranks }
 import ./agreements { Agreements }
 import ./catalog { Customer, Order, Product }
 import ./days { Day }
@@ -24,7 +24,7 @@ pub fn quote(all: Agreements, order: Order) -> Quote {
 
 spec fn is_unbeaten(all: Agreements, one: Agreement, order: Order) -> Bool {
   one.covers(order)
-    and every _, other in all.by_id { not other.covers(order) or other.rank() <= one.rank() }
+    and every _, other in all.by_id { not (other.covers(order) and outranks(other, one)) }
 }
 
 // The quote that holds from this quantity up to the next step.
