@@ -33,14 +33,39 @@ pub fn Rise.on(self, price: Price) -> Price? {
     -5000 < raised.units * 10_000 - price.units * (10_000 + @rate.units) <= 5000
   }
 
+  claim if @rate == 0 { result == price }
+  claim (result is none) == (@nearest_cents(price) > 100_000_000)
+
+  // It's the first multiple of the step that isn't under the nearest cent.
+  spec step = match @rounding {
+    :cent => 1
+    :nickel => 5
+    :dime => 10
+  }
+
+  claim if @rate > 0 and result is some(raised) {
+    raised.units % step == 0 and 0 <= raised.units - @nearest_cents(price) < step
+  }
+
   if @rate == 0 { return price }
   cents = price.units + (price.units * @rate.units + 5000) / 10_000
   Price.of(Usd.units(cents.ceil_div(@rounding.cents) * @rounding.cents))
 }
 
+spec fn Rise.nearest_cents(self, price: Price) -> Int {
+  claim -5000 < result * 10_000 - price.units * (10_000 + @rate.units) <= 5000
+
+  (price.units * (10_000 + @rate.units) + 5000) / 10_000
+}
+
 // The share of the price that's left after the cost. It's rounded down, so that a margin just
 // under the floor never looks as if it met it. Something that's given away has no margin.
 pub fn margin(price: Price, cost: Price) -> Percent? {
+  claim (result is none) == (price == 0)
+  claim if result is some(share) {
+    0 <= (price.units - cost.units) * 10_000 - share.units * price.units < price.units
+  }
+
   if price == 0 { return none }
   Percent.units(((price.units - cost.units) * 10_000).floor_div(price.units))
 }

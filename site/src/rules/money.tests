@@ -12,6 +12,11 @@ test "a rise is rounded up to its step" {
   expect Rise { rate: 4, rounding: :dime }.on(10) == 10.40
 }
 
+test "a rise goes to the nearest cent before it's rounded up" {
+  expect Rise { rate: 0.04, rounding: :nickel }.on(10) == 10
+  expect Rise { rate: 0.05, rounding: :nickel }.on(10) == 10.05
+}
+
 test "a rise of nothing isn't rounded" {
   expect Rise { rate: 0, rounding: :dime }.on(10.31) == 10.31
 }
