@@ -68,7 +68,7 @@ pub fn Book.increased(self, plan: Increase, today: Day) -> Book {
   }
 
   claim if succeeds {
-    every at in 0..@products.size { result.products[at].id == @products[at].id }
+    every at in 0..@products.size { plan.turns_product_into(@products[at], result.products[at]) }
   }
 
   claim if succeeds { have_same_promises(@agreements, result.agreements) }

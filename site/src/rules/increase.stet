@@ -18,14 +18,26 @@ pub data Increase {
 pub type Refusal = in_the_past | over_the_limit
 
 pub fn Increase.on_product(self, product: Product) -> Product {
-  claim if succeeds {
-    result.id == product.id and result.category == product.category
-  }
+  claim succeeds == @can_raise_product(product)
+  claim if succeeds { @turns_product_into(product, result) }
 
   if not @products.has(product.id) { return product }
   list = product.list.raised(@start, @rise) else fail Refusal.over_the_limit
   cost = product.cost.raised(@start, Rise { rate: @cost_rate }) else fail Refusal.over_the_limit
   Product { ..product, list, cost }
+}
+
+pub spec fn Increase.can_raise_product(self, product: Product) -> Bool {
+  if not @products.has(product.id) { return true }
+  product.list.can_rise(@start, @rise) and product.cost.can_rise(@start, Rise { rate: @cost_rate })
+}
+
+// Only a product that was picked changes, and then only its list price and its cost.
+pub spec fn Increase.turns_product_into(self, before: Product, after: Product) -> Bool {
+  if not @products.has(before.id) { return identical(after, before) }
+  (after.id, after.name, after.category) == (before.id, before.name, before.category)
+    and before.list.rises_to(after.list, @start, @rise)
+    and before.cost.rises_to(after.cost, @start, Rise { rate: @cost_rate })
 }
 
 // A net price that has already begun is ended, and followed by a dearer one, so that earlier days

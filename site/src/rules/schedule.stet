@@ -6,7 +6,16 @@ import ./money { Price, Rise }
 pub data Schedule { opening: Price, changes: Map<Day, Price> = Map() }
 
 pub fn Schedule.on(self, day: Day) -> Price {
+  claim if every changed, _ in @changes { changed > day } { result == @opening }
+  claim every changed, price in @changes {
+    if changed <= day and not @changes_between(changed, day) { result == price }
+  }
+
   @changes.get(@last_change(day) else return @opening) else never
+}
+
+spec fn Schedule.changes_between(self, after: Day, through: Day) -> Bool {
+  any day, _ in @changes { after < day <= through }
 }
 
 // The latest day, up to this one, on which the amount changed.
@@ -24,6 +33,14 @@ pub fn Schedule.next_change(self, day: Day) -> Day? {
 // Sets the amount from `day` until the next change. Setting it back to what it was on the day
 // before cancels that day's change.
 pub fn Schedule.set(edit self, day: Day, price: Price) {
+  claim every other: Day {
+    if other < day or (old self).changes_between(day, other) {
+      @on(other) == (old self).on(other)
+    } else {
+      @on(other) == price
+    }
+  }
+
   @changes.retain((other, _) => other != day)
   if @on(day) != price { @changes[day] = price }
 }
@@ -31,11 +48,8 @@ pub fn Schedule.set(edit self, day: Day, price: Price) {
 // Raises the amount from `start` on. Changes that are already planned for later are raised too, or
 // they would undo it. Returns none if an amount would be over the limit.
 pub fn Schedule.raised(self, start: Day, rise: Rise) -> Schedule? {
-  claim if result is some(raised) {
-    every day: Day {
-      if day < start { raised.on(day) == @on(day) } else { rise.on(@on(day)) == raised.on(day) }
-    }
-  }
+  claim (result is not none) == @can_rise(start, rise)
+  claim if result is some(raised) { @rises_to(raised, start, rise) }
 
   if rise.rate == 0 { return self }
   var changes = copy @changes
@@ -47,8 +61,19 @@ pub fn Schedule.raised(self, start: Day, rise: Rise) -> Schedule? {
       changes.get(other) == if other < start or _rest.has(other) { some(was) } else { rise.on(was) }
     }
 
+    prove price == @on(day)
     if day >= start { price = try rise.on(price) }
   }
 
   Schedule { opening: @opening, changes }
+}
+
+pub spec fn Schedule.can_rise(self, start: Day, rise: Rise) -> Bool {
+  every day: Day { day < start or rise.on(@on(day)) is not none }
+}
+
+pub spec fn Schedule.rises_to(self, raised: Schedule, start: Day, rise: Rise) -> Bool {
+  every day: Day {
+    if day < start { raised.on(day) == @on(day) } else { rise.on(@on(day)) == raised.on(day) }
+  }
 }
