@@ -43,6 +43,13 @@ pub fn Agreements.save(edit self, id: AgreementId?, new: Agreement) -> ignorable
   claim succeeds == (new.flaw() is none and is_clear and is_known)
   claim if fails { identical(self, old self) } else { @by_id.get(result) == new }
   claim every other_id, other in old @by_id { id == other_id or @by_id.get(other_id) == other }
+  claim if succeeds {
+    if id is none { not (old @by_id).has(result) } else { id == result }
+  }
+
+  claim if succeeds {
+    every other_id, _ in @by_id { other_id == result or (old @by_id).has(other_id) }
+  }
 
   if @refusal(id, new) is some(reason) { fail reason }
   place = id else AgreementId(@next_id)

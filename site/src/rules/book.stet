@@ -62,7 +62,10 @@ pub fn Book.categories(self) -> List<Text> {
 
 // The book as it would be after an increase. The preview and the real thing both come from here.
 pub fn Book.increased(self, plan: Increase, today: Day) -> Book {
-  claim if plan.start < today { fails }
+  spec is_within_limit = plan.can_raise_agreements(@agreements)
+    and every product in @products { plan.can_raise_product(product) }
+
+  claim succeeds == (plan.start >= today and is_within_limit)
   claim if succeeds {
     result.customers == @customers and result.products.size == @products.size
   }
@@ -72,6 +75,18 @@ pub fn Book.increased(self, plan: Increase, today: Day) -> Book {
   }
 
   claim if succeeds { have_same_promises(@agreements, result.agreements) }
+  claim if succeeds { plan.turns_agreements_into(@agreements, result.agreements) }
+
+  // It's recorded, and the rest of the book stays as it was.
+  claim if succeeds { result.increases == @increases + [plan] }
+  claim if succeeds {
+    identical(self, Book {
+      ..result,
+      products: @products,
+      agreements: @agreements,
+      increases: @increases,
+    })
+  }
 
   if plan.start < today { fail increase.Refusal.in_the_past }
   Book {

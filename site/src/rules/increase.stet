@@ -43,11 +43,22 @@ pub spec fn Increase.turns_product_into(self, before: Product, after: Product) -
 // A net price that has already begun is ended, and followed by a dearer one, so that earlier days
 // keep their prices.
 pub fn Increase.on_agreements(self, before: Agreements) -> Agreements {
+  claim succeeds == @can_raise_agreements(before)
   claim if succeeds { have_same_promises(before, result) }
+  claim if succeeds { @turns_agreements_into(before, result) }
 
   var after = copy before
   for id, one in before.by_id {
     invariant have_same_promises(before, after)
+    invariant every other_id, other in before.by_id {
+      if _rest.has(other_id) {
+        after.by_id.get(other_id) == other
+      } else {
+        @can_raise_agreement(other) and @carries_over(other_id, other, after)
+      }
+    }
+
+    invariant @adds_only_dearer_parts(before, after)
 
     if not @reaches(one) { continue }
     dearer = @raised(one)
@@ -74,6 +85,9 @@ fn Increase.reaches(self, one: Agreement) -> Bool {
 }
 
 fn Increase.raised(self, one: Agreement) -> Agreement {
+  claim succeeds == every tier in one.tiers { @rise.on(tier.amount) is not none }
+  claim if succeeds { @is_dearer_part(result, one) }
+
   var tiers = List<Tier>()
   for tier in one.tiers {
     tiers.push(Tier { ..tier, amount: @rise.on(tier.amount) else fail Refusal.over_the_limit })
@@ -84,6 +98,63 @@ fn Increase.raised(self, one: Agreement) -> Agreement {
 
 fn put(edit all: Agreements, id: AgreementId?, part: Agreement) {
   _ = all.save(id, part) catch _ { panic("the parts of an agreement fit where the whole did") }
+}
+
+// The net prices that an increase has been asked to raise.
+pub spec fn Increase.is_to_raise(self, one: Agreement) -> Bool {
+  :product(id) = one.goods else return false
+  is_asked_for = @raises_net_prices and @rise.rate != 0 and @products.has(id)
+  is_asked_for and one.kind == :net and (one.period.last else @start) >= @start
+}
+
+spec fn Increase.can_raise_agreement(self, one: Agreement) -> Bool {
+  not @is_to_raise(one) or every tier in one.tiers { @rise.on(tier.amount) is not none }
+}
+
+pub spec fn Increase.can_raise_agreements(self, all: Agreements) -> Bool {
+  every _, one in all.by_id { @can_raise_agreement(one) }
+}
+
+pub spec fn Increase.turns_agreements_into(self, before: Agreements, after: Agreements) -> Bool {
+  @adds_only_dearer_parts(before, after)
+    and every id, one in before.by_id { @carries_over(id, one, after) }
+}
+
+// An agreement is kept as it is, replaced by a dearer one, or split in two at the start.
+spec fn Increase.carries_over(self, id: AgreementId, one: Agreement, after: Agreements) -> Bool {
+  kept = after.by_id.get(id) else return false
+  if not @is_to_raise(one) { return kept == one }
+  if one.period.first >= @start { return @is_dearer_part(kept, one) }
+  @is_ended_part(kept, one) and any _, added in after.by_id { @is_dearer_part(added, one) }
+}
+
+spec fn Increase.adds_only_dearer_parts(self, before: Agreements, after: Agreements) -> Bool {
+  every id, added in after.by_id {
+    before.by_id.has(id)
+      or any _, one in before.by_id { @is_to_raise(one) and @is_dearer_part(added, one) }
+  }
+}
+
+spec fn Increase.is_ended_part(self, part: Agreement, whole: Agreement) -> Bool {
+  is_same_deal(part, whole)
+    and part.tiers == whole.tiers
+    and part.period.first == whole.period.first
+    and part.period.last is some(last)
+    and last == @start - 1
+}
+
+spec fn Increase.is_dearer_part(self, part: Agreement, whole: Agreement) -> Bool {
+  is_same_deal(part, whole)
+    and part.period.first == max(whole.period.first, @start)
+    and part.period.last == whole.period.last
+    and part.tiers.size == whole.tiers.size
+    and every at, tier in whole.tiers {
+      part.tiers[at].quantity == tier.quantity and @rise.on(tier.amount) == part.tiers[at].amount
+    }
+}
+
+spec fn is_same_deal(a: Agreement, b: Agreement) -> Bool {
+  a.name == b.name and a.kind == b.kind and a.buyers == b.buyers and a.goods == b.goods
 }
 
 pub spec fn have_same_promises(before: Agreements, after: Agreements) -> Bool {
