@@ -66,6 +66,7 @@ pub fn Book.increased(self, plan: Increase, today: Day) -> Book {
     and every product in @products { plan.can_raise_product(product) }
 
   claim succeeds == (plan.start >= today and is_within_limit)
+  claim never panics except [Agreements.save]  // That would if it ran out of 64-bit ids.
   claim if succeeds {
     result.customers == @customers and result.products.size == @products.size
   }
@@ -121,5 +122,37 @@ pub proof fn increases_keep_promises(
   if book.increased(plan, today) returns after {
     later = Order { ..order, product: after.products[at] }
     increase.promises_decide(book.agreements, after.agreements, order, later)
+  }
+}
+
+// What every order costs after an increase, given what it cost before.
+pub proof fn increases_raise_the_right_prices(
+  book: Book,
+  plan: Increase,
+  today: Day,
+  customer: Customer,
+  at: Size,
+  quantity: Quantity,
+  day: Day,
+) {
+  require at < book.products.size
+
+  spec order = Order { customer, product: book.products[at], quantity, day }
+
+  claim if book.increased(plan, today) returns after {
+    plan.reprices(book.agreements, order, after.agreements, Order {
+      ..order,
+      product: after.products[at],
+    })
+  }
+
+  // Whatever the rounding, an increase never makes anything cheaper.
+  claim if book.increased(plan, today) returns after {
+    quote(after.agreements, Order { ..order, product: after.products[at] }).price
+      >= quote(book.agreements, order).price
+  }
+
+  if book.increased(plan, today) returns after {
+    increase.prices_follow(plan, book.agreements, after.agreements, order, after.products[at])
   }
 }

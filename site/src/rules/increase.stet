@@ -6,6 +6,8 @@ import ./days { Day, Period }
 import ./money { Rate, Rise }
 import ./pricing { quote }
 
+part lemmas/increase
+
 // `cost_rate` is what the suppliers add on the same day. It's what squeezes a fixed price's margin.
 pub data Increase {
   start: Day,
@@ -97,6 +99,12 @@ fn Increase.raised(self, one: Agreement) -> Agreement {
 }
 
 fn put(edit all: Agreements, id: AgreementId?, part: Agreement) {
+  proved require part.flaw() is none
+  proved require if id is some(known) { all.by_id.has(known) }
+  proved require every other_id, other in all.by_id {
+    id == other_id or not part.clashes_with(other)
+  }
+
   _ = all.save(id, part) catch _ { panic("the parts of an agreement fit where the whole did") }
 }
 
@@ -166,11 +174,22 @@ pub spec fn is_promised(all: Agreements, order: Order) -> Bool {
   any _, one in all.by_id { one.kind == :promise and one.covers(order) }
 }
 
-// An order that a promise covers depends on nothing but the promises. `later` is the same order,
-// though its product may have another list price by then.
-pub proof fn promises_decide(before: Agreements, after: Agreements, order: Order, later: Order) {
-  require have_same_promises(before, after) and is_promised(before, order)
-  require later.customer == order.customer and later.product.id == order.product.id
-  require later.quantity == order.quantity and later.day == order.day
-  claim quote(after, later) == quote(before, order)
+// How an order's price changes. `later` is the same order, with its product as the increase left
+// it.
+pub spec fn Increase.reprices(
+  self,
+  before: Agreements,
+  order: Order,
+  after: Agreements,
+  later: Order,
+) -> Bool {
+  (was, now) = (quote(before, order), quote(after, later))
+  if order.day < @start or not @products.has(order.product.id) { return now == was }
+  id = was.source else return now.source is none and @rise.on(was.price) == now.price
+  one = before.by_id.get(id) else return false
+  match one.kind {
+    :discount => now.source == id and now.price == one.price(later)
+    :net if @raises_net_prices => @rise.on(was.price) == now.price
+    :net | :promise => now == was
+  }
 }

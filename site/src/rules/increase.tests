@@ -34,6 +34,12 @@ test "a net price rises only if that's asked for, and only from the start" {
   expect left_alone.agreements == book.agreements
 }
 
+test "a cost rises by its own rate, to the cent, however prices are rounded" {
+  plan = Increase { ..tenth_on_tea(), rise: Rise { rate: 0.5, rounding: :dime }, cost_rate: 3 }
+  product = book_with(saved([])).increased(plan, 0).products[0]
+  expect product.list.on(10) == 10.10 and product.cost.on(10) == 7.21 and product.cost.on(9) == 7
+}
+
 test "an increase can't start in the past, or go over the limit" {
   expect book_with(saved([])).increased(tenth_on_tea(), 11) fails :in_the_past
   dear = book_with(saved([deal(:net, [(1, 999_999)])]))
