@@ -58,14 +58,44 @@ pub fn Agreements.save(edit self, id: AgreementId?, new: Agreement) -> ignorable
   place
 }
 
-pub fn Agreements.remove(edit self, id: AgreementId) { @by_id.retain((other, _) => other != id) }
+pub fn Agreements.remove(edit self, id: AgreementId) {
+  claim @adds_nothing_to(old self)
+  claim every other_id, other in old @by_id {
+    @by_id.get(other_id) == unless(other_id == id, other)
+  }
+
+  @by_id.retain((other, _) => other != id)
+}
 
 pub fn Agreements.remove_for(edit self, buyers: Buyers) {
+  claim @lacks_only_those_for(buyers, old self)
+
   @by_id.retain((_, one) => one.buyers != buyers)
 }
 
 pub fn Agreements.remove_on(edit self, goods: Goods) {
+  claim @lacks_only_those_on(goods, old self)
+
   @by_id.retain((_, one) => one.goods != goods)
+}
+
+pub spec fn Agreements.lacks_only_those_for(self, buyers: Buyers, before: Agreements) -> Bool {
+  @adds_nothing_to(before)
+    and every id, one in before.by_id { @by_id.get(id) == unless(one.buyers == buyers, one) }
+}
+
+pub spec fn Agreements.lacks_only_those_on(self, goods: Goods, before: Agreements) -> Bool {
+  @adds_nothing_to(before)
+    and every id, one in before.by_id { @by_id.get(id) == unless(one.goods == goods, one) }
+}
+
+// The next id stays too, so a deleted agreement's is never used again.
+spec fn Agreements.adds_nothing_to(self, before: Agreements) -> Bool {
+  @next_id == before.next_id and every id, _ in @by_id { before.by_id.has(id) }
+}
+
+spec fn unless(is_deleted: Bool, one: Agreement) -> Agreement? {
+  if is_deleted { none } else { one }
 }
 
 // The agreement that decides an order, or none if that's left to the list price.

@@ -81,6 +81,20 @@ fn category_for(book: Book, typed: Str) -> Text {
 
 // Each of these also deletes the agreements that name what's deleted. A group's customers stay.
 pub fn delete_group(edit book: Book, id: GroupId) {
+  claim book.agreements.lacks_only_those_for(:group(id), old book.agreements)
+  claim book.groups == (old book.groups).filter(one => one.id != id)
+  claim book.customers.size == old book.customers.size
+  claim every at, was in old book.customers {
+    book.customers[at] == if was.group == id { Customer { ..was, group: none } } else { was }
+  }
+
+  claim identical(book, Book {
+    ..old book,
+    groups: book.groups,
+    customers: book.customers,
+    agreements: book.agreements,
+  })
+
   book.groups.retain(one => one.id != id)
   book.agreements.remove_for(:group(id))
   for edit customer in book.customers {
@@ -89,11 +103,19 @@ pub fn delete_group(edit book: Book, id: GroupId) {
 }
 
 pub fn delete_customer(edit book: Book, id: CustomerId) {
+  claim book.agreements.lacks_only_those_for(:customer(id), old book.agreements)
+  claim book.customers == (old book.customers).filter(one => one.id != id)
+  claim identical(book, Book { ..old book, customers: book.customers, agreements: book.agreements })
+
   book.customers.retain(one => one.id != id)
   book.agreements.remove_for(:customer(id))
 }
 
 pub fn delete_product(edit book: Book, id: ProductId) {
+  claim book.agreements.lacks_only_those_on(:product(id), old book.agreements)
+  claim book.products == (old book.products).filter(one => one.id != id)
+  claim identical(book, Book { ..old book, products: book.products, agreements: book.agreements })
+
   book.products.retain(one => one.id != id)
   book.agreements.remove_on(:product(id))
 }
