@@ -1,4 +1,5 @@
-import ./fixtures { ann, bob, book_with, cafes, deal, saved, tea }
+import ./backup
+import ./fixtures { Few, Sketch, ann, bob, book_with, cafes, deal, saved, sketched, tea }
 
 test "a name can't be blank or another's, but can stay as it is" {
   var book = book_with(saved([]))
@@ -30,4 +31,58 @@ test "a new list price leaves earlier days alone, and a category keeps its agree
   product = book.products[0]
   expect product.list.on(4) == 10 and product.list.on(5) == 12 and product.cost == tea().cost
   expect product.category == "Leaves"
+}
+
+// An id may be one that's been deleted, or one that belongs to another kind of thing.
+type Edit =
+  | group(id: Few?, name: Few)
+  | customer(id: Few?, name: Few, group: Few?)
+  | product(id: Few?, name: Few, from: Few)
+  | new_view(name: Few)
+  | no_group(id: Few)
+  | no_customer(id: Few)
+  | no_product(id: Few)
+
+const names: List<Text> = ["Ann", "ann ", "Cafés", "Tea", "Cy", "Di", " "]
+
+fn make(edit book: Book, change: Edit) {
+  match change {
+    :group(id, name) => save_group(edit book, id.map(it => GroupId(it)), names[name])
+    :customer(id, name, group) => save_customer(
+      edit book,
+      id.map(it => CustomerId(it)),
+      names[name],
+      group.map(it => GroupId(it)),
+    )
+    :product(id, name, from) => {
+      entry = ProductEntry { name: names[name], category: "Drinks", list: 3, cost: 2, from }
+      save_product(edit book, id.map(it => ProductId(it)), entry)
+    }
+    :new_view(name) => save_view(edit book, SavedView {
+      name: names[name],
+      show: :thin,
+      search: "",
+      filter: "",
+      sort: "",
+    })
+    :no_group(id) => delete_group(edit book, GroupId(id))
+    :no_customer(id) => delete_customer(edit book, CustomerId(id))
+    :no_product(id) => delete_product(edit book, ProductId(id))
+  }
+}
+
+// Reading refuses a repeated id or a missing group, so an edit that made one would lose the book.
+test "after any edits, the book reads back and no agreement names what's gone" (
+  sketches: List<Sketch>,
+  changes: List<Edit>,
+) {
+  var book = book_with(sketched(sketches))
+  for change in changes {
+    make(edit book, change) catch _ { continue }
+  }
+
+  expect backup.from_text(backup.to_text(book)) == book
+  expect book.agreements.by_id.all(
+    (_, one) => book.has_buyers(one.buyers) and book.has_goods(one.goods)
+  )
 }

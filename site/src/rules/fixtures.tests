@@ -95,5 +95,6 @@ pub fn book_with(agreements: Agreements) -> Book {
     customers: [ann, bob],
     products: [tea(), jam()],
     agreements,
+    next_id: 6,
   }
 }
