@@ -1,6 +1,6 @@
 // Everything that the wholesaler keeps, as one value.
 import json { Json }
-import ./agreement { Agreement, AgreementId, Buyers, Goods }
+import ./agreement { Agreement, AgreementId, Buyers, Goods, Kind }
 import ./agreements { Agreements }
 import ./catalog { Customer, CustomerId, Group, GroupId, Order, Product, ProductId }
 import ./days { Day }
@@ -33,6 +33,14 @@ pub fn Book.product(self, id: ProductId) -> read Product? {
 }
 
 pub fn Book.agreement(self, id: AgreementId?) -> read Agreement? { @agreements.by_id.get(try id) }
+
+// Whether a line's kind, name and last day are those of the agreement behind an order's price.
+pub spec fn Book.credits(self, order: Order, kind: Kind?, name: Str, last_day: Day?) -> Bool {
+  id = quote(@agreements, order).source
+    else return kind is none and name == "List price" and last_day is none
+  one = @agreements.by_id.get(id) else return false
+  kind == one.kind and name == one.name and last_day == one.period.last
+}
 
 pub fn Book.has_buyers(self, buyers: Buyers) -> Bool {
   match buyers {

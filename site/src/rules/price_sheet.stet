@@ -29,15 +29,25 @@ pub Line is fields.Fields
 pub fn lines(book: Book, customer: Customer, quantity: Quantity, day: Day) -> List<Line> {
   claim result.size == book.products.size
   claim every at, product in book.products {
-    result[at].id == product.id
-      and result[at].price
-        == pricing.quote(book.agreements, Order { customer, product, quantity, day }).price
+    result[at].describes(book, Order { customer, product, quantity, day })
   }
 
   book.products.map(product => line(book, Order { customer, product, quantity, day }))
 }
 
+spec fn Line.describes(self, book: Book, order: Order) -> Bool {
+  (@id, @product, @category) == (order.product.id, order.product.name, order.product.category)
+    and @list == order.product.list.on(order.day)
+    and @price == pricing.quote(book.agreements, order).price
+    and @total.units == @price.units * order.quantity
+    and book.credits(order, @kind, @agreement, @last_day)
+    and @margin == money.margin(@price, order.product.cost.on(order.day))
+    and @is_thin == money.is_thin(@price, order.product.cost.on(order.day), book.margin_floor)
+}
+
 fn line(book: Book, order: Order) -> Line {
+  claim result.describes(book, order)
+
   quote = pricing.quote(book.agreements, order)
   source = book.agreement(quote.source)
   steps = pricing.steps(book.agreements, order.customer, order.product, order.day)

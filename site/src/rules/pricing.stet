@@ -18,6 +18,11 @@ pub fn quote(all: Agreements, order: Order) -> Quote {
     result.source is none and result.price == order.list_price()
   }
 
+  // The agreement that it names is the one that set the price.
+  claim if result.source is some(id) {
+    all.by_id.get(id) is some(one) and sets_price(all, one, order, result.price)
+  }
+
   id = all.winner(order) else return Quote { price: order.list_price(), source: none }
   Quote { price: (all.by_id.get(id) else never).price(order), source: id }
 }
@@ -25,6 +30,10 @@ pub fn quote(all: Agreements, order: Order) -> Quote {
 spec fn is_unbeaten(all: Agreements, one: Agreement, order: Order) -> Bool {
   one.covers(order)
     and every _, other in all.by_id { not (other.covers(order) and outranks(other, one)) }
+}
+
+pub spec fn sets_price(all: Agreements, one: Agreement, order: Order, price: Price) -> Bool {
+  one.flaw() is none and is_unbeaten(all, one, order) and one.price(order) == price
 }
 
 // The quote that holds from this quantity up to the next step.
