@@ -19,11 +19,17 @@ pub fn find(all: Agreements, customer: Customer, product: Product, day: Day) -> 
       == result.any(cliff => cliff.quantity == quantity)
   }
 
+  claim every cliff in result {
+    cliff.has_right_totals(all, Order { customer, product, quantity: cliff.quantity, day })
+  }
+
   tried = pricing.breaks(all, customer, product)
   prove every quantity: Quantity {
     tried.has(quantity) or not is_cliff(all, Order { customer, product, quantity, day })
   } by {
-    cliffs_are_at_tiers(all, Order { customer, product, quantity, day })
+    if not tried.has(quantity) {
+      pricing.same_since_break(all, Order { customer, product, quantity, day }, tried, quantity - 1)
+    }
   }
 
   tried.filter_map(quantity => cliff_at(all, Order { customer, product, quantity, day }))
@@ -31,7 +37,9 @@ pub fn find(all: Agreements, customer: Customer, product: Product, day: Day) -> 
 
 fn cliff_at(all: Agreements, order: Order) -> Cliff? {
   claim (result is not none) == is_cliff(all, order)
-  claim if result is some(cliff) { cliff.quantity == order.quantity }
+  claim if result is some(cliff) {
+    cliff.quantity == order.quantity and cliff.has_right_totals(all, order)
+  }
 
   smaller = Order { ..order, quantity: try Quantity.of(order.quantity - 1) }
   cliff = Cliff { quantity: order.quantity, below: quote(all, smaller), at: quote(all, order) }
@@ -42,26 +50,17 @@ spec fn total(all: Agreements, order: Order) -> Int {
   quote(all, order).price.units * order.quantity
 }
 
-spec fn is_cliff(all: Agreements, order: Order) -> Bool {
+pub spec fn is_cliff(all: Agreements, order: Order) -> Bool {
   order.quantity > 1
     and total(all, order) < total(all, Order { ..order, quantity: order.quantity - 1 })
 }
 
-proof fn cliffs_are_at_tiers(all: Agreements, order: Order) {
-  spec is_at_tier = any _, one in all.by_id {
-    one.is_for(order.customer, order.product)
-      and any tier in one.tiers { tier.quantity == order.quantity }
-  }
-
-  claim is_at_tier or not is_cliff(all, order)
-
-  if is_at_tier or order.quantity == 1 { return }
-  smaller = Order { ..order, quantity: order.quantity - 1 }
-  prove every _, one in all.by_id { one.covers(order) == one.covers(smaller) }
-  prove all.winner(order) == all.winner(smaller)
-  if all.winner(order) is some(id) and all.by_id.get(id) is some(best) {
-    prove best.tier_for(order.quantity) == best.tier_for(smaller.quantity)
-  }
-
-  prove quote(all, order).price == quote(all, smaller).price
+// The figures that are shown are the bills for this order and for one unit fewer, and their gap.
+pub spec fn Cliff.has_right_totals(self, all: Agreements, order: Order) -> Bool {
+  if order.quantity == 1 { return false }
+  (bill, bill_below) =
+    (total(all, order), total(all, Order { ..order, quantity: order.quantity - 1 }))
+  @total().units == bill
+    and @total_below().units == bill_below
+    and @drop().units == bill_below - bill
 }

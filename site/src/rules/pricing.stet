@@ -5,6 +5,8 @@ import ./catalog { Customer, Order, Product }
 import ./days { Day }
 import ./money { Price, Quantity }
 
+part lemmas/pricing
+
 // A unit price, and the agreement behind it. With no `source`, it's the list price.
 pub data Quote { price: Price, source: AgreementId? }
 
@@ -41,21 +43,57 @@ pub data Step { quantity: Quantity, quote: Quote }
 
 // What a customer pays for a product at every quantity, from 1 up.
 pub fn steps(all: Agreements, customer: Customer, product: Product, day: Day) -> List<Step> {
+  claim every step in result {
+    step.quote == quote(all, Order { customer, product, quantity: step.quantity, day })
+  }
+
+  // No order has a quote that's left out.
+  claim every quantity: Quantity {
+    has_step(result, all, Order { customer, product, quantity, day })
+  }
+
+  tried = breaks(all, customer, product)
   var found = List<Step>()
-  for quantity in breaks(all, customer, product) {
+  for at, quantity in tried {
+    invariant every step in found {
+      step.quote == quote(all, Order { customer, product, quantity: step.quantity, day })
+    }
+
+    invariant every step in found { tried[..at].has(step.quantity) }
+    invariant every done in tried[..at] {
+      has_step(found, all, Order { customer, product, quantity: done, day })
+    }
+
     next = quote(all, Order { customer, product, quantity, day })
     if found.last()?.quote != next { found.push(Step { quantity, quote: next }) }
+  }
+
+  prove every quantity: Quantity {
+    has_step(found, all, Order { customer, product, quantity, day })
+  } by {
+    same_since_break(
+      all,
+      Order { customer, product, quantity, day },
+      tried,
+      last_break(tried, quantity),
+    )
   }
 
   found
 }
 
+pub spec fn has_step(found: [Step], all: Agreements, order: Order) -> Bool {
+  any step in found {
+    step.quantity <= order.quantity and step.quote == quote(all, order)
+  }
+}
+
 // The quantities at which this customer's price for this product could change, in order.
 pub fn breaks(all: Agreements, customer: Customer, product: Product) -> List<Quantity> {
-  claim every _, one in all.by_id {
-    if one.is_for(customer, product) {
-      every tier in one.tiers { result.has(tier.quantity) }
-    }
+  claim has_every_tier(result, all, customer, product)
+  claim result.has(1)
+  claim every later in 0..result.size {
+    every earlier in 0..later { result[earlier] <= result[later] }
   }
 
   var found: List<Quantity> = [1]
@@ -67,6 +105,17 @@ pub fn breaks(all: Agreements, customer: Customer, product: Product) -> List<Qua
   }
 
   found.sorted()
+}
+
+pub spec fn has_every_tier(
+  quantities: [Quantity],
+  all: Agreements,
+  customer: Customer,
+  product: Product,
+) -> Bool {
+  every _, one in all.by_id {
+    not one.is_for(customer, product) or every tier in one.tiers { quantities.has(tier.quantity) }
+  }
 }
 
 // The days after `from` on which this customer's price for this product could change, in order.
