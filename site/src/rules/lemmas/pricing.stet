@@ -17,11 +17,17 @@ pub proof fn same_since_break(all: Agreements, order: Order, tiers: [Quantity], 
   require from <= order.quantity
     and every other in tiers { other <= from or other > order.quantity }
   claim quote(all, order) == quote(all, Order { ..order, quantity: from })
+  claim every _, one in all.by_id {
+    if one.covers(order) {
+      one.covers(Order { ..order, quantity: from })
+        and one.price(order) == one.price(Order { ..order, quantity: from })
+    }
+  }
 
   smaller = Order { ..order, quantity: from }
   prove every _, one in all.by_id { one.covers(order) == one.covers(smaller) }
   prove all.winner(order) == all.winner(smaller)
-  if all.winner(order) is some(id) and all.by_id.get(id) is some(best) {
-    prove best.tier_for(order.quantity) == best.tier_for(from)
+  prove every _, one in all.by_id {
+    not one.covers(order) or one.tier_for(order.quantity) == one.tier_for(from)
   }
 }
