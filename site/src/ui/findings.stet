@@ -28,10 +28,43 @@ pub data Row {
 pub Row is fields.Fields
 
 pub fn rows(book: Book, day: Day) -> List<Row> {
+  // Each view has a row for everything that its search finds, and for nothing else.
+  claim lists_idle_deals(result, book, day)
+  claim if audit.findings(book, day) returns found {
+    (every it in found {
+      any row in result { row.shows(it) }
+    })
+      and every row in result {
+        row.check == :idle or any it in found { row.shows(it) }
+      }
+  }
+
   idle_rows(book, day) + audit.findings(book, day).map(finding => price_row(book, finding, day))
 }
 
+spec fn Row.shows(self, it: Finding) -> Bool {
+  asked = @question else return false
+  (@check, @source) == (it.check(), it.quote.source)
+    and (asked.customer, asked.product, asked.quantity) == (it.customer, it.product, it.quantity)
+}
+
+spec fn lists_idle_deals(listed: [Row], book: Book, day: Day) -> Bool {
+  (every id, _ in book.agreements.by_id {
+    not is_idle(book, id, day) or any row in listed { row.check == :idle and row.source == id }
+  })
+    and every row in listed {
+      row.check != :idle or (row.source is some(id) and is_idle(book, id, day))
+    }
+}
+
+spec fn is_idle(book: Book, id: AgreementId, day: Day) -> Bool {
+  one = book.agreements.by_id.get(id) else return false
+  (one.period.last else day) >= day and idle.reason(book, id, day) is not none
+}
+
 fn idle_rows(book: Book, day: Day) -> List<Row> {
+  claim lists_idle_deals(result, book, day) and every row in result { row.check == :idle }
+
   var found = List<Row>()
   for id, one in book.agreements.by_id {
     if one.period.ends_before(day) { continue }
@@ -52,6 +85,8 @@ fn idle_rows(book: Book, day: Day) -> List<Row> {
 }
 
 fn price_row(book: Book, finding: Finding, day: Day) -> Row {
+  claim result.shows(finding)
+
   (customer, product, quantity) = (finding.customer, finding.product, finding.quantity)
   (check, detail, amount) = describe(book, finding)
   source = book.agreement(finding.quote.source)

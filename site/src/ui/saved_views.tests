@@ -21,6 +21,26 @@ test "each view's badge counts its rows" {
   expect open_tab("/views").texts(css("aside .badge")) == ["2", "7", "1", "14", "4"]
 }
 
+test "each view lists as many rows as its badge says" {
+  (check, count) = each(("idle", 2), ("cliffs", 7), ("thin", 1), ("overpaying", 14), ("ending", 4))
+  expect rows(open_tab("/views?show={check}")).size == count
+}
+
+test "a saved search lists all its matches, from every page of a long view" {
+  tab = open_tab("/views?show=thin")
+  pick(tab, "Margin floor, in %", "100")
+  expect rows(tab).size == 25 and rows(tab, having: "Ember").is_empty()
+  tab.type("Search", "Ember & Oak")
+  tab.click("Save this view")
+  pick(tab, "Name", "Ember's")
+  tab.visit("/views")
+  tab.click("Ember's")
+
+  // Every price is thin: sixteen products, two breaks on flour and one on oat milk.
+  expect tab.value("Search") == "Ember & Oak"
+  expect tab.texts(css(".row-link")) == List.filled(19, "Ember & Oak")
+}
+
 test "a larger order that costs less is listed, and opens at its break" {
   tab = open_tab("/views?show=cliffs")
   expect rows(tab, having: "pallet").size == 5
