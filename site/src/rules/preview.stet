@@ -6,7 +6,7 @@ import ./catalog { Customer, CustomerId, Order, Product, ProductId }
 import ./days { Day }
 import ./increase { Increase }
 import ./money { Percent, Price, Quantity }
-import ./pricing { Step }
+import ./pricing { Quote }
 
 // One price: a customer's, for a product, from a quantity up.
 pub data Line {
@@ -40,11 +40,41 @@ pub fn lines(before: Book, after: Book, plan: Increase) -> List<Line> {
   for customer in before.customers {
     for at, product in before.products {
       if not plan.products.has(product.id) { continue }
-      for (day, step) in prices_from(before, customer, product, plan.start) {
-        order = Order { customer, product, quantity: step.quantity, day }
-        found.push(compare(before, order, after, Order { ..order, product: after.products[at] }))
-      }
+      sale = Sale { before, after, customer, product, raised: after.products[at] }
+      for point in sale.points_from(plan.start) { found.push(sale.line(point)) }
     }
+  }
+
+  found
+}
+
+// One product's sale to one customer, in both books. `raised` is the product in the later one.
+data Sale {
+  before: read Book,
+  after: read Book,
+  customer: read Customer,
+  product: read Product,
+  raised: read Product,
+}
+
+// What a sale costs at one quantity on one day, before the increase and after it.
+data Point { quantity: Quantity, day: Day, was: Quote, now: Price }
+
+fn Sale.point(self, quantity: Quantity, day: Day) -> Point {
+  order = Order { customer: @customer, product: @product, quantity, day }
+  was = pricing.quote(@before.agreements, order)
+  now = pricing.quote(@after.agreements, Order { ..order, product: @raised })
+  Point { quantity, day, was, now: now.price }
+}
+
+// Two discounts can round to one price until the list price rises, so a break counts if it changes
+// the price in either book.
+fn Sale.points_on(self, day: Day) -> List<Point> {
+  var found = List<Point>()
+  for quantity in pricing.breaks(@before.agreements, @customer, @product) {
+    next = @point(quantity, day)
+    if found.last() is some(last) and last.was == next.was and last.now == next.now { continue }
+    found.push(next)
   }
 
   found
@@ -52,37 +82,39 @@ pub fn lines(before: Book, after: Book, plan: Increase) -> List<Line> {
 
 // Each quantity's price on the first day. A fixed price that takes over later is included too,
 // since the increase won't reach it, though higher costs will.
-fn prices_from(book: Book, customer: Customer, product: Product, start: Day) -> List<(Day, Step)> {
-  var found = pricing.steps(book.agreements, customer, product, start).map(step => (start, step))
-  for day in pricing.turning_days(book.agreements, customer, product, start) {
-    for step in pricing.steps(book.agreements, customer, product, day) {
-      is_new = found.all(((_, seen)) => seen.quote != step.quote)
-      if is_new and is_fixed(book.agreement(step.quote.source)?.kind) { found.push((day, step)) }
+fn Sale.points_from(self, start: Day) -> List<Point> {
+  var found = @points_on(start)
+  for day in pricing.turning_days(@before.agreements, @customer, @product, start) {
+    for step in pricing.steps(@before.agreements, @customer, @product, day) {
+      is_new = found.all(seen => seen.was != step.quote)
+      if is_new and is_fixed(@before.agreement(step.quote.source)?.kind) {
+        found.push(@point(step.quantity, day))
+      }
     }
   }
 
   found
 }
 
-fn compare(before: Book, order: Order, after: Book, later: Order) -> Line {
-  was = pricing.quote(before.agreements, order)
-  now = pricing.quote(after.agreements, later)
-  source = before.agreement(was.source)
+fn Sale.line(self, point: Point) -> Line {
+  (was, now) = (point.was.price, point.now)
+  (old_cost, new_cost) = (@product.cost.on(point.day), @raised.cost.on(point.day))
+  source = @before.agreement(point.was.source)
   Line {
-    customer_id: order.customer.id,
-    product_id: order.product.id,
-    customer: order.customer.name,
-    product: order.product.name,
-    quantity: order.quantity,
-    day: order.day,
+    customer_id: @customer.id,
+    product_id: @product.id,
+    customer: @customer.name,
+    product: @product.name,
+    quantity: point.quantity,
+    day: point.day,
     kind: source?.kind,
     agreement: source?.name else "List price",
     last_day: source?.period.last,
-    before: was.price,
-    after: now.price,
-    margin_before: money.margin(was.price, order.cost()),
-    margin: money.margin(now.price, later.cost()),
-    was_thin: money.is_thin(was.price, order.cost(), before.margin_floor),
-    is_thin: money.is_thin(now.price, later.cost(), before.margin_floor),
+    before: was,
+    after: now,
+    margin_before: money.margin(was, old_cost),
+    margin: money.margin(now, new_cost),
+    was_thin: money.is_thin(was, old_cost, @before.margin_floor),
+    is_thin: money.is_thin(now, new_cost, @before.margin_floor),
   }
 }

@@ -1,5 +1,7 @@
 import ./agreement { Agreement }
-import ./fixtures { ann, book_with, deal, saved, tea }
+import ./fixtures { Few, Sketch, ann, book_with, deal, jam, saved, sketched, tea }
+import ./model
+import ./money { Rate, Rise }
 import ./reach
 
 // Tea goes from $10.00 to $11.00 on day 10, and its cost from $7.00 to $7.70.
@@ -7,7 +9,7 @@ fn preview(deals: [Agreement]) -> List<Line> {
   plan = Increase {
     start: 10,
     products: Set.of([tea().id]),
-    rise: money.Rise { rate: 10 },
+    rise: Rise { rate: 10 },
     cost_rate: 10,
   }
 
@@ -38,4 +40,87 @@ test "a promise that begins after the start is shown too" {
   found = preview([deal(:promise, [(1, 8.50)], buyers: :customer(ann.id), first: 30, last: 40)])
   expect found.filter(line => line.is_thin).map(line => line.summary())
     == ["Ann 1+ on 30: 8.50 to 8.50"]
+}
+
+// A generated book and increase. Tea may be so cheap that two discounts round to one price.
+data Trial {
+  sketches: List<Sketch>,
+  list: Few,
+  repriced: Few,
+  floor: Rate,
+  start: Few,
+  picks_jam: Bool,
+  rise: Rise,
+  cost_rate: Rate,
+  raises_net_prices: Bool,
+}
+
+fn Trial.book(self) -> Book {
+  lists: List<Price> = [10, 0.12, 0.20, 0.31, 7.55, 9.99, 0]
+  var book = Book { ..book_with(sketched(@sketches)), margin_floor: @floor }
+  edit product = book.products[0]
+  product.list.opening = lists[@list]
+  product.list.set(@repriced + 2, 12)
+  product.cost.set(@repriced, 3)
+  book
+}
+
+fn Trial.plan(self) -> Increase {
+  var products = Set.of([tea().id])
+  if @picks_jam { products.add(jam().id) }
+  Increase {
+    start: @start,
+    products,
+    rise: @rise,
+    cost_rate: @cost_rate,
+    raises_net_prices: @raises_net_prices,
+  }
+}
+
+fn Line.is_of(self, order: Order) -> Bool {
+  @customer_id == order.customer.id and @product_id == order.product.id
+}
+
+fn expect_figures(line: Line, plain: model.Figures, floor: Rate) {
+  expect (line.kind, line.before.units, line.after.units) == (plain.kind, plain.before, plain.after)
+  expect line.rises() == (plain.after > plain.before)
+  expect line.is_shielded() == (plain.after == plain.before and plain.kind is some(:net | :promise))
+  expect line.was_thin == (plain.cost_before * 10_000 > plain.before * (10_000 - floor.units))
+  expect line.is_thin == (plain.cost_after * 10_000 > plain.after * (10_000 - floor.units))
+}
+
+test "the preview agrees with a plain model about every order" (trial: Trial) {
+  (book, plan) = (trial.book(), trial.plan())
+  found = lines(book, book.increased(plan, 0), plan)
+  expect found.all(line => plan.products.has(line.product_id))
+  expect Set.of(found.map(it => (it.customer_id, it.product_id, it.quantity, it.day))).size
+    == found.size
+  for customer in book.customers {
+    for product in book.products {
+      if not plan.products.has(product.id) { continue }
+      for quantity in 1..=8 {
+        order = Order { customer, product, quantity, day: plan.start }
+        theirs = found.filter(it => it.is_of(order))
+        line = theirs.last_where(it => it.day == plan.start and it.quantity <= quantity)
+          else panic("a price is left out")
+        expect_figures(line, model.figures(book, plan, order), book.margin_floor)
+        for day in plan.start + 1..=13 {
+          plain = model.figures(book, plan, Order { ..order, day })
+          if theirs.first_where(it => it.day == day and it.quantity == quantity) is some(later) {
+            expect_figures(later, plain, book.margin_floor)
+          } else if plain.kind is some(:net | :promise) {
+            expect theirs.any(it => it.kind == plain.kind and it.after.units == plain.after)
+          }
+        }
+      }
+    }
+  }
+}
+
+test "a break is shown even if only the increase sets its price apart" {
+  var book = book_with(saved([deal(:discount, [(1, 3), (100, 5)], buyers: :customer(ann.id))]))
+  plan = Increase { start: 10, products: Set.of([tea().id]), rise: Rise { rate: 20 } }
+  book.products[0].list.opening = 0.30
+  expect lines(book, book.increased(plan, 0), plan).map(line => line.summary())
+    == ["Ann 1+ on 10: 0.29 to 0.35", "Ann 100+ on 10: 0.29 to 0.34", "Bob 1+ on 10: 0.30 to 0.36"]
 }
