@@ -75,16 +75,8 @@ pub fn Book.increased(self, plan: Increase, today: Day) -> Book {
 
   claim succeeds == (plan.start >= today and is_within_limit)
   claim never panics except [Agreements.save]  // That would if it ran out of 64-bit ids.
-  claim if succeeds {
-    result.customers == @customers and result.products.size == @products.size
-  }
-
-  claim if succeeds {
-    every at in 0..@products.size { plan.turns_product_into(@products[at], result.products[at]) }
-  }
-
+  claim if succeeds { @turns_into(result, plan) }
   claim if succeeds { have_same_promises(@agreements, result.agreements) }
-  claim if succeeds { plan.turns_agreements_into(@agreements, result.agreements) }
 
   // It's recorded, and the rest of the book stays as it was.
   claim if succeeds { result.increases == @increases + [plan] }
@@ -104,6 +96,12 @@ pub fn Book.increased(self, plan: Increase, today: Day) -> Book {
     agreements: plan.on_agreements(@agreements),
     increases: @increases + [plan],
   }
+}
+
+pub spec fn Book.turns_into(self, after: Book, plan: Increase) -> Bool {
+  plan.turns_agreements_into(@agreements, after.agreements)
+    and after.products.size == @products.size
+    and every at, product in @products { plan.turns_product_into(product, after.products[at]) }
 }
 
 // A bulk increase never alters the price of an order that a promise covers.

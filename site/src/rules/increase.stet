@@ -1,7 +1,7 @@
 // What a bulk increase does to products and to agreements.
 import ./agreement { Agreement, AgreementId, Tier }
 import ./agreements { Agreements }
-import ./catalog { Order, Product, ProductId }
+import ./catalog { Customer, Order, Product, ProductId }
 import ./days { Day, Period }
 import ./money { Rate, Rise }
 import ./pricing { quote }

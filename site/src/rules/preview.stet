@@ -8,6 +8,8 @@ import ./increase { Increase }
 import ./money { Percent, Price, Quantity }
 import ./pricing { Quote }
 
+part lemmas/preview
+
 // One price: a customer's, for a product, from a quantity up.
 pub data Line {
   customer_id: CustomerId,
@@ -36,12 +38,46 @@ fn is_fixed(kind: Kind?) -> Bool { kind == :promise or kind == :net }
 
 // `after` has to be what `Book.increased` made of `before`, so its products are in the same order.
 pub fn lines(before: Book, after: Book, plan: Increase) -> List<Line> {
+  require after.products.size == before.products.size
+
+  // No customer, product or price is left out.
+  claim if before.turns_into(after, plan) {
+    every customer in before.customers { are_complete(result, before, after, plan, customer) }
+  }
+
+  // Each line is right about a real customer's order.
+  claim every line in result {
+    any customer in before.customers { line.is_right(before, after, plan, customer) }
+  }
+
   var found = List<Line>()
-  for customer in before.customers {
-    for at, product in before.products {
-      if not plan.products.has(product.id) { continue }
-      sale = Sale { before, after, customer, product, raised: after.products[at] }
-      for point in sale.points_from(plan.start) { found.push(sale.line(point)) }
+  for row, customer in before.customers {
+    invariant if before.turns_into(after, plan) {
+      every done in before.customers[..row] { are_complete(found, before, after, plan, done) }
+    }
+
+    found.append(lines_for(before, after, plan, customer))
+  }
+
+  found
+}
+
+fn lines_for(before: Book, after: Book, plan: Increase, customer: Customer) -> List<Line> {
+  require after.products.size == before.products.size
+  claim if before.turns_into(after, plan) { are_complete(result, before, after, plan, customer) }
+  claim every line in result { line.is_right(before, after, plan, customer) }
+
+  var found = List<Line>()
+  for at, product in before.products {
+    invariant every line in found { line.is_right(before, after, plan, customer) }
+    invariant if before.turns_into(after, plan) {
+      every done in 0..at {
+        Sale.at(before, after, customer, done).is_shown_in(found, plan)
+      }
+    }
+
+    if plan.products.has(product.id) {
+      found.append(Sale.at(before, after, customer, at).lines(plan))
     }
   }
 
@@ -57,11 +93,32 @@ data Sale {
   raised: read Product,
 }
 
+fn Sale.at(before: Book, after: Book, customer: Customer, at: Int) -> Sale {
+  require 0 <= at < before.products.size and at < after.products.size
+
+  Sale { before, after, customer, product: before.products[at], raised: after.products[at] }
+}
+
+fn Sale.order(self, quantity: Quantity, day: Day) -> Order {
+  Order { customer: @customer, product: @product, quantity, day }
+}
+
+fn Sale.lines(self, plan: Increase) -> List<Line> {
+  claim if @follows(plan) { @is_shown_in(result, plan) }
+  claim every line in result {
+    line.day >= plan.start and line.describes(self, line.quantity, line.day)
+  }
+
+  @points_from(plan).map(point => @line(point))
+}
+
 // What a sale costs at one quantity on one day, before the increase and after it.
 data Point { quantity: Quantity, day: Day, was: Quote, now: Price }
 
 fn Sale.point(self, quantity: Quantity, day: Day) -> Point {
-  order = Order { customer: @customer, product: @product, quantity, day }
+  claim (result.quantity, result.day) == (quantity, day) and result.prices(self, quantity)
+
+  order = @order(quantity, day)
   was = pricing.quote(@before.agreements, order)
   now = pricing.quote(@after.agreements, Order { ..order, product: @raised })
   Point { quantity, day, was, now: now.price }
@@ -69,12 +126,40 @@ fn Sale.point(self, quantity: Quantity, day: Day) -> Point {
 
 // Two discounts can round to one price until the list price rises, so a break counts if it changes
 // the price in either book.
-fn Sale.points_on(self, day: Day) -> List<Point> {
+fn Sale.first_points(self, plan: Increase) -> List<Point> {
+  claim every it in result { it.day == plan.start and it.prices(self, it.quantity) }
+  claim if @follows(plan) {
+    every quantity: Quantity { @has_point(result, quantity, plan.start) }
+  }
+
+  tried = pricing.breaks(@before.agreements, @customer, @product)
   var found = List<Point>()
-  for quantity in pricing.breaks(@before.agreements, @customer, @product) {
-    next = @point(quantity, day)
+  for at, quantity in tried {
+    invariant every it in found { it.day == plan.start and it.prices(self, it.quantity) }
+    invariant every it in found { tried[..at].has(it.quantity) }
+    invariant at == 0 or (found.last() is some(last) and last.prices(self, tried[at - 1]))
+    invariant if @follows(plan) {
+      every done in tried[..at] { @has_point(found, done, plan.start) }
+    }
+
+    prove if @follows(plan) and at > 0 and tried[at - 1] < quantity {
+      found[found.size - 1].prices(self, quantity - 1)
+    } by {
+      same_since_break(self, plan, tried, tried[at - 1], quantity - 1)
+    }
+
+    next = @point(quantity, plan.start)
     if found.last() is some(last) and last.was == next.was and last.now == next.now { continue }
     found.push(next)
+  }
+
+  prove every quantity: Quantity {
+    if @follows(plan) { @has_point(found, quantity, plan.start) }
+  } by {
+    from = pricing.last_break(tried, quantity)
+    same_since_break(self, plan, tried, from, quantity)
+    if from < quantity { same_since_break(self, plan, tried, from, quantity - 1) }
+    prove @has_point(found, from, plan.start)
   }
 
   found
@@ -82,21 +167,73 @@ fn Sale.points_on(self, day: Day) -> List<Point> {
 
 // Each quantity's price on the first day. A fixed price that takes over later is included too,
 // since the increase won't reach it, though higher costs will.
-fn Sale.points_from(self, start: Day) -> List<Point> {
-  var found = @points_on(start)
-  for day in pricing.turning_days(@before.agreements, @customer, @product, start) {
-    for step in pricing.steps(@before.agreements, @customer, @product, day) {
-      is_new = found.all(seen => seen.was != step.quote)
-      if is_new and is_fixed(@before.agreement(step.quote.source)?.kind) {
-        found.push(@point(step.quantity, day))
-      }
+fn Sale.points_from(self, plan: Increase) -> List<Point> {
+  claim every it in result { it.day >= plan.start and it.prices(self, it.quantity) }
+  claim if @follows(plan) {
+    every quantity: Quantity { @has_point(result, quantity, plan.start) }
+  }
+
+  claim every day: Day {
+    if @follows(plan) and day >= plan.start { @has_fixed_prices(result, day) }
+  }
+
+  turns = pricing.turning_days(@before.agreements, @customer, @product, plan.start)
+  var found = @first_points(plan)
+  for at, day in turns {
+    invariant every it in found { it.day >= plan.start and it.prices(self, it.quantity) }
+    invariant if @follows(plan) {
+      every quantity: Quantity { @has_point(found, quantity, plan.start) }
     }
+
+    invariant every done in turns[..at] { @has_fixed_prices(found, done) }
+
+    @add_fixed_prices(edit found, day)
+  }
+
+  prove every day: Day {
+    if @follows(plan) and day >= plan.start { @has_fixed_prices(found, day) }
+  } by {
+    prove @has_fixed_prices(found, plan.start)
+    turns_are_enough(self, found, turns, plan.start, day)
   }
 
   found
 }
 
+fn Sale.add_fixed_prices(self, edit found: List<Point>, day: Day) {
+  claim every it in old found { found.has(it) }
+  claim every it in found {
+    (old found).has(it) or (it.day == day and it.prices(self, it.quantity))
+  }
+
+  claim @has_fixed_prices(found, day)
+
+  steps = pricing.steps(@before.agreements, @customer, @product, day)
+  for at, step in steps {
+    invariant every it in old found { found.has(it) }
+    invariant every it in found {
+      (old found).has(it) or (it.day == day and it.prices(self, it.quantity))
+    }
+
+    invariant every done in steps[..at] { has_if_fixed(found, @before, done.quote) }
+
+    is_new = found.all(seen => seen.was != step.quote)
+    if is_new and is_fixed(@before.agreement(step.quote.source)?.kind) {
+      found.push(@point(step.quantity, day))
+    }
+  }
+
+  prove every quantity: Quantity { has_if_fixed(found, @before, @old_quote(quantity, day)) } by {
+    prove pricing.has_step(steps, @before.agreements, @order(quantity, day))
+  }
+}
+
 fn Sale.line(self, point: Point) -> Line {
+  claim result.quantity == point.quantity and result.day == point.day
+  claim every quantity: Quantity {
+    if point.prices(self, quantity) { result.describes(self, quantity, point.day) }
+  }
+
   (was, now) = (point.was.price, point.now)
   (old_cost, new_cost) = (@product.cost.on(point.day), @raised.cost.on(point.day))
   source = @before.agreement(point.was.source)
@@ -117,4 +254,86 @@ fn Sale.line(self, point: Point) -> Line {
     was_thin: money.is_thin(was, old_cost, @before.margin_floor),
     is_thin: money.is_thin(now, new_cost, @before.margin_floor),
   }
+}
+
+spec fn are_complete(
+  found: [Line],
+  before: Book,
+  after: Book,
+  plan: Increase,
+  customer: Customer,
+) -> Bool {
+  require after.products.size == before.products.size
+
+  every at in 0..before.products.size {
+    Sale.at(before, after, customer, at).is_shown_in(found, plan)
+  }
+}
+
+spec fn Line.is_right(self, before: Book, after: Book, plan: Increase, customer: Customer) -> Bool {
+  require after.products.size == before.products.size
+
+  plan.products.has(@product_id) and @day >= plan.start and any at in 0..before.products.size {
+    @describes(Sale.at(before, after, customer, at), @quantity, @day)
+  }
+}
+
+spec fn Sale.is_shown_in(self, found: [Line], plan: Increase) -> Bool {
+  not plan.products.has(@product.id) or every quantity: Quantity {
+    @has_line(found, quantity, plan.start)
+      and every day: Day { day < plan.start or @has_line_if_fixed(found, quantity, day) }
+  }
+}
+
+// The order's line may begin at a smaller quantity, but only if one unit fewer has that line too.
+spec fn Sale.has_line(self, found: [Line], quantity: Quantity, day: Day) -> Bool {
+  any line in found {
+    line.describes(self, quantity, day)
+      and (line.quantity == quantity
+        or (line.quantity < quantity and line.describes(self, quantity - 1, day)))
+  }
+}
+
+// A fixed price is listed once, however many days it lasts.
+spec fn Sale.has_line_if_fixed(self, found: [Line], quantity: Quantity, day: Day) -> Bool {
+  not is_fixed_price(@before, @old_quote(quantity, day)) or any line in found {
+    line.describes(self, line.quantity, line.day)
+      and @old_quote(line.quantity, line.day) == @old_quote(quantity, day)
+  }
+}
+
+// Whether all that a line says is true of an order of this quantity on this day.
+spec fn Line.describes(self, sale: Sale, quantity: Quantity, day: Day) -> Bool {
+  opaque
+
+  was = sale.old_quote(quantity, day)
+  now = sale.new_price(quantity, day)
+  (old_cost, new_cost) = (sale.product.cost.on(day), sale.raised.cost.on(day))
+  (@customer_id, @customer) == (sale.customer.id, sale.customer.name)
+    and (@product_id, @product) == (sale.product.id, sale.product.name)
+    and (@day, @before, @after) == (day, was.price, now)
+    and sale.before.credits(sale.order(quantity, day), @kind, @agreement, @last_day)
+    and @rises() == (now > was.price)
+    and @is_shielded() == (now <= was.price and is_fixed_price(sale.before, was))
+    and @margin_before == money.margin(was.price, old_cost)
+    and @margin == money.margin(now, new_cost)
+    and @was_thin == money.is_thin(was.price, old_cost, sale.before.margin_floor)
+    and @is_thin == money.is_thin(now, new_cost, sale.before.margin_floor)
+}
+
+spec fn is_fixed_price(book: Book, quote: Quote) -> Bool {
+  quote.source is some(id) and book.agreements.by_id.get(id) is some(one) and one.kind != :discount
+}
+
+spec fn Sale.old_quote(self, quantity: Quantity, day: Day) -> Quote {
+  pricing.quote(@before.agreements, Order { customer: @customer, product: @product, quantity, day })
+}
+
+spec fn Sale.new_price(self, quantity: Quantity, day: Day) -> Price {
+  pricing.quote(@after.agreements, Order {
+    customer: @customer,
+    product: @raised,
+    quantity,
+    day,
+  }).price
 }

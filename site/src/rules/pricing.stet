@@ -2,7 +2,7 @@
 import ./agreement { Agreement, AgreementId, outranks }
 import ./agreements { Agreements }
 import ./catalog { Customer, Order, Product }
-import ./days { Day }
+import ./days { Day, Period }
 import ./money { Price, Quantity }
 
 part lemmas/pricing
@@ -120,6 +120,9 @@ pub spec fn has_every_tier(
 
 // The days after `from` on which this customer's price for this product could change, in order.
 pub fn turning_days(all: Agreements, customer: Customer, product: Product, from: Day) -> List<Day> {
+  claim every day in result { day > from }
+  claim has_every_turn(result, all, customer, product, from)
+
   var turns = product.list.changes.keys()
   for _, one in all.by_id {
     if not one.is_for(customer, product) { continue }
@@ -128,4 +131,22 @@ pub fn turning_days(all: Agreements, customer: Customer, product: Product, from:
   }
 
   turns.filter(day => day > from).sorted()
+}
+
+// Whether these include each day after `from` on which one of their agreements starts or stops.
+pub spec fn has_every_turn(
+  turns: [Day],
+  all: Agreements,
+  customer: Customer,
+  product: Product,
+  from: Day,
+) -> Bool {
+  every _, one in all.by_id {
+    not one.is_for(customer, product) or has_both_ends(turns, one.period, from)
+  }
+}
+
+spec fn has_both_ends(turns: [Day], period: Period, from: Day) -> Bool {
+  stop = period.day_after() else from
+  (period.first <= from or turns.has(period.first)) and (stop <= from or turns.has(stop))
 }

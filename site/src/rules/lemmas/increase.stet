@@ -93,3 +93,23 @@ spec fn is_same_order(a: Order, b: Order) -> Bool {
     and a.quantity == b.quantity
     and a.day == b.day
 }
+
+pub proof fn adds_no_break(
+  plan: Increase,
+  before: Agreements,
+  after: Agreements,
+  customer: Customer,
+  product: Product,
+  raised: Product,
+  breaks: [money.Quantity],
+) {
+  require plan.turns_agreements_into(before, after) and plan.turns_product_into(product, raised)
+  require pricing.has_every_tier(breaks, before, customer, product)
+  claim pricing.has_every_tier(breaks, after, customer, raised)
+
+  prove every id, part in after.by_id {
+    not part.is_for(customer, raised) or every tier in part.tiers { breaks.has(tier.quantity) }
+  } by {
+    if before.by_id.get(id) is some(one) { prove plan.carries_over(id, one, after) }
+  }
+}

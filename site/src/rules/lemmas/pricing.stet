@@ -31,3 +31,28 @@ pub proof fn same_since_break(all: Agreements, order: Order, tiers: [Quantity], 
     not one.covers(order) or one.tier_for(order.quantity) == one.tier_for(from)
   }
 }
+
+// The latest of `from` and these days that isn't after `today`.
+pub spec fn last_turn(turns: [Day], from: Day, today: Day) -> Day {
+  require from <= today
+  claim from <= result <= today and (result == from or turns.has(result))
+  claim every other in turns { other <= result or other > today }
+
+  first = turns.first() else return from
+  rest = last_turn(turns[1..], from, today)
+  if rest < first <= today { first } else { rest }
+}
+
+// The winner changes only when an agreement starts or stops, and so does its price if that's fixed.
+pub proof fn same_since_turn(all: Agreements, order: Order, turns: [Day], from: Day) {
+  require has_every_turn(turns, all, order.customer, order.product, from) and from <= order.day
+
+  spec earlier = Order { ..order, day: last_turn(turns, from, order.day) }
+
+  claim if quote(all, order).source is some(id) and all.by_id.get(id)?.kind != :discount {
+    quote(all, earlier) == quote(all, order)
+  }
+
+  prove every _, one in all.by_id { one.covers(order) == one.covers(earlier) }
+  prove all.winner(order) == all.winner(earlier)
+}
