@@ -117,6 +117,33 @@ test "the preview agrees with a plain model about every order" (trial: Trial) {
   }
 }
 
+test "the map has one square for each customer and picked product, which sums up its prices" (
+  trial: Trial,
+) {
+  (book, plan) = (trial.book(), trial.plan())
+  found = lines(book, book.increased(plan, 0), plan)
+  rows = reach.by_customer(found)
+  expect rows.map(row => row.id) == book.customers.map(customer => customer.id)
+  for row in rows {
+    theirs = found.filter(it => it.customer_id == row.id)
+    (before, after) = (theirs.sum(it => it.before.units), theirs.sum(it => it.after.units))
+    expect 2 * (row.average.units * before - (after - before) * 10_000).abs() <= before
+    expect row.cells.map(cell => cell.line.product_id) == plan.products.keys()
+    for cell in row.cells {
+      prices = theirs.filter(it => it.product_id == cell.line.product_id)
+      rising = prices.count(it => it.after > it.before)
+      expect cell.line.is_thin == prices.any(it => it.is_thin)
+      expect match cell.outcome {
+        :raised => rising == prices.size
+        :partly => 0 < rising < prices.size
+        :promise => rising == 0 and cell.line.kind == :promise
+        :net => rising == 0 and cell.line.kind == :net
+        :unchanged => rising == 0 and not cell.line.is_shielded()
+      }
+    }
+  }
+}
+
 test "a break is shown even if only the increase sets its price apart" {
   var book = book_with(saved([deal(:discount, [(1, 3), (100, 5)], buyers: :customer(ann.id))]))
   plan = Increase { start: 10, products: Set.of([tea().id]), rise: Rise { rate: 20 } }

@@ -18,6 +18,10 @@ pub data Cell { outcome: Outcome, line: Line }
 
 fn cell(lines: [Line]) -> Cell {
   require not lines.is_empty()
+  claim lines.has(result.line)
+  claim result.line.is_thin == any it in lines { it.is_thin }
+  claim (result.outcome == :raised) == every it in lines { it.after > it.before }
+  claim (result.outcome is :raised | :partly) == any it in lines { it.after > it.before }
 
   line = lines.first_where(it => it.is_thin) else lines[0]
   outcome: Outcome = if lines.all(it => it.rises()) {
@@ -47,21 +51,23 @@ pub data Reach {
 pub Reach is fields.Fields
 
 pub fn by_customer(lines: [Line]) -> List<Reach> {
-  grouped(lines, line => Int(line.customer_id)).map(theirs => Reach {
+  claim every line in lines {
+    any row in result { row.id == line.customer_id }
+  }
+
+  claim every row in result {
+    row.raised == lines.filter(it => it.customer_id == row.id).count(it => it.rises())
+      and row.shielded == lines.filter(it => it.customer_id == row.id).count(it => it.is_shielded())
+  }
+
+  lines.group_by(line => line.customer_id).values().map(theirs => Reach {
     id: theirs[0].customer_id,
     customer: copy theirs[0].customer,
     raised: theirs.count(line => line.rises()),
     shielded: theirs.count(line => line.is_shielded()),
     average: average_rise(theirs),
-    cells: grouped(theirs, line => Int(line.product_id)).map(prices => cell(prices)),
+    cells: theirs.group_by(line => line.product_id).values().map(prices => cell(prices)),
   })
-}
-
-fn grouped(lines: [Line], key_of: fn(Line) -> Int) -> List<List<Line>> {
-  var groups = Map<Int, List<Line>>()
-  for line in lines { groups.get_or_insert(key_of(line), []).push(copy line) }
-
-  groups.values()
 }
 
 // How much more it would cost to buy one unit at each of these prices, raised or not.
