@@ -81,10 +81,12 @@ fn describe(plan: Increase) -> Text {
   text
 }
 
+type BookChanged {}
+
 action apply() {
   skip if running
 
-  :ready(plan, after) = current_preview() else return
+  :ready(plan, _) = current_preview() else return
   previewed = copy store.book
   if not await dialog.confirm(
     "Apply this increase?",
@@ -94,11 +96,20 @@ action apply() {
     return
   }
 
-  if store.book != previewed {
-    return toasts.show("The book changed in another tab. Check the preview again.", kind: :warning)
+  // While the question was open, the day may have ended, or another tab may have saved. Only the
+  // book that `change` passes is sure to be the latest.
+  store.change(book => {
+    if book != previewed { fail BookChanged {} }
+    book = book.increased(plan, store.today)
+  }) catch problem {
+    message = match problem {
+      BookChanged(_) => "The book changed in another tab. Check the preview again."
+      increase.Refusal(refusal) => refusal_text(refusal)
+    }
+
+    return toasts.show(message, kind: :warning)
   }
 
-  store.change(book => book = copy after)
   toasts.show("The increase has been applied.", kind: :success)
 
   // Otherwise the same increase would be on offer again, on top of itself.

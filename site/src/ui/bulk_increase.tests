@@ -1,5 +1,5 @@
-import test_tabs { BrowserTab, css, open_tab, role }
-import ./pages { figures, rows, show_day }
+import test_tabs { BrowserTab, css, open_tab, role, wait }
+import ./pages { figures, pick, rows, show_day }
 
 with test_tabs
 
@@ -71,6 +71,49 @@ test "nothing is applied if it's declined, or if the book changed since the prev
   tab.click("Apply")
   expect tab.is_visible("The book changed in another tab. Check the preview again.")
   expect tab.count(css(".applied")) == 0
+}
+
+test "an increase isn't applied if its first day passes while the question is open" {
+  tab = open_tab("/increase")
+
+  // Until something is saved, the sample's dates move with the day, which would stop it too.
+  pick(tab, "Margin floor, in %", "16")
+  tab.type("Starting", "2027-03-01")
+  tab.click("Apply increase")
+  wait(16h)
+  tab.click("Apply")
+  expect tab.count(css(".applied")) == 0
+  expect tab.is_visible("An increase can't start before today.")
+}
+
+test "an increase doesn't erase a promise's change that this tab hasn't heard of yet" {
+  tab = open_tab("/increase")
+  pick(tab, "Margin floor, in %", "16")
+  tab.click("Apply increase")
+  saved = tab.stored(:unsent, "book") else panic("the floor has been saved")
+  changed = saved.replace("49.50", "48.00")
+  expect changed != saved
+  tab.store(:unsent, "book", changed, is_heard: false)
+  tab.click("Apply")
+  expect tab.is_visible("The book changed in another tab. Check the preview again.")
+  expect tab.stored(:unsent, "book") == changed
+}
+
+test "each price that the preview shows is the one that's charged once it's applied" {
+  tab = plan("Oat milk, 12 qt")
+  tab.click("Raise net prices too")
+  tab.type("Round new prices", "Up to 10 cents")
+  tab.click(role(:tab, "Raised"))
+  expect rows(tab, having: "Alder").size == 2
+  expect rows(tab, having: "Alder")[0].contains("$36.00 $39.60")
+  expect rows(tab, having: "Alder")[1].contains("25 or more Alder oat milk price $32.50 $35.80")
+
+  tab.click("Apply increase")
+  tab.click("Apply")
+  tab.visit("/")
+  tab.reload()
+  show_day(tab, "2027-04-01")
+  expect rows(tab, having: "Oat")[0].contains("$42.90 $39.60 $35.80 from 25")
 }
 
 test "a plan that can't be applied says why" {
