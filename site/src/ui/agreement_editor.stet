@@ -2,7 +2,7 @@
 import icons { Icon }
 import widgets/toasts
 import ../rules/agreement { AgreementId, Buyers, Kind }
-import ../rules/agreement_form { Form }
+import ../rules/agreement_form { Form, Gap }
 import ../store
 import ./agreement_advice { advice_on }
 import ./editor { Editor }
@@ -33,9 +33,16 @@ view Fields(id: AgreementId?, initial: Form) {
   // Whenever this gives up, the advice says why.
   fn save() {
     @has_tried = true
-    if @advice.gap is not none { return }
     new = @draft.agreement() catch _ { return }
-    store.change(book => { book.agreements.save(id, new) }) catch _ { return }
+    store.change(book => {
+      // This book may be newer than the one that the advice was about.
+      if not book.has_buyers(new.buyers) { fail Gap.buyers }
+      if not book.has_goods(new.goods) { fail Gap.goods }
+      book.agreements.save(id, new)
+    }) catch _ {
+      return
+    }
+
     toasts.show("Saved “{new.name}”.")
     @editing = none
   }

@@ -102,3 +102,13 @@ test "an agreement isn't saved for a customer who was deleted meanwhile" {
   tab.click("Save")
   expect alerts(tab) == ["Pick who it's for from the list."]
 }
+
+test "an agreement isn't saved for a customer whose deletion this tab hasn't heard of yet" {
+  (tab, other) = (open_tab("/agreements"), open_tab("/customers/21", browser: "phone"))
+  write_discount(tab, "northside", "dairy")
+  other.click("Edit customer")
+  other.click("Delete")
+  tab.store(:unsent, "book", other.stored(:unsent, "book"), is_heard: false)
+  tab.click("Save")
+  expect alerts(tab) == ["Pick who it's for from the list."]
+}
