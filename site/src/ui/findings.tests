@@ -1,4 +1,7 @@
+import messages
 import ../rules/fixtures { Few, Sketch, book_with, sketched }
+
+with Intl = messages.English {}
 
 // A table keys its rows by their ids.
 test "no view lists anything twice" (sketches: List<Sketch>, day: Few) {
