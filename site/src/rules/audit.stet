@@ -55,15 +55,7 @@ pub fn findings(book: Book, day: Day) -> List<Finding> {
   }
 
   var found = List<Finding>()
-  for row, customer in book.customers {
-    invariant every done in book.customers[..row] {
-      every product in book.products {
-        are_complete(found, Sale { book, customer: done, product, day })
-      }
-    }
-
-    found.append(for_customer(book, customer, day))
-  }
+  for customer in book.customers { found.append(for_customer(book, customer, day)) }
 
   found
 }
@@ -78,13 +70,7 @@ fn for_customer(book: Book, customer: Customer, day: Day) -> List<Finding> {
   }
 
   var found = List<Finding>()
-  for at, product in book.products {
-    invariant every done in book.products[..at] {
-      are_complete(found, Sale { book, customer, product: done, day })
-    }
-
-    found.append(examine(Sale { book, customer, product, day }))
-  }
+  for product in book.products { found.append(examine(Sale { book, customer, product, day })) }
 
   found
 }

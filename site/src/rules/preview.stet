@@ -69,7 +69,6 @@ fn lines_for(before: Book, after: Book, plan: Increase, customer: Customer) -> L
 
   var found = List<Line>()
   for at, product in before.products {
-    invariant every line in found { line.is_right(before, after, plan, customer) }
     invariant if before.turns_into(after, plan) {
       every done in 0..at {
         Sale.at(before, after, customer, done).is_shown_in(found, plan)
@@ -136,7 +135,6 @@ fn Sale.first_points(self, plan: Increase) -> List<Point> {
   var found = List<Point>()
   for at, quantity in tried {
     invariant every it in found { it.day == plan.start and it.prices(self, it.quantity) }
-    invariant every it in found { tried[..at].has(it.quantity) }
     invariant at == 0 or (found.last() is some(last) and last.prices(self, tried[at - 1]))
     invariant if @follows(plan) {
       every done in tried[..at] { @has_point(found, done, plan.start) }
@@ -179,21 +177,11 @@ fn Sale.points_from(self, plan: Increase) -> List<Point> {
 
   turns = pricing.turning_days(@before.agreements, @customer, @product, plan.start)
   var found = @first_points(plan)
-  for at, day in turns {
-    invariant every it in found { it.day >= plan.start and it.prices(self, it.quantity) }
-    invariant if @follows(plan) {
-      every quantity: Quantity { @has_point(found, quantity, plan.start) }
-    }
-
-    invariant every done in turns[..at] { @has_fixed_prices(found, done) }
-
-    @add_fixed_prices(edit found, day)
-  }
+  for day in turns { @add_fixed_prices(edit found, day) }
 
   prove every day: Day {
     if @follows(plan) and day >= plan.start { @has_fixed_prices(found, day) }
   } by {
-    prove @has_fixed_prices(found, plan.start)
     turns_are_enough(self, found, turns, plan.start, day)
   }
 
@@ -210,11 +198,6 @@ fn Sale.add_fixed_prices(self, edit found: List<Point>, day: Day) {
 
   steps = pricing.steps(@before.agreements, @customer, @product, day)
   for at, step in steps {
-    invariant every it in old found { found.has(it) }
-    invariant every it in found {
-      (old found).has(it) or (it.day == day and it.prices(self, it.quantity))
-    }
-
     invariant every done in steps[..at] { has_if_fixed(found, @before, done.quote) }
 
     is_new = found.all(seen => seen.was != step.quote)

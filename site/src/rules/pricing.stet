@@ -55,10 +55,6 @@ pub fn steps(all: Agreements, customer: Customer, product: Product, day: Day) ->
   tried = breaks(all, customer, product)
   var found = List<Step>()
   for at, quantity in tried {
-    invariant every step in found {
-      step.quote == quote(all, Order { customer, product, quantity: step.quantity, day })
-    }
-
     invariant every step in found { tried[..at].has(step.quantity) }
     invariant every done in tried[..at] {
       has_step(found, all, Order { customer, product, quantity: done, day })

@@ -38,12 +38,10 @@ pub proof fn prices_follow(
   prove every _, part in after.by_id { not part.covers(later) or part.rank() <= one.rank() }
   prove plan.carries_over(id, one, after)
   if not plan.is_to_raise(one) {
-    prove one.covers(later)
     prove quote(after, later).source == id and quote(after, later).price == one.price(later)
   } else if order.day < plan.start {
     kept = after.by_id.get(id) else never
     prove kept.covers(later) and kept.rank() == one.rank()
-    prove quote(after, later) == quote(before, order)
   } else {
     prove every _, part in after.by_id {
       if plan.is_dearer_part(part, one) {
@@ -106,10 +104,4 @@ pub proof fn adds_no_break(
   require plan.turns_agreements_into(before, after) and plan.turns_product_into(product, raised)
   require pricing.has_every_tier(breaks, before, customer, product)
   claim pricing.has_every_tier(breaks, after, customer, raised)
-
-  prove every id, part in after.by_id {
-    not part.is_for(customer, raised) or every tier in part.tiers { breaks.has(tier.quantity) }
-  } by {
-    if before.by_id.get(id) is some(one) { prove plan.carries_over(id, one, after) }
-  }
 }

@@ -53,11 +53,9 @@ proof fn turns_are_enough(sale: Sale, found: [Point], turns: [Day], start: Day, 
   require every turn in turns { sale.has_fixed_prices(found, turn) }
   claim sale.has_fixed_prices(found, day)
 
-  latest = pricing.last_turn(turns, start, day)
   prove every quantity: Quantity {
     has_if_fixed(found, sale.before, sale.old_quote(quantity, day))
   } by {
     pricing.same_since_turn(sale.before.agreements, sale.order(quantity, day), turns, start)
-    prove has_if_fixed(found, sale.before, sale.old_quote(quantity, latest))
   }
 }
