@@ -100,7 +100,7 @@ action apply() {
   // book that `change` passes is sure to be the latest.
   store.change(book => {
     if book != previewed { fail BookChanged {} }
-    book = book.increased(plan, store.today)
+    book = previewed.increased(plan, store.today)
   }) catch problem {
     message = match problem {
       BookChanged(_) => "The book changed in another tab. Check the preview again."
