@@ -1,6 +1,6 @@
 // One agreement: whom and what it covers, how it ranks, and the price that it gives.
 import ./catalog { Customer, CustomerId, GroupId, Order, Product, ProductId }
-import ./days { Period }
+import ./days { Day, Period }
 import ./money { Percent, Price, Quantity }
 
 pub type AgreementId = distinct Int
@@ -112,6 +112,8 @@ pub fn Agreement.tier_for(self, quantity: Quantity) -> Tier? {
 // The smallest order that it covers.
 pub fn Agreement.minimum(self) -> Quantity {
   require not @tiers.is_empty()
+  claim any tier in @tiers { tier.quantity == result }
+  claim every tier in @tiers { tier.quantity >= result }
 
   @tiers.map(tier => tier.quantity).min() else never
 }
@@ -171,6 +173,12 @@ spec fn is_highest_reached(tiers: [Tier], tier: Tier, quantity: Quantity) -> Boo
 
 // Quantities play no part, since a large enough order reaches the tiers of both.
 pub fn Agreement.clashes_with(self, other: Agreement) -> Bool {
+  spec is_equal_rank = not outranks(self, other) and not outranks(other, self)
+  spec shares_a_day = any day: Day { @period.has(day) and other.period.has(day) }
+
+  claim result
+    == (is_equal_rank and shares_a_day and @buyers == other.buyers and @goods == other.goods)
+
   (@kind == :promise) == (other.kind == :promise)
     and @buyers == other.buyers
     and @goods == other.goods
