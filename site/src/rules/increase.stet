@@ -20,6 +20,7 @@ pub data Increase {
 pub type Refusal = in_the_past | over_the_limit
 
 pub fn Increase.on_product(self, product: Product) -> Product {
+  claim never panics
   claim succeeds == @can_raise_product(product)
   claim if succeeds { @turns_product_into(product, result) }
 
@@ -45,6 +46,7 @@ pub spec fn Increase.turns_product_into(self, before: Product, after: Product) -
 // A net price that has already begun is ended, and followed by a dearer one, so that earlier days
 // keep their prices.
 pub fn Increase.on_agreements(self, before: Agreements) -> Agreements {
+  claim never panics except [Agreements.save]
   claim succeeds == @can_raise_agreements(before)
   claim if succeeds { have_same_promises(before, result) }
   claim if succeeds { @turns_agreements_into(before, result) }
@@ -87,6 +89,8 @@ fn Increase.reaches(self, one: Agreement) -> Bool {
 }
 
 fn Increase.raised(self, one: Agreement) -> Agreement {
+  proved require not one.period.ends_before(@start)
+  claim never panics
   claim succeeds == every tier in one.tiers { @rise.on(tier.amount) is not none }
   claim if succeeds { @is_dearer_part(result, one) }
 
@@ -104,6 +108,8 @@ fn put(edit all: Agreements, id: AgreementId?, part: Agreement) {
   proved require every other_id, other in all.by_id {
     id == other_id or not part.clashes_with(other)
   }
+
+  claim never panics except [Agreements.save]
 
   _ = all.save(id, part) catch _ { panic("the parts of an agreement fit where the whole did") }
 }
