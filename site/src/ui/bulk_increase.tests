@@ -153,3 +153,26 @@ test "higher costs squeeze the fixed prices, even at a break" {
   tab.click(role(:tab, "Thin margins"))
   expect tab.count(css(".margin.thin")) == 8
 }
+
+test "a margin that the increase makes thin only on a later day is shown, with that day" {
+  tab = plan("Espresso beans, 5 lb")
+  tab.type("Your costs rise by, in %", "2")
+  expect figures(tab) == ["11 of 12", "9.43%", "1", "0"]
+  tab.click("Price list")
+  tab.click("Espresso beans, 5 lb")
+  tab.type("New cost", "42")
+  tab.type("Starting", "2027-04-02")
+  tab.click("Save")
+  tab.click("Increase")
+
+  // The cost is $41.82 on the first day, and $42.84 from the second. It's still one shielded price.
+  expect figures(tab) == ["11 of 12", "9.43%", "1", "1"]
+  expect tab.is_visible("1 new with this change")
+  expect tab.attribute(css("td .square.thin"), "data-tip")
+    == "Espresso beans, 5 lb: stays at $49.50, thin from Apr 2, 2027"
+  tab.click(role(:tab, "Thin margins"))
+  [row] = rows(tab) else panic("there's one thin price")
+  expect row.ends_with("from Apr 2, 2027 through Oct 31, 2027 $49.50 $49.50 15.15% 13.45%")
+  tab.click(role(:tab, "Shielded"))
+  expect rows(tab).size == 1
+}
