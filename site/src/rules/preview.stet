@@ -40,7 +40,7 @@ fn is_fixed(kind: Kind?) -> Bool { kind == :promise or kind == :net }
 pub fn lines(before: Book, after: Book, plan: Increase) -> List<Line> {
   require after.products.size == before.products.size
 
-  // No customer, product or price is left out.
+  // No customer, product or price is left out, and nor is a margin that's thin on any later day.
   claim if before.turns_into(after, plan) {
     every customer in before.customers { are_complete(result, before, after, plan, customer) }
   }
@@ -264,7 +264,8 @@ spec fn Line.is_right(self, before: Book, after: Book, plan: Increase, customer:
 spec fn Sale.is_shown_in(self, found: [Line], plan: Increase) -> Bool {
   not plan.products.has(@product.id) or every quantity: Quantity {
     @has_line(found, quantity, plan.start)
-      and every day: Day { day < plan.start or @has_line_if_fixed(found, quantity, day) }
+      and (every day: Day { day < plan.start or @has_line_if_fixed(found, quantity, day) })
+      and every day: Day { day < plan.start or @has_line_if_thin(found, quantity, day) }
   }
 }
 
@@ -282,6 +283,19 @@ spec fn Sale.has_line_if_fixed(self, found: [Line], quantity: Quantity, day: Day
   not is_fixed_price(@before, @old_quote(quantity, day)) or any line in found {
     line.describes(self, line.quantity, line.day)
       and @old_quote(line.quantity, line.day) == @old_quote(quantity, day)
+  }
+}
+
+// A thin price is listed as thin, by that day and from that quantity at the latest.
+spec fn Sale.has_line_if_thin(self, found: [Line], quantity: Quantity, day: Day) -> Bool {
+  price = @new_price(quantity, day)
+  not money.is_thin(price, @raised.cost.on(day), @before.margin_floor) or any line in found {
+    line.describes(self, line.quantity, line.day)
+      and line.is_thin
+      and line.after == price
+      and @old_quote(line.quantity, line.day) == @old_quote(quantity, day)
+      and line.day <= day
+      and line.quantity <= quantity
   }
 }
 

@@ -111,6 +111,10 @@ test "the preview agrees with a plain model about every order" (trial: Trial) {
           } else if plain.kind is some(:net | :promise) {
             expect theirs.any(it => it.kind == plain.kind and it.after.units == plain.after)
           }
+
+          if plain.cost_after * 10_000 > plain.after * (10_000 - book.margin_floor.units) {
+            expect theirs.any(it => it.is_thin and it.after.units == plain.after and it.day <= day)
+          }
         }
       }
     }
