@@ -27,12 +27,17 @@ pub data Line {
   margin: Percent?,
   was_thin: Bool,
   is_thin: Bool,
+
+  // It's here only for a margin that's thin on a later day, so it isn't counted as another price.
+  is_warning: Bool,
 }
 
 pub Line is fields.Fields
 
 pub fn Line.rises(self) -> Bool { @after > @before }
 pub fn Line.is_shielded(self) -> Bool { not @rises() and is_fixed(@kind) }
+pub fn Line.counts_as_raised(self) -> Bool { @rises() and not @is_warning }
+pub fn Line.counts_as_shielded(self) -> Bool { @is_shielded() and not @is_warning }
 
 fn is_fixed(kind: Kind?) -> Bool { kind == :promise or kind == :net }
 
@@ -112,10 +117,11 @@ fn Sale.lines(self, plan: Increase) -> List<Line> {
 }
 
 // What a sale costs at one quantity on one day, before the increase and after it.
-data Point { quantity: Quantity, day: Day, was: Quote, now: Price }
+data Point { quantity: Quantity, day: Day, was: Quote, now: Price, is_warning: Bool = false }
 
 fn Sale.point(self, quantity: Quantity, day: Day) -> Point {
   claim (result.quantity, result.day) == (quantity, day) and result.prices(self, quantity)
+  claim not result.is_warning
 
   order = @order(quantity, day)
   was = pricing.quote(@before.agreements, order)
@@ -143,7 +149,7 @@ fn Sale.first_points(self, plan: Increase) -> List<Point> {
     prove if @follows(plan) and at > 0 and tried[at - 1] < quantity {
       found[found.size - 1].prices(self, quantity - 1)
     } by {
-      same_since_break(self, plan, tried, tried[at - 1], quantity - 1)
+      same_since_break(self, plan, plan.start, tried, tried[at - 1], quantity - 1)
     }
 
     next = @point(quantity, plan.start)
@@ -155,8 +161,11 @@ fn Sale.first_points(self, plan: Increase) -> List<Point> {
     if @follows(plan) { @has_point(found, quantity, plan.start) }
   } by {
     from = pricing.last_break(tried, quantity)
-    same_since_break(self, plan, tried, from, quantity)
-    if from < quantity { same_since_break(self, plan, tried, from, quantity - 1) }
+    same_since_break(self, plan, plan.start, tried, from, quantity)
+    if from < quantity {
+      same_since_break(self, plan, plan.start, tried, from, quantity - 1)
+    }
+
     prove @has_point(found, from, plan.start)
   }
 
@@ -164,7 +173,7 @@ fn Sale.first_points(self, plan: Increase) -> List<Point> {
 }
 
 // Each quantity's price on the first day. A fixed price that takes over later is included too,
-// since the increase won't reach it, though higher costs will.
+// since the increase won't reach it, and so is a warning of each price that's thin only later.
 fn Sale.points_from(self, plan: Increase) -> List<Point> {
   claim every it in result { it.day >= plan.start and it.prices(self, it.quantity) }
   claim if @follows(plan) {
@@ -175,14 +184,34 @@ fn Sale.points_from(self, plan: Increase) -> List<Point> {
     if @follows(plan) and day >= plan.start { @has_fixed_prices(result, day) }
   }
 
+  claim every day: Day {
+    if @follows(plan) and day >= plan.start { @has_thin_prices(result, day) }
+  }
+
   turns = pricing.turning_days(@before.agreements, @customer, @product, plan.start)
   var found = @first_points(plan)
-  for day in turns { @add_fixed_prices(edit found, day) }
+  spec first = found
+  for at, day in turns {
+    invariant every it in first { found.has(it) }
+    invariant every done in turns[..at] { @has_fixed_prices(found, done) }
+    invariant if @follows(plan) {
+      every done in turns[..at] { @has_thin_prices(found, done) }
+    }
+
+    @add_fixed_prices(edit found, day)
+    @add_warnings(edit found, plan, day)
+  }
 
   prove every day: Day {
     if @follows(plan) and day >= plan.start { @has_fixed_prices(found, day) }
   } by {
     turns_are_enough(self, found, turns, plan.start, day)
+  }
+
+  prove every day: Day {
+    if @follows(plan) and day >= plan.start { @has_thin_prices(found, day) }
+  } by {
+    turns_show_every_margin(self, plan, found, turns, day)
   }
 
   found
@@ -200,7 +229,7 @@ fn Sale.add_fixed_prices(self, edit found: List<Point>, day: Day) {
   for at, step in steps {
     invariant every done in steps[..at] { has_if_fixed(found, @before, done.quote) }
 
-    is_new = found.all(seen => seen.was != step.quote)
+    is_new = found.all(seen => seen.is_warning or seen.was != step.quote)
     if is_new and is_fixed(@before.agreement(step.quote.source)?.kind) {
       found.push(@point(step.quantity, day))
     }
@@ -211,8 +240,44 @@ fn Sale.add_fixed_prices(self, edit found: List<Point>, day: Day) {
   }
 }
 
+fn Sale.add_warnings(self, edit found: List<Point>, plan: Increase, day: Day) {
+  claim every it in old found { found.has(it) }
+  claim every it in found {
+    (old found).has(it) or (it.day == day and it.prices(self, it.quantity))
+  }
+
+  claim if @follows(plan) { @has_thin_prices(found, day) }
+
+  tried = pricing.breaks(@before.agreements, @customer, @product)
+  for at, quantity in tried {
+    invariant every done in tried[..at] { @has_if_thin(found, done, day) }
+
+    next = @point(quantity, day)
+    if @is_thin(next) and not found.any(seen => seen.stands_for(next) and @is_thin(seen)) {
+      found.push(Point { ..next, is_warning: true })
+    }
+  }
+
+  prove every quantity: Quantity {
+    if @follows(plan) { @has_if_thin(found, quantity, day) }
+  } by {
+    same_since_break(self, plan, day, tried, pricing.last_break(tried, quantity), quantity)
+    prove @has_if_thin(found, pricing.last_break(tried, quantity), day)
+  }
+}
+
+fn Point.stands_for(self, other: Point) -> Bool {
+  @was == other.was and @now == other.now and @day <= other.day and @quantity <= other.quantity
+}
+
+fn Sale.is_thin(self, point: Point) -> Bool {
+  money.is_thin(point.now, @raised.cost.on(point.day), @before.margin_floor)
+}
+
 fn Sale.line(self, point: Point) -> Line {
   claim result.quantity == point.quantity and result.day == point.day
+  claim (result.after, result.is_thin, result.is_warning)
+    == (point.now, @is_thin(point), point.is_warning)
   claim every quantity: Quantity {
     if point.prices(self, quantity) { result.describes(self, quantity, point.day) }
   }
@@ -235,7 +300,8 @@ fn Sale.line(self, point: Point) -> Line {
     margin_before: money.margin(was, old_cost),
     margin: money.margin(now, new_cost),
     was_thin: money.is_thin(was, old_cost, @before.margin_floor),
-    is_thin: money.is_thin(now, new_cost, @before.margin_floor),
+    is_thin: @is_thin(point),
+    is_warning: point.is_warning,
   }
 }
 
@@ -273,6 +339,7 @@ spec fn Sale.is_shown_in(self, found: [Line], plan: Increase) -> Bool {
 spec fn Sale.has_line(self, found: [Line], quantity: Quantity, day: Day) -> Bool {
   any line in found {
     line.describes(self, quantity, day)
+      and not line.is_warning
       and (line.quantity == quantity
         or (line.quantity < quantity and line.describes(self, quantity - 1, day)))
   }
@@ -282,6 +349,7 @@ spec fn Sale.has_line(self, found: [Line], quantity: Quantity, day: Day) -> Bool
 spec fn Sale.has_line_if_fixed(self, found: [Line], quantity: Quantity, day: Day) -> Bool {
   not is_fixed_price(@before, @old_quote(quantity, day)) or any line in found {
     line.describes(self, line.quantity, line.day)
+      and not line.is_warning
       and @old_quote(line.quantity, line.day) == @old_quote(quantity, day)
   }
 }

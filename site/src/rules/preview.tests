@@ -130,22 +130,40 @@ test "the map has one square for each customer and picked product, which sums up
   expect rows.map(row => row.id) == book.customers.map(customer => customer.id)
   for row in rows {
     theirs = found.filter(it => it.customer_id == row.id)
-    (before, after) = (theirs.sum(it => it.before.units), theirs.sum(it => it.after.units))
+    counted = theirs.filter(it => not it.is_warning)
+    (before, after) = (counted.sum(it => it.before.units), counted.sum(it => it.after.units))
     expect 2 * (row.average.units * before - (after - before) * 10_000).abs() <= before
     expect row.cells.map(cell => cell.line.product_id) == plan.products.keys()
     for cell in row.cells {
-      prices = theirs.filter(it => it.product_id == cell.line.product_id)
+      prices = counted.filter(it => it.product_id == cell.line.product_id)
       rising = prices.count(it => it.after > it.before)
-      expect cell.line.is_thin == prices.any(it => it.is_thin)
+      expect cell.line.is_thin
+        == theirs.any(it => it.product_id == cell.line.product_id and it.is_thin)
+      signed = prices.first_where(it => it.is_thin) else prices[0]
+      expect cell.line.is_warning or cell.line == signed
       expect match cell.outcome {
         :raised => rising == prices.size
         :partly => 0 < rising < prices.size
-        :promise => rising == 0 and cell.line.kind == :promise
-        :net => rising == 0 and cell.line.kind == :net
-        :unchanged => rising == 0 and not cell.line.is_shielded()
+        :promise => rising == 0 and signed.kind == :promise
+        :net => rising == 0 and signed.kind == :net
+        :unchanged => rising == 0 and not signed.is_shielded()
       }
     }
   }
+}
+
+test "warnings are of later thin margins, and the floor changes no price that's counted" (
+  trial: Trial,
+) {
+  (book, plan) = (trial.book(), trial.plan())
+  lax = Book { ..book, margin_floor: 0 }
+  found = lines(book, book.increased(plan, 0), plan)
+  expect found.all(it => not it.is_warning or (it.is_thin and it.day > plan.start))
+  expect counted_prices(found) == counted_prices(lines(lax, lax.increased(plan, 0), plan))
+}
+
+fn counted_prices(found: [Line]) -> List<Text> {
+  found.filter(it => not it.is_warning).map(it => it.summary())
 }
 
 test "a break is shown even if only the increase sets its price apart" {

@@ -114,19 +114,21 @@ pub spec fn has_every_tier(
   }
 }
 
-// The days after `from` on which this customer's price for this product could change, in order.
+// The days after `from` on which this customer's price for this product, or its cost, could change,
+// in order.
 pub fn turning_days(all: Agreements, customer: Customer, product: Product, from: Day) -> List<Day> {
   claim every day in result { day > from }
   claim has_every_turn(result, all, customer, product, from)
+  claim product.list.changes_only_on(result, from) and product.cost.changes_only_on(result, from)
 
-  var turns = product.list.changes.keys()
+  var turns = product.list.changes.keys() + product.cost.changes.keys()
   for _, one in all.by_id {
     if not one.is_for(customer, product) { continue }
     turns.push(one.period.first)
     if one.period.day_after() is some(day) { turns.push(day) }
   }
 
-  turns.filter(day => day > from).sorted()
+  Set.of(turns).keys().filter(day => day > from).sorted()
 }
 
 // Whether these include each day after `from` on which one of their agreements starts or stops.

@@ -17,26 +17,28 @@ pub table Outcome | label: Str {
 pub data Cell { outcome: Outcome, line: Line }
 
 fn cell(lines: [Line]) -> Cell {
-  require not lines.is_empty()
+  require lines.any(it => not it.is_warning)
   claim lines.has(result.line)
   claim result.line.is_thin == any it in lines { it.is_thin }
-  claim (result.outcome == :raised) == every it in lines { it.after > it.before }
-  claim (result.outcome is :raised | :partly) == any it in lines { it.after > it.before }
+  claim (result.outcome == :raised) == every it in lines { it.is_warning or it.after > it.before }
+  claim (result.outcome is :raised | :partly)
+    == any it in lines { not it.is_warning and it.after > it.before }
 
-  line = lines.first_where(it => it.is_thin) else lines[0]
-  outcome: Outcome = if lines.all(it => it.rises()) {
+  prices = lines.filter(it => not it.is_warning)
+  signed = prices.first_where(it => it.is_thin) else prices[0]
+  outcome: Outcome = if prices.all(it => it.rises()) {
     :raised
-  } else if lines.any(it => it.rises()) {
+  } else if prices.any(it => it.rises()) {
     :partly
   } else {
-    match line.kind {
+    match signed.kind {
       some(:promise) => :promise
       some(:net) => :net
       else => :unchanged
     }
   }
 
-  Cell { outcome, line }
+  Cell { outcome, line: lines.first_where(it => it.is_thin) else signed }
 }
 
 pub data Reach {
@@ -56,15 +58,19 @@ pub fn by_customer(lines: [Line]) -> List<Reach> {
   }
 
   claim every row in result {
-    row.raised == lines.filter(it => it.customer_id == row.id).count(it => it.rises())
-      and row.shielded == lines.filter(it => it.customer_id == row.id).count(it => it.is_shielded())
+    row.raised == lines
+        .filter(it => it.customer_id == row.id)
+        .count(it => it.rises() and not it.is_warning)
+      and row.shielded == lines
+        .filter(it => it.customer_id == row.id)
+        .count(it => it.is_shielded() and not it.is_warning)
   }
 
   lines.group_by(line => line.customer_id).values().map(theirs => Reach {
     id: theirs[0].customer_id,
     customer: copy theirs[0].customer,
-    raised: theirs.count(line => line.rises()),
-    shielded: theirs.count(line => line.is_shielded()),
+    raised: theirs.count(line => line.counts_as_raised()),
+    shielded: theirs.count(line => line.counts_as_shielded()),
     average: average_rise(theirs),
     cells: theirs.group_by(line => line.product_id).values().map(prices => cell(prices)),
   })
@@ -72,7 +78,8 @@ pub fn by_customer(lines: [Line]) -> List<Reach> {
 
 // How much more it would cost to buy one unit at each of these prices, raised or not.
 pub fn average_rise(lines: [Line]) -> Percent {
-  (before, after) = (lines.sum(line => line.before.units), lines.sum(line => line.after.units))
+  prices = lines.filter(line => not line.is_warning)
+  (before, after) = (prices.sum(line => line.before.units), prices.sum(line => line.after.units))
   if before == 0 { return 0 }
   Percent.from_ratio((after - before) * 100, before, :half_up) else panic("a rise is a small ratio")
 }

@@ -18,6 +18,10 @@ spec fn Schedule.changes_between(self, after: Day, through: Day) -> Bool {
   any day, _ in @changes { after < day <= through }
 }
 
+pub spec fn Schedule.changes_only_on(self, days: [Day], after: Day) -> Bool {
+  every day, _ in @changes { day <= after or days.has(day) }
+}
+
 // The latest day, up to this one, on which the amount changed.
 pub fn Schedule.last_change(self, day: Day) -> Day? {
   claim if result is some(found) { found <= day and @changes.has(found) }

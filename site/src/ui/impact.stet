@@ -21,8 +21,8 @@ table Tab  | label: Str     | when_empty: Str {
 fn Tab.has(self, line: Line) -> Bool {
   match self {
     :map => true
-    :raised => line.rises()
-    :shielded => line.is_shielded()
+    :raised => line.counts_as_raised()
+    :shielded => line.counts_as_shielded()
     :thin => line.is_thin
   }
 }
@@ -80,7 +80,7 @@ view Totals(lines: List<Line>, customers: List<Reach>, plan: Increase, floor: St
     <Stat
       label="Customers reached"
       figure="{customers.count(it => it.raised > 0)} of {customers.size}"
-      note="{lines.count(line => line.rises()).with_noun("price rises", "prices rise")}"
+      note="{lines.count(line => line.counts_as_raised()).with_noun("price rises", "prices rise")}"
     />
     <Stat
       label="Average rise"
@@ -89,7 +89,7 @@ view Totals(lines: List<Line>, customers: List<Reach>, plan: Increase, floor: St
     />
     <Stat
       label="Prices shielded"
-      figure="{lines.count(line => line.is_shielded())}"
+      figure="{lines.count(line => line.counts_as_shielded())}"
       note="for {customers.count(it => it.shielded > 0).with_noun("customer", "customers")}"
     />
     <Stat

@@ -3,7 +3,7 @@ import icons { Icon }
 import extra/data_table { column }
 import ../rules/preview { Line }
 import ../rules/reach { Cell, Outcome, Reach }
-import ./words { dollars, percent }
+import ./words { date, dollars, percent }
 
 pub view ReachMap(customers: List<Reach>, on.explain: Line) {
   live columns = [
@@ -61,11 +61,13 @@ pub view ReachMap(customers: List<Reach>, on.explain: Line) {
 view Square(cell: Cell, ...button) {
   line = cell.line
   product = words.with_minimum(line.product, line.quantity)
-  change = if line.rises() {
+  price = if line.rises() {
     "{dollars(line.before)} to {dollars(line.after)}"
   } else {
     "stays at {dollars(line.after)}"
   }
+
+  change = if line.is_warning { "{price}, thin from {date(line.day)}" } else { price }
 
   <button
     class="plain square"

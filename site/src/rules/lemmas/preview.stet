@@ -13,6 +13,7 @@ spec fn Point.prices(self, sale: Sale, quantity: Quantity) -> Bool {
 spec fn Sale.has_point(self, found: [Point], quantity: Quantity, day: Day) -> Bool {
   any it in found {
     it.day == day
+      and not it.is_warning
       and it.prices(self, quantity)
       and (it.quantity == quantity or (it.quantity < quantity and it.prices(self, quantity - 1)))
   }
@@ -23,13 +24,23 @@ spec fn Sale.has_fixed_prices(self, found: [Point], day: Day) -> Bool {
 }
 
 spec fn has_if_fixed(found: [Point], book: Book, quote: Quote) -> Bool {
-  not is_fixed_price(book, quote) or any it in found { it.was == quote }
+  not is_fixed_price(book, quote) or any it in found { it.was == quote and not it.is_warning }
+}
+
+spec fn Sale.has_thin_prices(self, found: [Point], day: Day) -> Bool {
+  every quantity: Quantity { @has_if_thin(found, quantity, day) }
+}
+
+spec fn Sale.has_if_thin(self, found: [Point], quantity: Quantity, day: Day) -> Bool {
+  point = Point { quantity, day, was: @old_quote(quantity, day), now: @new_price(quantity, day) }
+  not @is_thin(point) or any it in found { it.stands_for(point) and @is_thin(it) }
 }
 
 // The old book's breaks are enough for both books, since an increase adds none.
 proof fn same_since_break(
   sale: Sale,
   plan: Increase,
+  day: Day,
   breaks: [Quantity],
   from: Quantity,
   to: Quantity,
@@ -37,11 +48,11 @@ proof fn same_since_break(
   require sale.follows(plan)
   require pricing.has_every_tier(breaks, sale.before.agreements, sale.customer, sale.product)
   require from <= to and every other in breaks { other <= from or other > to }
-  claim sale.old_quote(to, plan.start) == sale.old_quote(from, plan.start)
-  claim sale.new_price(to, plan.start) == sale.new_price(from, plan.start)
+  claim sale.old_quote(to, day) == sale.old_quote(from, day)
+  claim sale.new_price(to, day) == sale.new_price(from, day)
 
   (before, after) = (sale.before.agreements, sale.after.agreements)
-  order = sale.order(to, plan.start)
+  order = sale.order(to, day)
   increase.adds_no_break(plan, before, after, sale.customer, sale.product, sale.raised, breaks)
   pricing.same_since_break(before, order, breaks, from)
   pricing.same_since_break(after, Order { ..order, product: sale.raised }, breaks, from)
@@ -57,5 +68,49 @@ proof fn turns_are_enough(sale: Sale, found: [Point], turns: [Day], start: Day, 
     has_if_fixed(found, sale.before, sale.old_quote(quantity, day))
   } by {
     pricing.same_since_turn(sale.before.agreements, sale.order(quantity, day), turns, start)
+  }
+}
+
+spec fn Sale.turns_only_on(self, turns: [Day], start: Day) -> Bool {
+  pricing.has_every_turn(turns, @before.agreements, @customer, @product, start)
+    and @product.list.changes_only_on(turns, start)
+    and @product.cost.changes_only_on(turns, start)
+}
+
+// The old book's turns are enough for both books, since an increase adds none after its start.
+proof fn same_since_turn(sale: Sale, plan: Increase, turns: [Day], quantity: Quantity, day: Day) {
+  require sale.follows(plan) and sale.turns_only_on(turns, plan.start) and plan.start <= day
+
+  spec turn = pricing.last_turn(turns, plan.start, day)
+
+  claim sale.old_quote(quantity, day) == sale.old_quote(quantity, turn)
+  claim sale.new_price(quantity, day) == sale.new_price(quantity, turn)
+  claim sale.raised.cost.on(day) == sale.raised.cost.on(turn)
+
+  (before, after) = (sale.before.agreements, sale.after.agreements)
+  prove sale.product.list.on(day) == sale.product.list.on(turn)
+  prove sale.product.cost.on(day) == sale.product.cost.on(turn)
+  prove sale.raised.list.on(day) == sale.raised.list.on(turn)
+  pricing.same_since_turn(before, sale.order(quantity, day), turns, plan.start)
+  increase.prices_follow(plan, before, after, sale.order(quantity, day), sale.raised)
+  increase.prices_follow(plan, before, after, sale.order(quantity, turn), sale.raised)
+}
+
+proof fn turns_show_every_margin(
+  sale: Sale,
+  plan: Increase,
+  found: [Point],
+  turns: [Day],
+  day: Day,
+) {
+  require sale.follows(plan) and sale.turns_only_on(turns, plan.start) and plan.start <= day
+  require every quantity: Quantity { sale.has_point(found, quantity, plan.start) }
+  require every turn in turns { sale.has_thin_prices(found, turn) }
+  claim sale.has_thin_prices(found, day)
+
+  prove every quantity: Quantity { sale.has_if_thin(found, quantity, day) } by {
+    same_since_turn(sale, plan, turns, quantity, day)
+    prove sale.has_point(found, quantity, plan.start)
+    prove sale.has_if_thin(found, quantity, pricing.last_turn(turns, plan.start, day))
   }
 }

@@ -53,6 +53,8 @@ pub proof fn same_since_turn(all: Agreements, order: Order, turns: [Day], from: 
     quote(all, earlier) == quote(all, order)
   }
 
+  claim if earlier.list_price() == order.list_price() { quote(all, earlier) == quote(all, order) }
+
   // Nothing has started or stopped between the two days.
   prove every _, one in all.by_id { one.covers(order) == one.covers(earlier) }
   prove all.winner(order) == all.winner(earlier)
