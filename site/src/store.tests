@@ -20,3 +20,69 @@ test "renaming a promise doesn't take back the extension that another tab gave i
   tab.click("Save")
   expect rows(other, having: "Alder beans")[0].ends_with("to Dec 31, 2028")
 }
+
+// `opener` opens the editor, in which the other tab puts `entry` in `field`.
+table Editor | address: Str    | opener: Str         | field: Str           | entry: Str {
+  agreement  | "/agreements"   | "Café terms"        | "Percent off, row 1" | "3"
+  customer   | "/customers/21" | "Edit customer"     | "Group"              | "Hotels"
+  group      | "/"             | "Edit Hotels"       | "Name"               | "Inns"
+  product    | "/products"     | "Cane sugar, 50 lb" | "Product category"   | "Pantry"
+  list_price | "/products"     | "Cane sugar, 50 lb" | "New list price"     | "40"
+}
+
+// Has the first tab find the second's book in its storage, perhaps before it's told of that.
+fn share_book(tab: BrowserTab, other: BrowserTab) -> Text? {
+  saved = other.stored(:unsent, "book")
+  expect saved is not none
+  tab.store(:unsent, "book", saved, is_heard: each(true, false))
+  saved
+}
+
+test "no editor saves over a change that was made after it opened" {
+  set_time_limit(3m)
+  editor = Editor.all[each(0..Editor.all.size)]
+  (tab, other) = (open_tab(editor.address), open_tab(editor.address, browser: "other"))
+  tab.click(editor.opener)
+  tab.type("Name", "Renamed")
+  other.click(editor.opener)
+  other.type(editor.field, editor.entry)
+  other.click("Save")
+  saved = share_book(tab, other)
+  tab.click("Save")
+  expect tab.stored(:unsent, "book") == saved
+  expect alerts(tab) == ["This has changed since you opened it. Cancel, and open it again."]
+}
+
+test "an agreement isn't deleted if it has changed since its editor opened" {
+  (tab, other) = (open_tab("/agreements"), open_tab("/agreements", browser: "other"))
+  tab.click("Juniper opening offer")
+  other.click("Juniper opening offer")
+  other.type("Promised through", "2028-12-31")
+  other.click("Save")
+  saved = share_book(tab, other)
+  tab.click("Delete")
+  expect tab.stored(:unsent, "book") == saved
+  expect alerts(tab) == ["This has changed since you opened it. Cancel, and open it again."]
+}
+
+test "no deletion takes an agreement that was made after it asked" {
+  set_time_limit(3m)
+  (address, opener, buyers) = each(
+    ("/customers/22", "Edit customer", "hospital"),
+    ("/", "Edit Hotels", "hotels"),
+    ("/products", "Butter, 10 lb", "hospital"),
+  )
+
+  (tab, other) = (open_tab(address), open_tab("/agreements", browser: "other"))
+  tab.click(opener)
+  tab.click("Delete")
+  other.click("New agreement")
+  other.type("Name", "Spring offer")
+  pick(other, "Who it's for", buyers)
+  pick(other, "What it's on", "butter")
+  pick(other, "Percent off, row 1", "10")
+  saved = share_book(tab, other)
+  tab.click("Delete all")
+  expect tab.stored(:unsent, "book") == saved
+  expect tab.is_visible("The book changed in another tab, so nothing was deleted.")
+}
