@@ -46,22 +46,25 @@ pub live is_unreadable = @slot.is_unreadable
 pub live can_undo = @history.can_undo()
 pub live can_redo = @history.can_redo()
 
+// Another tab may have saved something that this one hasn't heard of yet.
+pub fn catch_up() { @slot.read_again() }
+
 // Saves a change as one step that can be undone. If it fails, nothing is saved.
 pub fn change<E>(make_change: fn(edit Book) fails E) fails E {
-  @slot.read_again()
+  catch_up()
   var next = copy @book
   @history.change(edit next, make_change)
   @slot.set(next)
 }
 
 pub fn undo_change() {
-  @slot.read_again()
+  catch_up()
   var next = copy @book
   if @history.undo(edit next) { @slot.set(next) }
 }
 
 pub fn redo_change() {
-  @slot.read_again()
+  catch_up()
   var next = copy @book
   if @history.redo(edit next) { @slot.set(next) }
 }

@@ -62,7 +62,10 @@ test "an agreement isn't deleted if it has changed since its editor opened" {
   saved = share_book(tab, other)
   tab.click("Delete")
   expect tab.stored(:unsent, "book") == saved
-  expect alerts(tab) == ["This has changed since you opened it. Cancel, and open it again."]
+  expect alerts(tab) == [
+    "From today on, this would never apply. It has ended.",
+    "This has changed since you opened it. Cancel, and open it again.",
+  ]
 }
 
 test "no deletion takes an agreement that was made after it asked" {

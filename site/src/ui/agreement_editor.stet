@@ -5,7 +5,7 @@ import ../rules/agreement { AgreementId, Buyers, Kind }
 import ../rules/agreement_form { Form, Gap }
 import ../store
 import ./agreement_advice { advice_on }
-import ./editor { Editor }
+import ./editor { Editor, Subject }
 import ./pickers { Picker, buyer_choices, goods_choices }
 
 // A new agreement has no id.
@@ -57,7 +57,7 @@ view Fields(id: AgreementId?, initial: Form) {
   <Editor
     title={if id is none { "New agreement" } else { "Edit agreement" }}
     problem={if @has_tried and @advice.gap is not none { @advice.gap } else { @advice.refusal }}
-    can_delete={id is not none}
+    subject={id.map(known => Subject.agreement(known))}
     on.save={save()}
     on.delete={delete()}
     on.close={@editing = none}

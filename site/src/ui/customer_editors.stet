@@ -4,7 +4,7 @@ import widgets/toasts
 import ../rules/catalog { Customer, Group, GroupId }
 import ../rules/edits
 import ../store
-import ./editor { Editor, may_delete }
+import ./editor { Editor, Subject, may_delete }
 import ./words { by_name }
 
 pub view CustomerEditor(customer: Customer?, on.close) {
@@ -41,7 +41,7 @@ pub view CustomerEditor(customer: Customer?, on.close) {
   <Editor
     title={if customer is none { "New customer" } else { "Edit customer" }}
     problem={@problem}
-    can_delete={customer is not none}
+    subject={customer.map(known => Subject.customer(known.id))}
     on.save={save()}
     on.delete={delete(customer else return)}
     on.close={on.close()}
@@ -85,7 +85,7 @@ pub view GroupEditor(group: Group?, on.close) {
   <Editor
     title={if group is none { "New group" } else { "Edit group" }}
     problem={@problem}
-    can_delete={group is not none}
+    subject={group.map(known => Subject.group(known.id))}
     on.save={save()}
     on.delete={delete(group else return)}
     on.close={on.close()}

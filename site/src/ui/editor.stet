@@ -1,24 +1,67 @@
 // The dialog that every editor's fields go in.
 import widgets/dialog
+import widgets/toasts
+import ../rules/agreement { AgreementId }
+import ../rules/book { Book }
+import ../rules/catalog { CustomerId, GroupId, ProductId }
+import ../store
 
-// A click outside doesn't close it, since that would throw away what's been typed.
+// What an editor saves over or deletes.
+pub type Subject =
+  | agreement(AgreementId)
+  | customer(CustomerId)
+  | group(GroupId)
+  | product(ProductId)
+
+// One that's been deleted doesn't count, since the rules refuse that in their own words.
+fn Subject.has_changed(self, before: Book, after: Book) -> Bool {
+  match self {
+    :agreement(id) => after.agreement(id) is some(now) and before.agreement(id) != now
+    :customer(id) => after.customer(id) is some(now) and before.customer(id) != now
+    :group(id) => after.group(id) is some(now) and before.group(id) != now
+    :product(id) => after.product(id) is some(now) and before.product(id) != now
+  }
+}
+
+// With no `subject`, it adds something new. A click outside doesn't close it, since that would
+// throw away what's been typed.
 pub view Editor(
   title: Str,
   problem: Str?,
-  can_delete: Bool = false,
+  subject: Subject?,
   children: view(),
   on.save,
   on.delete,
   on.close,
 ) {
+  var opened_on = copy store.book
+  live is_stale = subject is some(it) and it.has_changed(@opened_on, store.book)
+
+  fn is_current() -> Bool {
+    store.catch_up()
+    not @is_stale
+  }
+
   <dialog.AlertDialog class="editor" aria-label={title} on.close={on.close()}>
     <h2>{title}</h2>
-    <form on.submit={on.save()}>
+    <form on.submit={if is_current() { on.save() }}>
       children()
-      if problem is some(message) { <p class="alert danger" role="alert">{message}</p> }
+      if @is_stale {
+        <p class="alert danger" role="alert">
+          "This has changed since you opened it. Cancel, and open it again."
+        </p>
+      } else if problem is some(message) {
+        <p class="alert danger" role="alert">{message}</p>
+      }
       <footer>
-        if can_delete {
-          <button type="button" class="ghost danger delete" on.click={on.delete()}>"Delete"</button>
+        if subject is not none {
+          <button
+            type="button"
+            class="ghost danger delete"
+            on.click={if is_current() { on.delete() }}
+          >
+            "Delete"
+          </button>
         }
         <button type="button" on.click={on.close()}>"Cancel"</button>
         <button class="primary">"Save"</button>
@@ -31,5 +74,17 @@ pub view Editor(
 pub fn may_delete(name: Text, agreements: Int) -> Bool {
   if agreements == 0 { return true }
   detail = "This also deletes {agreements.with_noun("agreement", "agreements")}."
-  await dialog.confirm("Delete {name}?", detail: detail, accept: "Delete all", is_destructive: true)
+  asked_about = copy store.book
+  is_accepted = await dialog.confirm(
+    "Delete {name}?",
+    detail: detail,
+    accept: "Delete all",
+    is_destructive: true,
+  )
+  if not is_accepted { return false }
+
+  store.catch_up()
+  if store.book == asked_about { return true }
+  toasts.show("The book changed in another tab, so nothing was deleted.", kind: :warning)
+  false
 }

@@ -56,6 +56,7 @@ pub view SaveButton(current: SavedView) {
     <Editor
       title="Name this view"
       problem={@problem}
+      subject={none}
       on.save={save()}
       on.close={@is_naming = false}
     >

@@ -8,7 +8,7 @@ import ../rules/edits { ProductEntry }
 import ../rules/money { Price }
 import ../rules/schedule { Schedule }
 import ../store
-import ./editor { Editor, may_delete }
+import ./editor { Editor, Subject, may_delete }
 import ./words { date, dollars }
 
 pub view ProductEditor(product: Product?, on.close) {
@@ -58,7 +58,7 @@ pub view ProductEditor(product: Product?, on.close) {
   <Editor
     title={if product is none { "New product" } else { "Edit product" }}
     problem={@problem}
-    can_delete={product is not none}
+    subject={product.map(known => Subject.product(known.id))}
     on.save={save()}
     on.delete={delete(product else return)}
     on.close={on.close()}
