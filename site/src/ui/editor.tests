@@ -11,3 +11,40 @@ test "Back doesn't throw away a half-written product without asking" {
   expect tab.address() == "/products"
   expect tab.value("Name") == "Cocoa"
 }
+
+test "each editor asks before a reload, just while something in it has been changed" {
+  set_time_limit(3m)
+  (address, opener) = each(
+    ("/agreements", "New agreement"),
+    ("/", "New customer"),
+    ("/", "New group"),
+    ("/products", "New product"),
+    ("/views", "Save this view"),
+  )
+
+  tab = open_tab(address)
+  tab.click(opener)
+  tab.reload()
+  tab.click(opener)
+  tab.type("Name", "Canceled")
+  tab.click("Cancel")
+  tab.reload()
+  expect tab.browser_messages().is_empty()
+
+  tab.click(opener)
+  tab.type("Name", "Half written")
+  tab.reload()
+  expect tab.browser_messages() == ["Leave site?"]
+}
+
+test "the page asks before a reload if a change couldn't be stored" {
+  tab = open_tab("/")
+  tab.set_storage_full(true)
+  tab.click("New group")
+  tab.type("Name", "Roasters")
+  tab.click("Save")
+  tab.click("Price list")
+  expect tab.address() == "/products"
+  tab.reload()
+  expect tab.browser_messages() == ["Leave site?"]
+}
