@@ -1,5 +1,6 @@
 // The book that's saved in this browser, and the day that it's being read for.
 import locale
+import router
 import storage
 import extra/undo
 import ./rules/backup
@@ -45,6 +46,16 @@ pub live is_first_visit = @slot.found is none and not @slot.is_unreadable
 pub live is_unreadable = @slot.is_unreadable
 pub live can_undo = @history.can_undo()
 pub live can_redo = @history.can_redo()
+
+// A change that couldn't be stored is only in this tab. A reload would lose it, so the browser asks
+// first, but going to another screen wouldn't.
+live leaving = router.hold_before_leaving(@slot.has_failed, "Leave without saving?")
+
+task allow_other_screens {
+  run while @leaving.is_held
+
+  @leaving.go_on()
+}
 
 // Another tab may have saved something that this one hasn't heard of yet.
 pub fn catch_up() { @slot.read_again() }

@@ -1,4 +1,5 @@
 // The dialog that every editor's fields go in.
+import router
 import widgets/dialog
 import widgets/toasts
 import ../rules/agreement { AgreementId }
@@ -34,8 +35,15 @@ pub view Editor(
   on.delete,
   on.close,
 ) {
+  var has_typed = false
   var opened_on = copy store.book
   live is_stale = subject is some(it) and it.has_changed(@opened_on, store.book)
+
+  task keep_what_was_typed {
+    run while @has_typed
+
+    await router.ask_before_leaving("Leave without saving?")
+  }
 
   fn is_current() -> Bool {
     store.catch_up()
@@ -44,7 +52,7 @@ pub view Editor(
 
   <dialog.AlertDialog class="editor" aria-label={title} on.close={on.close()}>
     <h2>{title}</h2>
-    <form on.submit={if is_current() { on.save() }}>
+    <form on.input={@has_typed = true} on.submit={if is_current() { on.save() }}>
       children()
       if @is_stale {
         <p class="alert danger" role="alert">
