@@ -48,3 +48,11 @@ test "a saved book that can't be read isn't silently swapped for the sample" {
   tab.store(:unsent, "book", "damaged")
   expect tab.has_text(css(".banner"), "couldn't be read")
 }
+
+test "a saved book that can't be read can be downloaded, to be mended" {
+  tab = open_tab("/")
+  tab.store(:unsent, "book", "damaged")
+  tab.click("This book")
+  tab.click("Download the unreadable book")
+  expect tab.downloads().map(file => file.text()) == ["damaged"]
+}
