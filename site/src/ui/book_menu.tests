@@ -56,3 +56,24 @@ test "a saved book that can't be read can be downloaded, to be mended" {
   tab.click("Download the unreadable book")
   expect tab.downloads().map(file => file.text()) == ["damaged"]
 }
+
+test "an unreadable book can still be downloaded after whatever is saved in its place" {
+  set_time_limit(2m)
+  tab = open_tab("/agreements")
+  tab.click("This book")
+  expect not tab.is_visible("Download the unreadable book")
+  tab.store(:unsent, "book", "damaged")
+  tab.reload()
+  for target in each(
+    "Café terms|Delete",
+    "Café terms|Delete|Undo",
+    "This book|Start an empty book|Replace",
+  ).split('|') {
+    tab.click(target)
+  }
+
+  if each(false, true) { tab.reload() }
+  if not tab.is_visible("Download a backup") { tab.click("This book") }
+  tab.click("Download the unreadable book")
+  expect tab.downloads().map(file => file.text()) == ["damaged"]
+}
