@@ -47,6 +47,17 @@ pub live is_unreadable = @slot.is_unreadable
 pub live can_undo = @history.can_undo()
 pub live can_redo = @history.can_redo()
 
+// The slot copies text that it can't read to this key, as it saves over it.
+live set_aside = storage.slot("book.unread", "", from_text: as_it_is, area: :unsent)
+
+fn as_it_is(text: Str) -> Text? { text }
+
+pub live has_unreadable_book = @is_unreadable or @set_aside.found is not none
+
+pub fn unreadable_book() -> Text? {
+  if @is_unreadable { Storage.get(:unsent, "book") } else { @set_aside.found }
+}
+
 // A change that couldn't be stored is only in this tab. A reload would lose it, so the browser asks
 // first, but going to another screen wouldn't.
 live leaving = router.hold_before_leaving(@slot.has_failed, "Leave without saving?")

@@ -16,6 +16,10 @@ fn download() {
   Files.download(File([backup.to_text(store.book)], name))
 }
 
+fn download_unreadable() {
+  Files.download(File([store.unreadable_book() else return], "pricebook-unreadable.json"))
+}
+
 action restore(file: File) {
   queue if running
 
@@ -61,6 +65,9 @@ pub view BookMenu() {
     <div class="stack tight backups">
       <p class="muted">"This book is kept only in this browser. It begins as a made-up sample."</p>
       <button on.click={download()}>"Download a backup"</button>
+      if store.has_unreadable_book {
+        <button on.click={download_unreadable()}>"Download the unreadable book"</button>
+      }
       <uploads.FileButton
         accept=".json"
         multiple={false}

@@ -43,7 +43,8 @@ pub view Layout(children: view()) {
     <main>
       if store.is_unreadable {
         <p class="banner" role="alert">
-          "Your saved book couldn't be read, so this is the sample. Restore a backup if you have one."
+          "Your saved book couldn't be read, so this is the sample. "
+          "From the ••• menu you can download it as it is, or restore a backup."
         </p>
       }
       if store.day != store.today {
