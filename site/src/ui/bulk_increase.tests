@@ -176,3 +176,24 @@ test "a margin that the increase makes thin only on a later day is shown, with t
   tab.click(role(:tab, "Shielded"))
   expect rows(tab).size == 1
 }
+
+fn add_product(tab: BrowserTab, name: Str) {
+  tab.click("Price list")
+  tab.click("New product")
+  tab.type("Name", name)
+  tab.type("Product category", "Sundries")
+  tab.type("New list price", "20")
+  pick(tab, "New cost", "9")
+}
+
+test "the plan doesn't name one product while it raises another" {
+  tab = open_tab("/")
+  add_product(tab, "Cocoa")
+  tab.click("Increase")
+  tab.type("On", "Cocoa")
+  tab.click(role(:option, "Cocoa"))
+  tab.click("Undo")
+  add_product(tab, "Salt")
+  tab.click("Increase")
+  expect tab.has_text(css("aside form"), "Salt") == tab.texts(css(".names span")).has("Salt")
+}
