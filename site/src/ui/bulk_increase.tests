@@ -197,3 +197,20 @@ test "the plan doesn't name one product while it raises another" {
   tab.click("Increase")
   expect tab.has_text(css("aside form"), "Salt") == tab.texts(css(".names span")).has("Salt")
 }
+
+test "what's picked is named as the book has it now, however that has changed" {
+  set_time_limit(2m)
+  tab = plan("Cane sugar, 50 lb")
+  tab.click("Price list")
+  name = each("Beet sugar", "Rock salt", "A deleted product")
+  tab.click("Cane sugar, 50 lb")
+  if name == "A deleted product" { tab.click("Delete") } else { pick(tab, "Name", "Beet sugar") }
+  if name == "Rock salt" {
+    tab.store(:unsent, "book", tab.stored(:unsent, "book")?.replace("Beet sugar", name))
+  }
+
+  tab.click("Increase")
+  expect tab.has_text(css("aside form"), name)
+  expect not tab.has_text(css("aside form"), "Cane sugar")
+  expect tab.is_disabled("Apply increase") == (name == "A deleted product")
+}
