@@ -21,23 +21,27 @@ var cost_rate: Rate? = 0
 var start: Date? = Date.from_day_number(store.today).with_day(1).plus_months(1)
 var rounding = Rounding.cent
 var raises_net_prices = false
-var picked = List<Option>()
+var picked = List<Goods>()
 
-fn option_for(choice: pickers.Choice<Goods>) -> Option {
-  value = match choice.value {
+fn option_for(goods: Goods) -> Option {
+  value = match goods {
     :everything => "everything"
     :category(name) => "category {name}"
     :product(id) => "product {Int(id)}"
   }
 
-  Option { value, label: choice.label }
+  Option { value, label: words.goods_name(store.book, goods) }
 }
 
-live goods = goods_choices(store.book)
-  .filter(choice => @picked.any(option => option.value == option_for(choice).value))
+fn set_picked(options: [Option]) {
+  known = @picked + goods_choices(store.book).map(choice => copy choice.value)
+  @picked = options.filter_map(
+    option => copy known.first_where(goods => option_for(goods).value == option.value)
+  )
+}
 
 live products = store.book.products.filter(
-  product => @picked.is_empty() or @goods.any(choice => choice.value.has(product))
+  product => @picked.is_empty() or @picked.any(goods => goods.has(product))
 )
 
 type Preview = ready(plan: Increase, after: Book) | waiting(Text)
@@ -147,10 +151,10 @@ view Plan(is_ready: Bool) {
       <MultiSelect
         id="raised-goods"
         placeholder={if @picked.is_empty() { "All products" } else { "" }}
-        chosen={@picked}
-        options={@offered[..min(@offered.size, 100)].map(option_for)}
+        chosen={@picked.map(goods => option_for(goods))}
+        options={@offered[..min(@offered.size, 100)].map(choice => option_for(choice.value))}
         on.search={@search = value}
-        on.change={@picked = value}
+        on.change={set_picked(value)}
       />
     </div>
     <label>"Starting" <input type="date" value={edit @start}/></label>

@@ -214,3 +214,12 @@ test "what's picked is named as the book has it now, however that has changed" {
   expect not tab.has_text(css("aside form"), "Cane sugar")
   expect tab.is_disabled("Apply increase") == (name == "A deleted product")
 }
+
+test "several things can be picked, and dropped again" {
+  tab = plan("Dairy")
+  tab.type("On", "Olive")
+  tab.click(role(:option, "Olive oil, 3 L"))
+  expect tab.count(css(".names span")) == 5
+  tab.press_in("On", "backspace")
+  expect tab.count(css(".names span")) == 4
+}
