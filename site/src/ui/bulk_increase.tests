@@ -223,3 +223,21 @@ test "several things can be picked, and dropped again" {
   tab.press_in("On", "backspace")
   expect tab.count(css(".names span")) == 4
 }
+
+// Asks to apply an increase that starts today, in a page that was loaded this long after 09:00.
+fn question_for_today(offset: Duration) -> BrowserTab {
+  tab = open_tab("/increase")
+  wait(offset)
+  tab.reload()
+  pick(tab, "Margin floor, in %", "16")
+  tab.type("Starting", "2027-03-01")
+  tab.click("Apply increase")
+  tab
+}
+
+test "an increase can't start yesterday in the first minute of a day" {
+  tab = question_for_today(50s)
+  wait(15h - 20s)
+  tab.click("Apply")
+  expect tab.count(css(".applied")) == 0
+}
