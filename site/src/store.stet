@@ -68,8 +68,11 @@ task allow_other_screens {
   @leaving.go_on()
 }
 
-// Another tab may have saved something that this one hasn't heard of yet.
-pub fn catch_up() { @slot.read_again() }
+// The day may have ended, or another tab may have saved, without this one having heard of it yet.
+pub fn catch_up() {
+  @today = local_day()
+  @slot.read_again()
+}
 
 // Saves a change as one step that can be undone. If it fails, nothing is saved.
 pub fn change<E>(make_change: fn(edit Book) fails E) fails E {
