@@ -241,3 +241,12 @@ test "an increase can't start yesterday in the first minute of a day" {
   tab.click("Apply")
   expect tab.count(css(".applied")) == 0
 }
+
+test "the keyboard reaches a price that neither rises nor is shielded" {
+  tab = plan("Cane sugar, 50 lb")
+  tab.type("Raise prices by, in %", "0")
+  tab.type("Your costs rise by, in %", "5")
+  tab.press_in(role(:tab, "No change"), "enter")
+  tab.press_in("Northside Catering", "enter")
+  expect tab.texts(css(".answer dd")) == ["$38.00", "$27.30", "28.15%"]
+}
