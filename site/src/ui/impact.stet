@@ -27,6 +27,12 @@ fn Tab.has(self, line: Line) -> Bool {
   }
 }
 
+// The map's squares take no focus, so the lists are the keyboard's only way to a line.
+pub proof fn every_line_is_in_a_list(line: Line) {
+  require line.is_thin or not line.is_warning
+  claim any tab: Tab { tab != :map and tab.has(line) }
+}
+
 // This outlasts the view, which goes whenever a field is half typed.
 var chosen_tab = Tab.map
 
