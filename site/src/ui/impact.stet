@@ -11,11 +11,12 @@ import ./parts { Margin, Source, Stat }
 import ./reach_map { ReachMap }
 import ./words { date, dollars, percent }
 
-table Tab  | label: Str     | when_empty: Str {
-  map      | "Map"          | ""
-  raised   | "Raised"       | "No price would rise."
-  shielded | "Shielded"     | "No fixed deal stands in the way."
-  thin     | "Thin margins" | "Every margin would meet the floor."
+table Tab   | label: Str     | when_empty: Str {
+  map       | "Map"          | ""
+  raised    | "Raised"       | "No price would rise."
+  shielded  | "Shielded"     | "No fixed deal stands in the way."
+  unchanged | "No change"    | "Every price would rise, or is shielded."
+  thin      | "Thin margins" | "Every margin would meet the floor."
 }
 
 fn Tab.has(self, line: Line) -> Bool {
@@ -23,6 +24,7 @@ fn Tab.has(self, line: Line) -> Bool {
     :map => true
     :raised => line.counts_as_raised()
     :shielded => line.counts_as_shielded()
+    :unchanged => not (line.rises() or line.is_shielded() or line.is_warning)
     :thin => line.is_thin
   }
 }
