@@ -46,3 +46,12 @@ test "deleting a group keeps its customers" {
   expect tab.count(css("aside a")) == 12 and tab.count(css("dialog")) == 0
   expect rows(tab, having: "Butter")[0].contains("List price")
 }
+
+test "a customer who's renamed on the first screen stays open" {
+  tab = open_tab("/")
+  tab.click("Edit customer")
+  tab.type("Name", "The Alder")
+  tab.click("Save")
+  expect tab.texts(css("h1")) == ["The Alder"]
+  expect tab.texts(css("aside [aria-current]")) == ["The Alder"]
+}
