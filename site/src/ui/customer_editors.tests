@@ -55,3 +55,13 @@ test "a customer who's renamed on the first screen stays open" {
   expect tab.texts(css("h1")) == ["The Alder"]
   expect tab.texts(css("aside [aria-current]")) == ["The Alder"]
 }
+
+test "a customer's editor keeps what's typed when another tab changes who comes first" {
+  (tab, other) = (open_tab(each("/", "/customers/11")), open_tab("/customers/12"))
+  tab.click("Edit customer")
+  tab.type("Name", "Half written")
+  other.click(each("New customer", "Edit customer"))
+  other.type("Name", "Abbey Deli")
+  other.click("Save")
+  expect tab.count(css("dialog")) == 1 and tab.value("Name") == "Half written"
+}
