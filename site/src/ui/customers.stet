@@ -12,11 +12,17 @@ import ./words { by_name, group_name }
 
 live customers = by_name(store.book.customers, one => one.name)
 
+// The first screen stays with a customer who's edited, even if another name then comes first.
+var last_edited: CustomerId? = none
+
+live home_customer: Customer? =
+  @customers.first_where(one => @last_edited == one.id) else @customers.first()
+
 view Directory(children: view()) in Layout {
   var search = ""
   live matches = @customers.filter(one => text_search.contains(one.name, @search))
   live chosen = router.segments().get(1)?.to_int().map(id => CustomerId(id))
-  live open = if @chosen is none { @customers.first()?.id } else { @chosen }
+  live open = if @chosen is none { @home_customer?.id } else { @chosen }
 
   if store.is_first_visit {
     <p class="banner welcome">
@@ -98,8 +104,8 @@ view Members(group: Group?, members: List<Customer>, open: CustomerId?) {
 
 view Home() at "/" in Directory {
   <title>"Pricebook"</title>
-  if @customers.first() is some(first) {
-    <Account key={first.id} customer={first}/>
+  if @home_customer is some(customer) {
+    <Account key={customer.id} customer={customer}/>
   } else {
     <div class="empty">
       <h1>"No customers yet"</h1>
@@ -130,7 +136,9 @@ view Account(customer: Customer) {
         "{group_name(store.book, customer.group)} · Pick any product to see why it costs what it does."
       </p>
     </hgroup>
-    <button class="ghost" on.click={@is_editing = true}>"Edit customer"</button>
+    <button class="ghost" on.click={(@is_editing, @last_edited) = (true, customer.id)}>
+      "Edit customer"
+    </button>
     <button class="primary" on.click={agreement_editor.start(:customer(customer.id))}>
       "New agreement"
     </button>
