@@ -1,3 +1,5 @@
+import ./catalog { CustomerId }
+import ./fixtures { book_with, deal, saved }
 import ./increase
 import ./money
 import ./sample { sample_book }
@@ -24,4 +26,9 @@ test "a book whose ids are muddled isn't read" {
   expect from_text(to_text(Book { ..sound, next_id: 20 })) is none
   expect from_text(to_text(Book { ..sound, groups: [] })) is none
   expect from_text(to_text(Book { ..sound, products: sound.products + sound.products })) is none
+}
+
+test "a book isn't read if a promise in it would go to the next customer who's added" {
+  stray = deal(:promise, [(1, 1)], buyers: :customer(CustomerId(6)), last: 99)
+  expect from_text(to_text(book_with(saved([stray])))) is none
 }
