@@ -1,5 +1,6 @@
 // Reads a book from a backup file or from the browser's storage.
 import json
+import ./agreement { Agreement }
 import ./book { Book }
 
 // A book's fields all have defaults, so without this wrapper any JSON would read as an empty book.
@@ -10,6 +11,13 @@ pub fn to_text(book: Book) -> Text { json.encode(Saved { pricebook: book }) }
 
 // Returns none unless the text is a book that keeps all the rules.
 pub fn from_text(text: Str) -> Book? {
+  // No group, customer or product that's added later gets an agreement that was made for another.
+  claim if result is some(book) {
+    every _, one in book.agreements.by_id {
+      every id: Int { id < book.next_id or not names(one, id) }
+    }
+  }
+
   book = (try json.try_decode<Saved>(text)).pricebook
   ids = book.groups.map(one => Int(one.id))
     + book.customers.map(one => Int(one.id))
@@ -19,4 +27,10 @@ pub fn from_text(text: Str) -> Book? {
   has_known_groups =
     book.customers.filter_map(one => one.group).all(id => book.group(id) is not none)
   if has_sound_ids and has_distinct_views and has_known_groups { book } else { none }
+}
+
+spec fn names(one: Agreement, id: Int) -> Bool {
+  (one.buyers is :group(group) and Int(group) == id)
+    or (one.buyers is :customer(customer) and Int(customer) == id)
+    or (one.goods is :product(product) and Int(product) == id)
 }
