@@ -26,7 +26,22 @@ pub fn from_text(text: Str) -> Book? {
   has_distinct_views = Set.of(book.views.map(one => copy one.name)).size == book.views.size
   has_known_groups =
     book.customers.filter_map(one => one.group).all(id => book.group(id) is not none)
-  if has_sound_ids and has_distinct_views and has_known_groups { book } else { none }
+  has_no_strays = book.agreements.by_id.all((_, one) => names_only_ids_below(one, book.next_id))
+  if has_sound_ids and has_distinct_views and has_known_groups and has_no_strays {
+    book
+  } else {
+    none
+  }
+}
+
+// An id that's been deleted does no harm, since it's never used again.
+fn names_only_ids_below(one: Agreement, limit: Int) -> Bool {
+  if one.goods is :product(id) and Int(id) >= limit { return false }
+  match one.buyers {
+    :everyone => true
+    :group(id) => Int(id) < limit
+    :customer(id) => Int(id) < limit
+  }
 }
 
 spec fn names(one: Agreement, id: Int) -> Bool {
