@@ -66,14 +66,29 @@ pub fn by_customer(lines: [Line]) -> List<Reach> {
         .count(it => it.is_shielded() and not it.is_warning)
   }
 
+  // No thin price goes unmarked on the map.
+  claim every line in lines {
+    not line.is_thin or any row in result { row.id == line.customer_id and marks(row.cells, line) }
+  }
+
   lines.group_by(line => line.customer_id).values().map(theirs => Reach {
     id: theirs[0].customer_id,
     customer: copy theirs[0].customer,
     raised: theirs.count(line => line.counts_as_raised()),
     shielded: theirs.count(line => line.counts_as_shielded()),
     average: average_rise(theirs),
-    cells: theirs.group_by(line => line.product_id).values().map(prices => cell(prices)),
+    cells: cells(theirs),
   })
+}
+
+fn cells(theirs: [Line]) -> List<Cell> {
+  claim every line in theirs { not line.is_thin or marks(result, line) }
+
+  theirs.group_by(line => line.product_id).values().map(prices => cell(prices))
+}
+
+spec fn marks(squares: [Cell], line: Line) -> Bool {
+  any it in squares { it.line.product_id == line.product_id and it.line.is_thin }
 }
 
 // How much more it would cost to buy one unit at each of these prices, raised or not.

@@ -32,20 +32,21 @@ pub fn rows(book: Book, day: Day) -> List<Row> {
   claim lists_idle_deals(result, book, day)
   claim if audit.findings(book, day) returns found {
     (every it in found {
-      any row in result { row.shows(it) }
+      any row in result { row.shows(it, day) }
     })
       and every row in result {
-        row.check == :idle or any it in found { row.shows(it) }
+        row.check == :idle or any it in found { row.shows(it, day) }
       }
   }
 
   idle_rows(book, day) + audit.findings(book, day).map(finding => price_row(book, finding, day))
 }
 
-spec fn Row.shows(self, it: Finding) -> Bool {
+spec fn Row.shows(self, it: Finding, day: Day) -> Bool {
   asked = @question else return false
   (@check, @source) == (it.check(), it.quote.source)
     and (asked.customer, asked.product, asked.quantity) == (it.customer, it.product, it.quantity)
+    and asked.day == day
 }
 
 spec fn lists_idle_deals(listed: [Row], book: Book, day: Day) -> Bool {
@@ -85,7 +86,7 @@ fn idle_rows(book: Book, day: Day) -> List<Row> {
 }
 
 fn price_row(book: Book, finding: Finding, day: Day) -> Row {
-  claim result.shows(finding)
+  claim result.shows(finding, day)
 
   (customer, product, quantity) = (finding.customer, finding.product, finding.quantity)
   (check, detail, amount) = describe(book, finding)
