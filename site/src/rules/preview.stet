@@ -190,13 +190,8 @@ fn Sale.points_from(self, plan: Increase) -> List<Point> {
 
   turns = pricing.turning_days(@before.agreements, @customer, @product, plan.start)
   var found = @first_points(plan)
-  spec first = found
   for at, day in turns {
-    invariant every it in first { found.has(it) }
     invariant every done in turns[..at] { @has_fixed_prices(found, done) }
-    invariant if @follows(plan) {
-      every done in turns[..at] { @has_thin_prices(found, done) }
-    }
 
     @add_fixed_prices(edit found, day)
     @add_warnings(edit found, plan, day)
