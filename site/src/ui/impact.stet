@@ -15,8 +15,8 @@ table Tab   | label: Str     | when_empty: Str {
   map       | "Map"          | ""
   raised    | "Raised"       | "No price would rise."
   shielded  | "Shielded"     | "No fixed deal stands in the way."
-  unchanged | "No change"    | "Every price would rise, or is shielded."
   thin      | "Thin margins" | "Every margin would meet the floor."
+  unchanged | "No change"    | "Every price would rise, or is shielded."
 }
 
 fn Tab.has(self, line: Line) -> Bool {
@@ -24,8 +24,8 @@ fn Tab.has(self, line: Line) -> Bool {
     :map => true
     :raised => line.counts_as_raised()
     :shielded => line.counts_as_shielded()
-    :unchanged => not (line.rises() or line.is_shielded() or line.is_warning)
     :thin => line.is_thin
+    :unchanged => not (line.rises() or line.is_shielded() or line.is_warning)
   }
 }
 
