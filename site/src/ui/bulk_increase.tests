@@ -250,3 +250,41 @@ test "the keyboard reaches a price that neither rises nor is shielded" {
   tab.press_in("Northside Catering", "enter")
   expect tab.texts(css(".answer dd")) == ["$38.00", "$27.30", "28.15%"]
 }
+
+fn apply_plan(tab: BrowserTab) {
+  tab.click("Apply increase")
+  tab.click("Apply")
+}
+
+// The row for a product on a customer's sheet.
+fn sheet_row(tab: BrowserTab, customer: Str, product: Str, day: Str) -> Text {
+  tab.click("Customers")
+  tab.click(role(:link, customer))
+  show_day(tab, day)
+  rows(tab, having: product)[0]
+}
+
+fn butter_row(tab: BrowserTab, day: Str) -> Text {
+  sheet_row(tab, "Blue Door Bakery", "Butter", day)
+}
+
+fn oat_row(tab: BrowserTab, day: Str) -> Text { sheet_row(tab, "Alder Street Coffee", "Oat", day) }
+
+test "an increase leaves a net price alone if a person gave it a last day" {
+  tab = open_tab("/agreements")
+  tab.click("Blue Door butter handshake")
+  tab.type("Last day, if any", "2027-10-31")
+  tab.click("Save")
+  tab.click("Increase")
+  tab.click("Raise net prices too")
+  tab.click(role(:tab, "Shielded"))
+  shielded = rows(tab, having: "handshake")
+  apply_plan(tab)
+  for day in ["2027-04-01", "2027-10-31"] {
+    expect butter_row(tab, day).contains("handshake through Oct 31, 2027 $49.88 $38.00")
+  }
+
+  expect butter_row(tab, "2027-11-01").contains("Café terms $49.88 $47.88")
+  expect oat_row(tab, "2027-04-01").contains("Alder oat milk price $40.95 $37.80")
+  expect shielded.size == 1 and shielded[0].contains("through Oct 31, 2027 $38.00 $38.00")
+}
