@@ -131,6 +131,33 @@ pub proof fn increases_keep_promises(
   }
 }
 
+// If a sheet gives a fixed price as "through" some day, no increase alters that order's price.
+pub proof fn increases_keep_dated_prices(
+  book: Book,
+  plan: Increase,
+  today: Day,
+  customer: Customer,
+  at: Size,
+  quantity: Quantity,
+  day: Day,
+  kind: Kind,
+  name: Str,
+  through: Day,
+) {
+  require at < book.products.size
+
+  spec order = Order { customer, product: book.products[at], quantity, day }
+
+  require kind != :discount and book.credits(order, kind, name, through)
+
+  claim if book.increased(plan, today) returns after {
+    quote(after.agreements, Order { ..order, product: after.products[at] })
+      == quote(book.agreements, order)
+  }
+
+  increases_raise_the_right_prices(book, plan, today, customer, at, quantity, day)
+}
+
 // What every order costs after an increase, given what it cost before.
 pub proof fn increases_raise_the_right_prices(
   book: Book,
