@@ -27,6 +27,14 @@ pub data Agreement {
   goods: Goods,
   period: Period,
   tiers: List<Tier>,
+
+  // An increase gave this net price its last day, to make way for a dearer one.
+  is_ended_by_increase: Bool = false,
+}
+
+// The last day that a person gave it. One that only an increase gave it promises nothing.
+pub fn Agreement.agreed_last_day(self) -> Day? {
+  if @kind == :net and @is_ended_by_increase { none } else { @period.last }
 }
 
 pub type Flaw = no_tiers | repeated_quantity | discount_over_100 | no_product | no_last_day

@@ -15,6 +15,9 @@ pub data Form {
   first: Date?,
   last: Date? = none,
   tiers: List<TierRow> = [TierRow { id: 0, quantity: 1 }],
+
+  // The last day that an increase gave it, which becomes a person's only if they change it.
+  last_by_increase: Day? = none,
 }
 
 pub fn Form.blank(buyers: Buyers?, first: Day) -> Form {
@@ -36,7 +39,12 @@ pub fn Form.from(one: Agreement) -> Form {
     first: Date.from_day_number(one.period.first),
     last: one.period.last.map(Date.from_day_number),
     tiers,
+    last_by_increase: if one.agreed_last_day() is none { one.period.last } else { none },
   }
+}
+
+pub fn Form.is_ended_by_increase(self) -> Bool {
+  @kind == :net and @last is some(date) and @last_by_increase == date.day_number()
 }
 
 // The amounts are cleared when their unit changes, so that 5% off can't turn into $5 each.
@@ -83,5 +91,6 @@ pub fn Form.agreement(self) -> Agreement {
     goods,
     period: Period { first, last },
     tiers: tiers.sorted_by(tier => tier.quantity),
+    is_ended_by_increase: @is_ended_by_increase(),
   }
 }

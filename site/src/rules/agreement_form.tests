@@ -21,3 +21,13 @@ test "an amount is kept only while it means the same" {
   form.set_kind(:discount)
   expect form.tiers[0].amount is none
 }
+
+test "a last day that an increase gave becomes a person's only if they change it, or the kind" {
+  ended = Agreement { ..deal(:net, [(1, 9)], last: 5), is_ended_by_increase: true }
+  form = Form.from(ended)
+  expect form.agreement() == ended
+  expect Form { ..form, name: "Renamed" }.agreement().agreed_last_day() is none
+  expect Form { ..form, last: Date.from_day_number(4) }.agreement().agreed_last_day() == 4
+  expect Form { ..form, last: none }.agreement() == deal(:net, [(1, 9)])
+  expect not Form { ..form, kind: :promise }.agreement().is_ended_by_increase
+}

@@ -53,3 +53,10 @@ test "a backup that someone has kept still gives its prices" {
     == ["Tea lock 8.50 true", "List price 11.00 false"]
   expect book.increases[0].rise.rate == 10 and book.views[0].search == "ann"
 }
+
+test "in a backup that doesn't say who gave a net price its last day, a person did" {
+  book = from_text(kept_backup.replace(`"promise"`, `"net"`)) else panic("it's a sound book")
+  after = book.increased(increase.Increase { ..book.increases[0], raises_net_prices: true }, 20_800)
+  [line] = price_sheet.lines(after, after.customers[0], 5, 20_950) else panic("there's one product")
+  expect line.price == 8.50 and line.last_day == 20_950
+}

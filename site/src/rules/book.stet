@@ -34,12 +34,16 @@ pub fn Book.product(self, id: ProductId) -> read Product? {
 
 pub fn Book.agreement(self, id: AgreementId?) -> read Agreement? { @agreements.by_id.get(try id) }
 
-// Whether a line's kind, name and last day are those of the agreement behind an order's price.
+// Whether a line's kind, name and last day are those of the agreement behind an order's price. A
+// last day that an increase gave a net price is left out.
 pub spec fn Book.credits(self, order: Order, kind: Kind?, name: Str, last_day: Day?) -> Bool {
   id = quote(@agreements, order).source
     else return kind is none and name == "List price" and last_day is none
   one = @agreements.by_id.get(id) else return false
-  kind == one.kind and name == one.name and last_day == one.period.last
+  is_left_out = one.kind == :net and one.is_ended_by_increase
+  kind == one.kind
+    and name == one.name
+    and last_day == if is_left_out { none } else { one.period.last }
 }
 
 pub fn Book.has_buyers(self, buyers: Buyers) -> Bool {

@@ -61,13 +61,14 @@ pub data Sketch {
   first: Few,
   length: Few?,
   tiers: [(Few, Few); 2],
+  is_ended_by_increase: Bool,
 }
 
 pub fn Sketch.agreement(self) -> Agreement {
   buyers: List<Buyers> = [:everyone, :group(cafes), :customer(ann.id), :customer(bob.id)]
   goods: List<Goods> = [:product(tea().id), :product(jam().id), :category("Drinks"), :everything]
   length = if @kind == :promise { some(@length else 3) } else { @length }
-  deal(
+  one = deal(
     @kind,
     @tiers.map(
       ((quantity, amount)) => (Quantity(quantity + 1), Price(money.Usd.units(amount * 151)))
@@ -77,6 +78,11 @@ pub fn Sketch.agreement(self) -> Agreement {
     first: @first,
     last: length.map(more => Day(@first + more)),
   )
+
+  Agreement {
+    ..one,
+    is_ended_by_increase: @is_ended_by_increase and @kind == :net and length is not none,
+  }
 }
 
 // Saves those of the sketches that can be saved.

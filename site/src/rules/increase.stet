@@ -69,6 +69,7 @@ pub fn Increase.on_agreements(self, before: Agreements) -> Agreements {
     if one.period.first < @start {
       var ended = copy one
       ended.period.last = @start - 1
+      ended.is_ended_by_increase = true
       put(edit after, id, ended)
       put(edit after, none, dearer)
     } else {
@@ -83,6 +84,7 @@ fn Increase.reaches(self, one: Agreement) -> Bool {
   @raises_net_prices
     and @rise.rate > 0
     and one.kind == :net
+    and one.agreed_last_day() is none
     and not one.period.ends_before(@start)
     and one.goods is :product(id)
     and @products.has(id)
@@ -118,7 +120,12 @@ fn put(edit all: Agreements, id: AgreementId?, part: Agreement) {
 pub spec fn Increase.is_to_raise(self, one: Agreement) -> Bool {
   :product(id) = one.goods else return false
   is_asked_for = @raises_net_prices and @rise.rate != 0 and @products.has(id)
-  is_asked_for and one.kind == :net and (one.period.last else @start) >= @start
+  is_asked_for and is_open_net_price(one) and (one.period.last else @start) >= @start
+}
+
+// No person has given it a last day.
+spec fn is_open_net_price(one: Agreement) -> Bool {
+  one.kind == :net and (one.period.last is none or one.is_ended_by_increase)
 }
 
 spec fn Increase.can_raise_agreement(self, one: Agreement) -> Bool {
@@ -151,6 +158,7 @@ spec fn Increase.adds_only_dearer_parts(self, before: Agreements, after: Agreeme
 
 spec fn Increase.is_ended_part(self, part: Agreement, whole: Agreement) -> Bool {
   is_same_deal(part, whole)
+    and part.is_ended_by_increase
     and part.tiers == whole.tiers
     and part.period.first == whole.period.first
     and part.period.last is some(last)
@@ -161,6 +169,7 @@ spec fn Increase.is_dearer_part(self, part: Agreement, whole: Agreement) -> Bool
   is_same_deal(part, whole)
     and part.period.first == max(whole.period.first, @start)
     and part.period.last == whole.period.last
+    and part.is_ended_by_increase == whole.is_ended_by_increase
     and part.tiers.size == whole.tiers.size
     and every at, tier in whole.tiers {
       part.tiers[at].quantity == tier.quantity and @rise.on(tier.amount) == part.tiers[at].amount
@@ -195,7 +204,7 @@ pub spec fn Increase.reprices(
   one = before.by_id.get(id) else return false
   match one.kind {
     :discount => now.source == id and now.price == one.price(later)
-    :net if @raises_net_prices => @rise.on(was.price) == now.price
+    :net if @raises_net_prices and is_open_net_price(one) => @rise.on(was.price) == now.price
     :net | :promise => now == was
   }
 }

@@ -46,7 +46,7 @@ test "an increase can't start in the past, or go over the limit" {
   expect dear.increased(tenth_on_tea(), 10) fails :over_the_limit
 }
 
-test "earlier prices stay, none falls, and net prices rise just once" (
+test "earlier prices stay, none falls, and net prices rise just once, unless they have our word" (
   sketches: List<Sketch>,
   start: Few,
   rise: Rise,
@@ -60,8 +60,12 @@ test "earlier prices stay, none falls, and net prices rise just once" (
       expect now.price >= was.price
       if day < start {
         expect now == was
-      } else if was.source is some(id) and book.agreements.by_id.get(id)?.kind == :net {
-        expect rise.on(was.price) == now.price
+      } else if book.agreement(was.source) is some(one) and one.kind == :net {
+        if one.period.last is none or one.is_ended_by_increase {
+          expect rise.on(was.price) == now.price
+        } else {
+          expect now == was
+        }
       }
     }
   }

@@ -22,9 +22,11 @@ pub fn figures(book: Book, plan: Increase, order: Order) -> Figures {
       .max_by(standing)
     else return Figures { kind: none, before: list, after: new_list, cost_before, cost_after }
   amount = amount_for(best, order) else panic("it covers the order")
+  has_our_word = best.period.last is not none and not best.is_ended_by_increase
   (before, after) = match best.kind {
     :discount => (share(list, 10_000 - amount), share(new_list, 10_000 - amount))
-    :net if plan.raises_net_prices => (amount, raised(amount, plan.rise.rate, step))
+    :net if plan.raises_net_prices and not has_our_word =>
+      (amount, raised(amount, plan.rise.rate, step))
     :net | :promise => (amount, amount)
   }
 

@@ -289,7 +289,7 @@ fn Sale.line(self, point: Point) -> Line {
     day: point.day,
     kind: source?.kind,
     agreement: source?.name else "List price",
-    last_day: source?.period.last,
+    last_day: source?.agreed_last_day(),
     before: was,
     after: now,
     margin_before: money.margin(was, old_cost),

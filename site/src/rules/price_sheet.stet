@@ -60,7 +60,7 @@ fn line(book: Book, order: Order) -> Line {
     total: quote.price * order.quantity,
     kind: source?.kind,
     agreement: source?.name else "List price",
-    last_day: source?.period.last,
+    last_day: source?.agreed_last_day(),
     margin: money.margin(quote.price, order.cost()),
     is_thin: money.is_thin(quote.price, order.cost(), book.margin_floor),
     next_step: steps.first_where(

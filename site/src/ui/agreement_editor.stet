@@ -83,6 +83,9 @@ view Fields(id: AgreementId?, initial: Form) {
         <input type="date" value={edit @draft.last}/>
       </label>
     </div>
+    if @draft.is_ended_by_increase() {
+      <small class="muted">"An increase set this last day, so it promises nothing."</small>
+    }
     <Tiers draft={edit @draft}/>
     for warning in @advice.warnings { <p class="alert warning" role="status">{warning}</p> }
   </Editor>
@@ -90,7 +93,7 @@ view Fields(id: AgreementId?, initial: Form) {
 
 table meaning(kind: Kind) -> Str {
   :discount => "A percentage off the list price, so it rises when that does."
-  :net      => "A set amount for one product. A bulk increase can raise it, even if it has a last day."
+  :net      => "A set amount for one product. A bulk increase can raise it, unless you give it a last day."
   :promise  => "A set amount for one product, through a last day. No bulk increase can change it."
 }
 

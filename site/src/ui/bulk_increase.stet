@@ -129,7 +129,9 @@ view BulkIncrease() at "/increase" in Layout {
     <article>
       <hgroup>
         <h1>"Whom would it really reach?"</h1>
-        <p>"Nothing changes until you apply it, and a promised price doesn't change even then."</p>
+        <p>
+          "Nothing changes until you apply it. Even then, promises stay, and so do net prices that you gave a last day."
+        </p>
       </hgroup>
       match @preview {
         :ready(plan, after) => <Impact before={store.book} after={after} plan={plan}/>

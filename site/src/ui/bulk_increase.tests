@@ -288,3 +288,34 @@ test "an increase leaves a net price alone if a person gave it a last day" {
   expect oat_row(tab, "2027-04-01").contains("Alder oat milk price $40.95 $37.80")
   expect shielded.size == 1 and shielded[0].contains("through Oct 31, 2027 $38.00 $38.00")
 }
+
+// Applies 5% from June 1 and then 2% from April 1, both with net prices.
+fn after_two_increases() -> BrowserTab {
+  tab = open_tab("/increase")
+  tab.click("Raise net prices too")
+  for (rate, start) in [("5", "2027-06-01"), ("2", "2027-04-01")] {
+    tab.type("Raise prices by, in %", rate)
+    tab.type("Starting", start)
+    apply_plan(tab)
+  }
+
+  tab
+}
+
+test "a last day that only an increase gave a net price promises nothing" {
+  tab = after_two_increases()
+  expect butter_row(tab, "2027-03-01").contains("handshake $47.50 $38.00")
+  expect butter_row(tab, "2027-06-01").contains("handshake $50.88 $40.70")
+  expect butter_row(tab, "2027-04-01").contains("handshake $48.45 $38.76")
+  tab.click("Butter, 10 lb")
+  expect tab.has_text(css(".answer"), "It isn't promised, so an increase may raise it.")
+  tab.click(css(".applies button"))
+  expect tab.is_visible("An increase set this last day, so it promises nothing.")
+
+  tab.type("Last day, if any", "2027-05-30")
+  expect not tab.is_visible("An increase set this last day, so it promises nothing.")
+  tab.click("Save")
+  expect tab.is_visible(
+    "That's a net price through May 30, 2027, in place of the list price of $48.45. No increase can raise it."
+  )
+}

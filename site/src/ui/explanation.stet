@@ -79,6 +79,8 @@ fn reason(story: Story) -> Text {
   match winner.kind {
     :discount =>
       "That's {words.amount(:discount, winner.tier_for(story.quantity) else never)} {list}."
+    :net if winner.agreed_last_day() is some(last) =>
+      "That's a net price through {date(last)}, in place of {list}. No increase can raise it."
     :net =>
       "That's a net price, in place of {list}. It isn't promised, so an increase may raise it."
     :promise =>
