@@ -1,5 +1,5 @@
 import test_tabs { css, open_tab }
-import ./pages { figures, rows }
+import ./pages { figures, rows, write_oil_promise }
 
 with test_tabs
 
@@ -68,4 +68,12 @@ test "the downloaded sheet has the prices on the screen, and no margins" {
 test "a customer's promises are called safe only until the first of them ends" {
   tab = open_tab("/customers/18")
   expect figures(tab)[1] == "2" and tab.is_visible("safe through Mar 21, 2027")
+}
+
+test "a promise isn't called safe past the day before a dearer one takes over" {
+  (price, last) = each(("41", "Mar 9"), ("37.50", "Mar 21"), ("36", "Mar 21"))
+  tab = open_tab("/customers/18")
+  write_oil_promise(tab, price)
+  tab.click("Save")
+  expect tab.texts(css(".stats dd"))[3] == "safe through {last}, 2027"
 }

@@ -16,3 +16,14 @@ pub fn pick(tab: BrowserTab, field: Str, typed: Str) {
 pub fn alerts(tab: BrowserTab) -> List<Text> { tab.texts(css(".alert")) }
 
 pub fn show_day(tab: BrowserTab, date: Str) { pick(tab, "As of", date) }
+
+// Fills in a promise on olive oil for the customer who's open, and leaves it unsaved.
+pub fn write_oil_promise(tab: BrowserTab, price: Str) {
+  tab.click("New agreement")
+  tab.type("Name", "Own oil")
+  tab.click("Promise")
+  pick(tab, "What it's on", "olive")
+  tab.type("First day", "2027-03-10")
+  tab.type("Promised through", "2027-03-31")
+  tab.type("Price each, row 1", price)
+}
