@@ -6,6 +6,7 @@ import extra/data_table { column }
 import ../rules/catalog { Customer, ProductId }
 import ../rules/money { Quantity }
 import ../rules/price_sheet { Line }
+import ../rules/promises
 import ../store
 import ./explanation { Explanation, Question }
 import ./parts { Margin, Source, Stat }
@@ -33,7 +34,7 @@ pub view PriceTable(customer: Customer) {
     Files.download(File([text], "{customer.name} {Date.from_day_number(store.day)}.csv"))
   }
 
-  <Summary lines={@lines}/>
+  <Summary customer={customer} lines={@lines}/>
   <div class="row">
     <data_table.Search table={@table} label="Find a product"/>
     <data_table.Filter table={@table} field="category"/>
@@ -88,9 +89,15 @@ view Cell(line: Line, field: Str, on.explain) {
   }
 }
 
-view Summary(lines: List<Line>) {
-  live promised = lines.filter(line => line.kind == :promise)
-  live first_end = @promised.filter_map(line => line.last_day).min()
+fn promises_note(customer: Customer) -> Text {
+  if promises.safe_through(store.book, customer, @quantity, store.day) is some(last) {
+    return "safe through {date(last)}"
+  }
+
+  "nothing is locked in"
+}
+
+view Summary(customer: Customer, lines: List<Line>) {
   live thin = lines.count(line => line.is_thin)
 
   <dl class="stats">
@@ -101,10 +108,8 @@ view Summary(lines: List<Line>) {
     />
     <Stat
       label="Promised"
-      figure="{@promised.size}"
-      note={
-        if @first_end is some(last) { "safe through {date(last)}" } else { "nothing is locked in" }
-      }
+      figure="{lines.count(line => line.kind == :promise)}"
+      note={promises_note(customer)}
     />
     <Stat
       label="Thin margins"

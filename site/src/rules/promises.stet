@@ -1,0 +1,61 @@
+// What a customer's sheet can say about their promises as a whole.
+import ./agreements { Agreements }
+import ./book { Book }
+import ./catalog { Customer, Order }
+import ./days { Day }
+import ./increase { is_promised }
+import ./money { Quantity }
+import ./pricing { quote }
+
+// The last day through which every promised price on a sheet can be relied on, if it has any.
+pub fn safe_through(book: Book, customer: Customer, quantity: Quantity, day: Day) -> Day? {
+  claim every product in book.products {
+    not is_promised(book.agreements, Order { customer, product, quantity, day })
+      or (result is some(last)
+        and holds_through(book.agreements, Order { customer, product, quantity, day }, last))
+  }
+
+  // It's no earlier than it has to be.
+  claim if result is some(last) {
+    last >= day and any product in book.products {
+      stops_after(book.agreements, Order { customer, product, quantity, day }, last)
+    }
+  }
+
+  book.products
+    .filter_map(product => last_safe_day(book.agreements, Order {
+      customer,
+      product,
+      quantity,
+      day,
+    }))
+    .min()
+}
+
+fn last_safe_day(all: Agreements, order: Order) -> Day? {
+  source = try all.by_id.get(try quote(all, order).source)
+  if source.kind != :promise { return none }
+  source.period.last
+}
+
+// The same order is still promised, and no dearer, on each day through `last`.
+spec fn holds_through(all: Agreements, order: Order, last: Day) -> Bool {
+  every day: Day {
+    if order.day <= day <= last {
+      is_promised(all, Order { ..order, day })
+        and quote(all, Order { ..order, day }).price <= quote(all, order).price
+    } else {
+      true
+    }
+  }
+}
+
+// The order's promise ends on this day, or the order is dearer on the next.
+spec fn stops_after(all: Agreements, order: Order, last: Day) -> Bool {
+  id = quote(all, order).source else return false
+  one = all.by_id.get(id) else return false
+  if one.kind != :promise { return false }
+  one.period.last == last
+    or (Day.of(last + 1) is some(day)
+      and quote(all, Order { ..order, day }).price > quote(all, order).price)
+}
