@@ -33,9 +33,28 @@ pub fn safe_through(book: Book, customer: Customer, quantity: Quantity, day: Day
 }
 
 fn last_safe_day(all: Agreements, order: Order) -> Day? {
-  source = try all.by_id.get(try quote(all, order).source)
+  claim (result is not none) == is_promised(all, order)
+  claim if result is some(last) {
+    last >= order.day and holds_through(all, order, last) and stops_after(all, order, last)
+  }
+
+  shown = quote(all, order)
+  source = try all.by_id.get(try shown.source)
   if source.kind != :promise { return none }
-  source.period.last
+
+  turns = pricing.turning_days(all, order.customer, order.product, order.day)
+  rises = turns.filter(day => quote(all, Order { ..order, day }).price > shown.price)
+  var last = source.period.last else never
+  if rises.min() is some(rise) and rise <= last { last = rise - 1 }
+
+  prove every day: Day {
+    if order.day <= day <= last { quote(all, Order { ..order, day }).price <= shown.price }
+  } by {
+    prove source.covers(Order { ..order, day })
+    pricing.same_since_turn(all, Order { ..order, day }, turns, order.day)
+  }
+
+  last
 }
 
 // The same order is still promised, and no dearer, on each day through `last`.
