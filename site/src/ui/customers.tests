@@ -1,5 +1,5 @@
-import test_tabs { css, open_tab }
-import ./pages { figures, rows, write_oil_promise }
+import test_tabs { BrowserTab, css, open_tab }
+import ./pages { figures, rows, show_day, write_oil_promise }
 
 with test_tabs
 
@@ -70,10 +70,22 @@ test "a customer's promises are called safe only until the first of them ends" {
   expect figures(tab)[1] == "2" and tab.is_visible("safe through Mar 21, 2027")
 }
 
+fn promises_note(tab: BrowserTab) -> Text { tab.texts(css(".stats dd"))[3] }
+
 test "a promise isn't called safe past the day before a dearer one takes over" {
   (price, last) = each(("41", "Mar 9"), ("37.50", "Mar 21"), ("36", "Mar 21"))
   tab = open_tab("/customers/18")
   write_oil_promise(tab, price)
   tab.click("Save")
-  expect tab.texts(css(".stats dd"))[3] == "safe through {last}, 2027"
+  expect promises_note(tab) == "safe through {last}, 2027"
+}
+
+test "a sheet says where a promise starts, if only larger orders have one that day" {
+  tab = open_tab("/customers/16")
+  expect figures(tab)[1] == "0" and promises_note(tab) == "a promise starts at 10 units"
+  tab.type("Quantity", "10")
+  expect figures(tab)[1] == "1" and promises_note(tab) == "safe through Aug 13, 2027"
+  tab.type("Quantity", "1")
+  show_day(tab, "2027-08-14")
+  expect promises_note(tab) == "nothing is locked in"
 }
