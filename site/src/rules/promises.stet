@@ -7,8 +7,28 @@ import ./increase { is_promised }
 import ./money { Quantity }
 import ./pricing { quote }
 
+pub type Assurance = safe_through(Day) | starts_at(Quantity) | nothing
+
+pub fn assurance(book: Book, customer: Customer, quantity: Quantity, day: Day) -> Assurance {
+  claim match result {
+    :safe_through(last) => safe_through(book, customer, quantity, day) == last
+    :starts_at(least) => least > quantity
+      and every other: Quantity { has_promise(book, customer, other, day) == (other >= least) }
+    :nothing => every other: Quantity { not has_promise(book, customer, other, day) }
+  }
+
+  if safe_through(book, customer, quantity, day) is some(last) { return :safe_through(last) }
+  :nothing
+}
+
+spec fn has_promise(book: Book, customer: Customer, quantity: Quantity, day: Day) -> Bool {
+  any product in book.products {
+    is_promised(book.agreements, Order { customer, product, quantity, day })
+  }
+}
+
 // The last day through which every promised price on a sheet can be relied on, if it has any.
-pub fn safe_through(book: Book, customer: Customer, quantity: Quantity, day: Day) -> Day? {
+fn safe_through(book: Book, customer: Customer, quantity: Quantity, day: Day) -> Day? {
   claim every product in book.products {
     not is_promised(book.agreements, Order { customer, product, quantity, day })
       or (result is some(last)

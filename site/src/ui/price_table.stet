@@ -90,11 +90,11 @@ view Cell(line: Line, field: Str, on.explain) {
 }
 
 fn promises_note(customer: Customer) -> Text {
-  if promises.safe_through(store.book, customer, @quantity, store.day) is some(last) {
-    return "safe through {date(last)}"
+  match promises.assurance(store.book, customer, @quantity, store.day) {
+    :safe_through(last) => "safe through {date(last)}"
+    :starts_at(least) => "a promise starts at {least} units"
+    :nothing => "nothing is locked in"
   }
-
-  "nothing is locked in"
 }
 
 view Summary(customer: Customer, lines: List<Line>) {
