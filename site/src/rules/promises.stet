@@ -1,4 +1,5 @@
 // What a customer's sheet can say about their promises as a whole.
+import ./agreement { Agreement }
 import ./agreements { Agreements }
 import ./book { Book }
 import ./catalog { Customer, Order }
@@ -18,7 +19,35 @@ pub fn assurance(book: Book, customer: Customer, quantity: Quantity, day: Day) -
   }
 
   if safe_through(book, customer, quantity, day) is some(last) { return :safe_through(last) }
-  :nothing
+  :starts_at(smallest_promised(book, customer, day) else return :nothing)
+}
+
+fn smallest_promised(book: Book, customer: Customer, day: Day) -> Quantity? {
+  claim every quantity: Quantity {
+    has_promise(book, customer, quantity, day) == (result is some(least) and quantity >= least)
+  }
+
+  var found: Quantity? = none
+  for _, one in book.agreements.by_id {
+    invariant if found is some(least) { has_promise(book, customer, least, day) }
+    invariant every id, other in book.agreements.by_id {
+      _rest.has(id)
+        or not is_their_promise(other, book, customer, day)
+        or (found is some(least) and least <= other.minimum())
+    }
+
+    if is_their_promise(one, book, customer, day) {
+      found = min(one.minimum(), found else one.minimum())
+    }
+  }
+
+  found
+}
+
+fn is_their_promise(one: Agreement, book: Book, customer: Customer, day: Day) -> Bool {
+  one.kind == :promise
+    and one.period.has(day)
+    and book.products.any(product => one.is_for(customer, product))
 }
 
 spec fn has_promise(book: Book, customer: Customer, quantity: Quantity, day: Day) -> Bool {
