@@ -89,3 +89,10 @@ test "a sheet says where a promise starts, if only larger orders have one that d
   show_day(tab, "2027-08-14")
   expect promises_note(tab) == "nothing is locked in"
 }
+
+test "a quantity that isn't a whole number gets a message while it's being typed" {
+  tab = open_tab("/customers/16")
+  tab.type("Quantity", "2.5")
+  expect tab.has_text(css("main"), "Enter a whole number from 1 to 1,000,000.")
+  expect tab.is_focused("Quantity")
+}
