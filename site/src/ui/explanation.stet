@@ -8,6 +8,7 @@ import ../rules/explain { Story, Verdict }
 import ../rules/money { Quantity }
 import ./agreement_editor
 import ./parts { Margin, Source }
+import ./quantity_field { QuantityEntry, QuantityField }
 import ./total_chart { TotalChart }
 import ./words { date, dollars }
 
@@ -16,14 +17,14 @@ pub data Question { customer: CustomerId, product: ProductId, quantity: Quantity
 
 // With `is_preview`, the book is one that hasn't been saved, so nothing in it can be edited.
 pub view Explanation(book: Book, question: Question, is_preview: Bool = false, on.close) {
-  var quantity = question.quantity
+  var quantity = QuantityEntry(question.quantity)
 
   customer = book.customer(question.customer) else return
   product = book.product(question.product) else return
   story = explain.story(book.agreements, Order {
     customer,
     product,
-    quantity: @quantity,
+    quantity: @quantity.value(),
     day: question.day,
   })
 
@@ -38,19 +39,12 @@ pub view Explanation(book: Book, question: Question, is_preview: Bool = false, o
       <p class="alert">"This is how it would be after the increase."</p>
     }
     <Answer book={book} story={story}>
-      <label class="inline end">
-        "Quantity"
-        <input
-          class="short"
-          type="number"
-          min="1"
-          aria-label="Quantity to explain"
-          value={edit @quantity}
-        />
-      </label>
+      <QuantityField name="Quantity to explain" entry={edit @quantity}/>
     </Answer>
     <Ladder book={book} story={story} can_edit={not is_preview}/>
-    if story.steps.size > 1 { <Breaks story={story} on.pick={@quantity = value}/> }
+    if story.steps.size > 1 {
+      <Breaks story={story} on.pick={@quantity = QuantityEntry(value)}/>
+    }
     <Outlook book={book} story={story}/>
   </dialog.Sheet>
 }

@@ -4,33 +4,33 @@ import icons { Icon }
 import time { Date }
 import extra/data_table { column }
 import ../rules/catalog { Customer, ProductId }
-import ../rules/money { Quantity }
 import ../rules/price_sheet { Line }
 import ../rules/promises
 import ../store
 import ./explanation { Explanation, Question }
 import ./parts { Margin, Source, Stat }
+import ./quantity_field { QuantityEntry, QuantityField }
 import ./words { date, dollars, percent }
 
 // This stays as it is from one customer to the next, so that they can be compared.
-var quantity: Quantity = 1
+var quantity = QuantityEntry(1)
 
 pub view PriceTable(customer: Customer) {
   var explained: ProductId? = none
-  live lines = price_sheet.lines(store.book, customer, @quantity, store.day)
+  live lines = price_sheet.lines(store.book, customer, @quantity.value(), store.day)
   live columns = [
     column("product", "Product"),
     column("category", "Category", filter: true, hidden: true),
     column("agreement", "Set by"),
     column("list", "List"),
     column("price", "Their price"),
-    column("total", "Order total", hidden: @quantity == 1),
+    column("total", "Order total", hidden: @quantity.value() == 1),
     column("margin", "Margin"),
   ]
   live table = data_table.table(@lines, line => "{Int(line.id)}", @columns)
 
   fn download() {
-    text = price_sheet.to_csv(@table.matching_rows(), @quantity)
+    text = price_sheet.to_csv(@table.matching_rows(), @quantity.value())
     Files.download(File([text], "{customer.name} {Date.from_day_number(store.day)}.csv"))
   }
 
@@ -38,9 +38,7 @@ pub view PriceTable(customer: Customer) {
   <div class="row">
     <data_table.Search table={@table} label="Find a product"/>
     <data_table.Filter table={@table} field="category"/>
-    <label class="inline end">
-      "Quantity" <input class="short" type="number" min="1" value={edit @quantity}/>
-    </label>
+    <QuantityField name="Quantity" entry={edit @quantity}/>
     <button
       class="ghost icon"
       aria-label="Download as CSV"
@@ -62,7 +60,7 @@ pub view PriceTable(customer: Customer) {
   </data_table.Table>
   <data_table.Footer table={@table}/>
   if @explained is some(product) {
-    question = Question { customer: customer.id, product, quantity: @quantity, day: store.day }
+    question = Question { customer: customer.id, product, quantity: @quantity.value(), day: store.day }
     <Explanation book={store.book} question={question} on.close={@explained = none}/>
   }
 }
@@ -90,7 +88,7 @@ view Cell(line: Line, field: Str, on.explain) {
 }
 
 fn promises_note(customer: Customer) -> Text {
-  match promises.assurance(store.book, customer, @quantity, store.day) {
+  match promises.assurance(store.book, customer, @quantity.value(), store.day) {
     :safe_through(last) => "safe through {date(last)}"
     :starts_at(least) => "a promise starts at {least} units"
     :nothing => "nothing is locked in"

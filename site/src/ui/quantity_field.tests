@@ -13,6 +13,7 @@ test "each quantity field either gives the prices of what's in it, or says that 
     for bad in ["0", "2.5", "1000001", "-3", "", "99999999999999999999"] {
       tab.type(field, good.replace(",", ""))
       expect messages(tab).is_empty() and tab.has_text(css(total), bill)
+      tab.press("enter")
       tab.type(field, bad)
       expect messages(tab)
         == ["Enter a whole number from 1 to 1,000,000. These prices are for {good}."]
