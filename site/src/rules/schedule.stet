@@ -34,6 +34,16 @@ pub fn Schedule.next_change(self, day: Day) -> Day? {
   @changes.keys().filter(other => other > day).min()
 }
 
+// The day of the next change after `day`, if that would bring this amount down.
+pub fn Schedule.fall_from(self, day: Day, price: Price) -> Day? {
+  claim every later: Day {
+    (result == later) == (later > day and @changes.has(later) and not @changes_between(day, later - 1) and @on(later) < price)
+  }
+
+  next = try @next_change(day)
+  if @on(next) < price { next } else { none }
+}
+
 // Sets the amount from `day` until the next change. Setting it back to what it was on the day
 // before cancels that day's change.
 pub fn Schedule.set(edit self, day: Day, price: Price) {

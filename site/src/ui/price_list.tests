@@ -68,3 +68,30 @@ test "a deleted product takes its agreements with it" {
   tab.click("Agreements")
   expect rows(tab).size == 20
 }
+
+test "an amount that's higher than the next one planned gets a warning, and can be saved" {
+  tab = open_tab("/increase")
+  tab.type("Your costs rise by, in %", "10")
+  tab.click("Apply increase")
+  tab.click("Apply")
+  tab.click("Price list")
+  tab.click("Butter, 10 lb")
+  for price in ["48", "49.88"] {
+    tab.type("New list price", price)
+    expect alerts(tab).is_empty()
+  }
+
+  tab.type("New list price", "55")
+  tab.type("New cost", "38.51")
+  expect alerts(tab) == [
+    "This list price would fall to $49.88 on Apr 1, 2027, as already planned.",
+    "This cost would fall to $38.50 on Apr 1, 2027, as already planned.",
+  ]
+
+  // On that day they'd replace the planned amounts.
+  tab.type("Starting", "2027-04-01")
+  expect alerts(tab).is_empty()
+  tab.type("Starting", "2027-03-01")
+  tab.click("Save")
+  expect rows(tab, having: "Butter")[0].contains("$49.88 from Apr 1, 2027 $55.00 $38.51")
+}

@@ -91,7 +91,7 @@ pub view ProductEditor(product: Product?, on.close) {
         amount={edit @cost}
       />
     </div>
-    if product is not none {
+    if product is some(known) {
       <label>
         "Starting"
         <input type="date" required aria-label="Starting" value={edit @from}/>
@@ -99,8 +99,18 @@ pub view ProductEditor(product: Product?, on.close) {
           "A new amount holds from this day until its next change. A blank one stays as it is."
         </small>
       </label>
+      <FallWarning name="list price" schedule={known.list} from={@from} typed={@list}/>
+      <FallWarning name="cost" schedule={known.cost} from={@from} typed={@cost}/>
     }
   </Editor>
+}
+
+view FallWarning(name: Str, schedule: Schedule, from: Date, typed: Price?) {
+  if typed is some(amount) and schedule.fall_from(from.day_number(), amount) is some(day) {
+    <p class="alert warning" role="status">
+      "This {name} would fall to {dollars(schedule.on(day))} on {date(day)}, as already planned."
+    </p>
+  }
 }
 
 view Amount(label: Str, current: Price?, schedule: Schedule?, edit amount: Price?) {
