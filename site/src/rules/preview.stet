@@ -10,6 +10,9 @@ import ./pricing { Quote }
 
 part lemmas/preview
 
+// What a shielded order costs on the day after its agreement ends, with the increase applied.
+pub data NextPrice { day: Day, price: Price }
+
 // One price: a customer's, for a product, from a quantity up.
 pub data Line {
   customer_id: CustomerId,
@@ -23,6 +26,7 @@ pub data Line {
   last_day: Day?,
   before: Price,
   after: Price,
+  next: NextPrice?,
   margin_before: Percent?,
   margin: Percent?,
   was_thin: Bool,
@@ -269,6 +273,14 @@ fn Sale.is_thin(self, point: Point) -> Bool {
   money.is_thin(point.now, @raised.cost.on(point.day), @before.margin_floor)
 }
 
+fn Sale.next_price(self, point: Point) -> NextPrice? {
+  source = try @before.agreement(point.was.source)
+  if not is_fixed(source.kind) or point.now > point.was.price { return none }
+  day = try source.period.day_after()
+  order = Order { ..@order(point.quantity, day), product: @raised }
+  NextPrice { day, price: pricing.quote(@after.agreements, order).price }
+}
+
 fn Sale.line(self, point: Point) -> Line {
   claim result.quantity == point.quantity and result.day == point.day
   claim (result.after, result.is_thin, result.is_warning)
@@ -292,6 +304,7 @@ fn Sale.line(self, point: Point) -> Line {
     last_day: source?.agreed_last_day(),
     before: was,
     after: now,
+    next: @next_price(point),
     margin_before: money.margin(was, old_cost),
     margin: money.margin(now, new_cost),
     was_thin: money.is_thin(was, old_cost, @before.margin_floor),
@@ -375,10 +388,18 @@ spec fn Line.describes(self, sale: Sale, quantity: Quantity, day: Day) -> Bool {
     and sale.before.credits(sale.order(quantity, day), @kind, @agreement, @last_day)
     and @rises() == (now > was.price)
     and @is_shielded() == (now <= was.price and is_fixed_price(sale.before, was))
+    and @has_right_next_price(sale, was)
     and @margin_before == money.margin(was.price, old_cost)
     and @margin == money.margin(now, new_cost)
     and @was_thin == money.is_thin(was.price, old_cost, sale.before.margin_floor)
     and @is_thin == money.is_thin(now, new_cost, sale.before.margin_floor)
+}
+
+spec fn Line.has_right_next_price(self, sale: Sale, was: Quote) -> Bool {
+  if not @is_shielded() { return @next is none }
+  last = sale.before.agreement(was.source)?.period.last else return @next is none
+  day = Day.of(last + 1) else return @next is none
+  @next == NextPrice { day, price: sale.new_price(@quantity, day) }
 }
 
 spec fn is_fixed_price(book: Book, quote: Quote) -> Bool {

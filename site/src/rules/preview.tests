@@ -173,3 +173,14 @@ test "a break is shown even if only the increase sets its price apart" {
   expect lines(book, book.increased(plan, 0), plan).map(line => line.summary())
     == ["Ann 1+ on 10: 0.29 to 0.35", "Ann 100+ on 10: 0.29 to 0.34", "Bob 1+ on 10: 0.30 to 0.36"]
 }
+
+test "the price after a shield is for the line's own quantity, and only if the shield ends" {
+  found = preview([
+    deal(:promise, [(1, 9), (5, 8.50)], buyers: :customer(ann.id), last: 12),
+    deal(:net, [(5, 9.50)]),
+  ])
+
+  // Ann's third line is the net price that takes over.
+  expect found.map(line => line.next)
+    == [NextPrice { day: 13, price: 11 }, NextPrice { day: 13, price: 9.50 }, none, none, none]
+}

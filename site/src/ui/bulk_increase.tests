@@ -23,10 +23,10 @@ test "the preview shows who is reached, who is shielded, and whose margin is squ
   expect rows(tab).size == 15
   expect rows(tab, having: "Lakeview")
     == ["Lakeview Inn Espresso beans, 5 lb Lakeview loyalty $54.52 $59.97 24.79% 24.79%"]
-  for name in ["Shielded", "Thin margins"] {
+  for (name, next) in [("Shielded", " $58.70 from Nov 1, 2027"), ("Thin margins", "")] {
     tab.click(role(:tab, name))
     expect rows(tab) == [
-      "Alder Street Coffee Espresso beans, 5 lb Alder espresso contract through Oct 31, 2027 $49.50 $49.50 17.17% 8.88%",
+      "Alder Street Coffee Espresso beans, 5 lb Alder espresso contract through Oct 31, 2027 $49.50 $49.50{next} 17.17% 8.88%",
     ]
   }
 
@@ -286,7 +286,8 @@ test "an increase leaves a net price alone if a person gave it a last day" {
 
   expect butter_row(tab, "2027-11-01").contains("Café terms $49.88 $47.88")
   expect oat_row(tab, "2027-04-01").contains("Alder oat milk price $40.95 $37.80")
-  expect shielded.size == 1 and shielded[0].contains("through Oct 31, 2027 $38.00 $38.00")
+  expect shielded.size == 1
+    and shielded[0].contains("through Oct 31, 2027 $38.00 $38.00 $47.88 from Nov 1, 2027")
 }
 
 // Applies 5% from June 1 and then 2% from April 1, both with net prices.
@@ -318,4 +319,15 @@ test "a last day that only an increase gave a net price promises nothing" {
   expect tab.is_visible(
     "That's a net price through May 30, 2027, in place of the list price of $48.45. No increase can raise it."
   )
+}
+
+test "a shield that ends on the first day still counts, and shows the next day's price" {
+  tab = plan("Mozzarella, 6 lb")
+  tab.type("Raise prices by, in %", "5")
+  tab.type("Starting", "2027-04-15")
+  expect figures(tab)[0] == "11 of 12"
+  tab.click(role(:tab, "Shielded"))
+  expect rows(tab) == [
+    "Casa Lucia Mozzarella, 6 lb Lucia pizza cheese through Apr 15, 2027 $23.00 $23.00 $28.35 from Apr 16, 2027 17.39% 17.39%",
+  ]
 }

@@ -136,7 +136,12 @@ view Prices(tab: Tab, lines: List<Line>, start: Day, on.explain: Line) {
           if line.last_day is some(last) { <small>"through {date(last)}"</small> }
         </Source>
         "before" => "{dollars(line.before)}"
-        "after" => <strong>{dollars(line.after)}</strong>
+        "after" => <span class="two-lines">
+          <strong>{dollars(line.after)}</strong>
+          if tab == :shielded and line.next is some(next) {
+            <small>"{dollars(next.price)} from {date(next.day)}"</small>
+          }
+        </span>
         "margin_before" => <Margin margin={line.margin_before} is_thin={line.was_thin}/>
         else => <Margin margin={line.margin} is_thin={line.is_thin}/>
       }
