@@ -1,5 +1,5 @@
 import test_tabs { BrowserTab, open_tab }
-import ./ui/pages { alerts, pick, rows }
+import ./ui/pages { alerts, pick, rows, write_oil_promise }
 
 with test_tabs
 
@@ -88,4 +88,26 @@ test "no deletion takes an agreement that was made after it asked" {
   tab.click("Delete all")
   expect tab.stored(:unsent, "book") == saved
   expect tab.is_visible("The book changed in another tab, so nothing was deleted.")
+}
+
+test "no editor breaks a promise that it hadn't heard of, without warning first" {
+  (tab, other) = (open_tab("/agreements"), open_tab("/increase", browser: "other"))
+  pick(other, "Margin floor, in %", "16")
+  tab.click("Olive harvest lock")
+  tab.click("Delete")
+  tab.visit("/customers/19")
+  if each(true, false) {
+    write_oil_promise(tab, "41")
+  } else {
+    tab.click("Edit customer")
+    tab.type("Group", "No group")
+  }
+
+  saved = other.stored(:unsent, "book")
+  tab.store(:unsent, "book", saved, is_heard: false)
+  expect alerts(tab).is_empty()
+  tab.click("Save")
+  expect tab.stored(:unsent, "book") == saved and alerts(tab)[0].contains("“Olive harvest lock”")
+  tab.click("Save")
+  expect tab.stored(:unsent, "book") != saved
 }

@@ -8,8 +8,8 @@ import ../rules/idle
 import ../rules/money
 import ./words
 
-// A gap or a refusal stops the save, and a warning doesn't.
-pub data Advice { gap: Text? = none, refusal: Text? = none, warnings: List<Text> = [] }
+// A gap or a refusal stops the save, and a warning doesn't. `breach` warns of a broken promise.
+pub data Advice { gap: Text? = none, refusal: Text? = none, breach: Text? = none, warnings: List<Text> = [] }
 
 pub fn advice_on(book: Book, id: AgreementId?, form: Form, today: Day) -> Advice {
   new = form.agreement() catch gap { return Advice { gap: gap.message } }
@@ -37,7 +37,7 @@ pub fn advice_on(book: Book, id: AgreementId?, form: Form, today: Day) -> Advice
     }
   }
 
-  Advice { warnings }
+  Advice { breach: words.breach_warning(book, trial, today), warnings }
 }
 
 fn refusal_text(book: Book, refusal: Refusal) -> Text {

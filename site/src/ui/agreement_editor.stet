@@ -5,7 +5,7 @@ import ../rules/agreement { AgreementId, Buyers, Kind }
 import ../rules/agreement_form { Form, Gap }
 import ../store
 import ./agreement_advice { advice_on }
-import ./editor { Editor, Subject }
+import ./editor { Editor, Subject, is_unseen }
 import ./pickers { Picker, buyer_choices, goods_choices }
 
 // A new agreement has no id.
@@ -31,8 +31,9 @@ view Fields(id: AgreementId?, initial: Form) {
   live advice = advice_on(store.book, id, @draft, store.today)
 
   // Whenever this gives up, the advice says why.
-  fn save() {
+  fn save(shown_breach: Text?) {
     @has_tried = true
+    if is_unseen(@advice.breach, shown_breach) { return }
     new = @draft.agreement() catch _ { return }
     store.change(book => {
       // This book may be newer than the one that the advice was about.
@@ -54,11 +55,14 @@ view Fields(id: AgreementId?, initial: Form) {
     @editing = none
   }
 
+  breach = @advice.breach
+
   <Editor
     title={if id is none { "New agreement" } else { "Edit agreement" }}
     problem={if @has_tried and @advice.gap is not none { @advice.gap } else { @advice.refusal }}
+    warning={breach}
     subject={id.map(known => Subject.agreement(known))}
-    on.save={save()}
+    on.save={save(breach)}
     on.delete={delete()}
     on.close={@editing = none}
   >

@@ -1,5 +1,5 @@
 import test_tabs { BrowserTab, css, open_tab }
-import ./pages { alerts, pick, rows }
+import ./pages { alerts, pick, rows, write_oil_promise }
 
 with test_tabs
 
@@ -111,4 +111,26 @@ test "an agreement isn't saved for a customer whose deletion this tab hasn't hea
   tab.store(:unsent, "book", other.stored(:unsent, "book"), is_heard: false)
   tab.click("Save")
   expect alerts(tab) == ["Pick who it's for from the list."]
+}
+
+test "a dearer promise that would override another gets a warning, and can be saved" {
+  tab = open_tab("/customers/18")
+  write_oil_promise(tab, "36")
+  expect alerts(tab).is_empty()
+  tab.type("Price each, row 1", "41")
+  expect alerts(tab) == [
+    "Casa Lucia's $37.50 under “Olive harvest lock” becomes $41.00 on Mar 10, 2027, which breaks a promise on Olive oil, 3 L. No other customer is hit.",
+  ]
+  tab.click("Save")
+  expect tab.is_visible("safe through Mar 9, 2027")
+}
+
+test "cutting a group's promise short names one customer, and counts the others" {
+  tab = open_tab("/agreements")
+  tab.click("Olive harvest lock")
+  expect alerts(tab).is_empty()
+  tab.type("Promised through", "2027-03-20")
+  expect alerts(tab) == [
+    "Casa Lucia's $37.50 under “Olive harvest lock” becomes $39.48 on Mar 21, 2027, which breaks a promise on Olive oil, 3 L. 2 other customers are hit.",
+  ]
 }

@@ -4,15 +4,26 @@ import widgets/toasts
 import ../rules/catalog { Customer, Group, GroupId }
 import ../rules/edits
 import ../store
-import ./editor { Editor, Subject, may_delete }
+import ./editor { Editor, Subject, is_unseen, may_delete }
 import ./words { by_name }
+
+fn warning_on_move(customer: Customer, group: GroupId?) -> Text? {
+  var trial = copy store.book
+  for edit one in trial.customers {
+    if one.id == customer.id { one.group = group }
+  }
+
+  words.breach_warning(store.book, trial, store.today)
+}
 
 pub view CustomerEditor(customer: Customer?, on.close) {
   var name = customer?.name else ""
   var group: Int? = customer?.group.map(id => Int(id))
   var problem: Text? = none
+  live warning = warning_on_move(try customer, @group.map(id => GroupId(id)))
 
-  fn save() {
+  fn save(shown_warning: Text?) {
+    if is_unseen(@warning, shown_warning) { return }
     (typed, group_id) = (copy @name, @group.map(id => GroupId(id)))
     store.change(
       book => edits.save_customer(edit book, customer?.id, typed, group_id)
@@ -38,11 +49,14 @@ pub view CustomerEditor(customer: Customer?, on.close) {
     router.push("/")
   }
 
+  shown = @warning
+
   <Editor
     title={if customer is none { "New customer" } else { "Edit customer" }}
     problem={@problem}
+    warning={shown}
     subject={customer.map(known => Subject.customer(known.id))}
-    on.save={save()}
+    on.save={save(shown)}
     on.delete={delete(customer else return)}
     on.close={on.close()}
   >

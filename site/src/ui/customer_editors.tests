@@ -65,3 +65,15 @@ test "a customer's editor keeps what's typed when another tab changes who comes 
   other.click("Save")
   expect tab.count(css("dialog")) == 1 and tab.value("Name") == "Half written"
 }
+
+test "taking a customer out of a group warns of the promise that they'd lose, and is allowed" {
+  tab = open_tab("/customers/19")
+  tab.click("Edit customer")
+  expect alerts(tab).is_empty()
+  tab.type("Group", "No group")
+  expect alerts(tab) == [
+    "Ember & Oak's $37.50 under “Olive harvest lock” becomes $42.00 on Mar 1, 2027, which breaks a promise on Olive oil, 3 L. No other customer is hit.",
+  ]
+  tab.click("Save")
+  expect rows(tab, having: "Olive")[0].contains("List price $42.00 $42.00")
+}

@@ -31,6 +31,7 @@ pub view Editor(
   problem: Str?,
   subject: Subject?,
   children: view(),
+  warning: Str? = none,
   on.save,
   on.delete,
   on.close,
@@ -54,6 +55,9 @@ pub view Editor(
     <h2>{title}</h2>
     <form on.input={@has_typed = true} on.submit={if is_current() { on.save() }}>
       children()
+      if not @is_stale and warning is some(text) {
+        <p class="alert warning" role="status">{text}</p>
+      }
       if @is_stale {
         <p class="alert danger" role="alert">
           "This has changed since you opened it. Cancel, and open it again."
@@ -77,6 +81,10 @@ pub view Editor(
     </form>
   </dialog.AlertDialog>
 }
+
+// Save may be the first that this tab hears of another's promise. Its warning has to be drawn before
+// anything is saved.
+pub fn is_unseen(warning: Text?, shown: Text?) -> Bool { warning is not none and warning != shown }
 
 // A deletion can be undone, so this only asks if agreements would go along with it.
 pub fn may_delete(name: Text, agreements: Int) -> Bool {

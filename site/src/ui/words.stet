@@ -3,6 +3,7 @@ import locale
 import time
 import ../rules/agreement { Agreement, Buyers, Goods, Kind, Tier }
 import ../rules/book { Book }
+import ../rules/breaches
 import ../rules/catalog { GroupId }
 import ../rules/days { Day, Period }
 import ../rules/idle
@@ -69,6 +70,22 @@ pub fn why_idle(book: Book, reason: idle.Reason) -> Text {
       "It's always outranked, by {some_of(names)}."
     }
   }
+}
+
+// What an editor says if turning one book into the other would make a promised order dearer.
+pub fn breach_warning(before: Book, after: Book, today: Day) -> Text? {
+  found = try breaches.find(before, after, today)
+  first = found.earliest
+  promise = before.agreement(first.promised.source) else panic("a breach is of a promise in the book")
+  customer = buyers_name(before, :customer(first.customer))
+  order = with_minimum(goods_name(before, :product(first.product)), first.quantity)
+  others = match found.other_customers {
+    0 => "No other customer is"
+    count => count.with_noun("other customer is", "other customers are")
+  }
+
+  "{customer}'s {dollars(first.promised.price)} under “{promise.name}” becomes {dollars(first.price)} "
+    + "on {date(first.day)}, which breaks a promise on {order}. {others} hit."
 }
 
 // Names up to three, and counts the rest.

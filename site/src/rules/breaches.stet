@@ -1,0 +1,165 @@
+// Finds the promised orders that a change to the agreements, or to a customer's group, makes
+// dearer.
+import ./agreement { Agreement }
+import ./agreements { Agreements }
+import ./book { Book }
+import ./catalog { Customer, CustomerId, Order, Product, ProductId }
+import ./days { Day }
+import ./increase { is_promised }
+import ./money { Price, Quantity }
+import ./pricing { Quote, quote }
+
+// An order that a promise covers, and the higher price that it would get.
+pub data Breach {
+  customer: CustomerId,
+  product: ProductId,
+  quantity: Quantity,
+  day: Day,
+  promised: Quote,
+  price: Price,
+}
+
+pub data Breaches { earliest: Breach, other_customers: Int }
+
+// `after` has the same products as `before`, and the same customers in the same order.
+pub fn find(before: Book, after: Book, today: Day) -> Breaches? {
+  require after.customers.size == before.customers.size
+
+  spec hit = range_list(0, before.customers.size).count(at => is_hit(before, after, at, today))
+
+  claim if result is some(found) { found.other_customers == hit - 1 } else { hit == 0 }
+  claim if result is some(found) {
+    any at in 0..before.customers.size { found.earliest.is_true_for(before, after, at, today) }
+  }
+
+  // No promised order is dearer on an earlier day, or on any day if nothing is found.
+  claim every at in 0..before.customers.size {
+    every product in before.products {
+      Sale.at(before, after, at, product).is_kept_until(result?.earliest.day, today)
+    }
+  }
+
+  changed = changed_promises(before.agreements, after.agreements)
+  var firsts = List<Breach>()
+  for at in 0..before.customers.size {
+    if first_for(before, after, at, changed, today) is some(it) { firsts.push(it) }
+  }
+
+  Breaches { earliest: try firsts.min_by(it => it.day), other_customers: firsts.size - 1 }
+}
+
+// The promises that are in just one of the two.
+fn changed_promises(before: Agreements, after: Agreements) -> List<Agreement> {
+  promises_lacking(before, after) + promises_lacking(after, before)
+}
+
+fn promises_lacking(all: Agreements, other: Agreements) -> List<Agreement> {
+  all.by_id.filter((id, one) => one.kind == :promise and other.by_id.get(id) != one).values()
+}
+
+fn first_for(before: Book, after: Book, at: Int, changed: [Agreement], today: Day) -> Breach? {
+  require 0 <= at < before.customers.size and at < after.customers.size
+  claim if result is some(it) { it.is_true_for(before, after, at, today) }
+  claim every product in before.products {
+    Sale.at(before, after, at, product).is_kept_until(result?.day, today)
+  }
+
+  before.products
+    .filter_map(product => Sale.at(before, after, at, product).first_breach(changed, today))
+    .min_by(it => it.day)
+}
+
+// One product's sale to one customer, in both books. `moved` is the customer in the later one.
+data Sale {
+  before: read Agreements,
+  after: read Agreements,
+  customer: read Customer,
+  moved: read Customer,
+  product: read Product,
+}
+
+fn Sale.at(before: Book, after: Book, at: Int, product: Product) -> Sale {
+  require 0 <= at < before.customers.size and at < after.customers.size
+
+  Sale {
+    before: before.agreements,
+    after: after.agreements,
+    customer: before.customers[at],
+    moved: after.customers[at],
+    product,
+  }
+}
+
+fn Sale.order(self, quantity: Quantity, day: Day) -> Order {
+  Order { customer: @customer, product: @product, quantity, day }
+}
+
+fn Sale.first_breach(self, changed: [Agreement], today: Day) -> Breach? {
+  claim if result is some(it) { it.day >= today and it.is_true(self) }
+  claim @is_kept_until(result?.day, today)
+
+  // This runs at each key in an editor, and few sales are touched by any one change.
+  if @customer == @moved and not changed.any(one => one.is_for(@customer, @product)) { return none }
+
+  quantities = @breaks()
+  @turns(today).filter_map(day => @smallest_breach(quantities, day)).min_by(it => it.day)
+}
+
+fn Sale.breaks(self) -> List<Quantity> {
+  Set.of(pricing.breaks(@before, @customer, @product) + pricing.breaks(@after, @moved, @product))
+    .keys()
+}
+
+fn Sale.turns(self, today: Day) -> List<Day> {
+  later = pricing.turning_days(@before, @customer, @product, today)
+    + pricing.turning_days(@after, @moved, @product, today)
+  Set.of(later + [today]).keys()
+}
+
+fn Sale.smallest_breach(self, quantities: [Quantity], day: Day) -> Breach? {
+  quantities.filter_map(quantity => @breach(quantity, day)).min_by(it => it.quantity)
+}
+
+fn Sale.breach(self, quantity: Quantity, day: Day) -> Breach? {
+  order = @order(quantity, day)
+  promised = quote(@before, order)
+  if @before.by_id.get(try promised.source)?.kind != :promise { return none }
+  price = quote(@after, Order { ..order, customer: @moved }).price
+  if price <= promised.price { return none }
+  Breach { customer: @customer.id, product: @product.id, quantity, day, promised, price }
+}
+
+// A promise covers this order, and it would cost more.
+spec fn Sale.is_breached(self, quantity: Quantity, day: Day) -> Bool {
+  order = Order { customer: @customer, product: @product, quantity, day }
+  is_promised(@before, order)
+    and quote(@after, Order { ..order, customer: @moved }).price > quote(@before, order).price
+}
+
+spec fn Sale.is_kept_until(self, end: Day?, today: Day) -> Bool {
+  every day: Day {
+    every quantity: Quantity {
+      day < today or (end is some(first) and first <= day) or not @is_breached(quantity, day)
+    }
+  }
+}
+
+spec fn is_hit(before: Book, after: Book, at: Int, today: Day) -> Bool {
+  0 <= at < before.customers.size and at < after.customers.size and any product in before.products {
+    not Sale.at(before, after, at, product).is_kept_until(none, today)
+  }
+}
+
+spec fn Breach.is_true(self, sale: Sale) -> Bool {
+  order = sale.order(@quantity, @day)
+  (@customer, @product) == (sale.customer.id, sale.product.id)
+    and sale.is_breached(@quantity, @day)
+    and @promised == quote(sale.before, order)
+    and @price == quote(sale.after, Order { ..order, customer: sale.moved }).price
+}
+
+spec fn Breach.is_true_for(self, before: Book, after: Book, at: Int, today: Day) -> Bool {
+  require 0 <= at < before.customers.size and at < after.customers.size
+
+  @day >= today and any product in before.products { @is_true(Sale.at(before, after, at, product)) }
+}
