@@ -130,6 +130,10 @@ pub fn Agreement.is_for(self, customer: Customer, product: Product) -> Bool {
   @buyers.has(customer) and @goods.has(product)
 }
 
+pub fn Agreement.is_net_price_on(self, product: ProductId) -> Bool {
+  @kind == :net and @goods == :product(product)
+}
+
 pub fn Agreement.covers(self, order: Order) -> Bool {
   spec is_their_deal = match @buyers {
     :everyone => true

@@ -58,6 +58,17 @@ pub fn Agreements.save(edit self, id: AgreementId?, new: Agreement) -> ignorable
   place
 }
 
+// These in place of all that are saved, or none if they break the rules.
+pub fn Agreements.with_only(self, by_id: Map<AgreementId, Agreement>) -> Agreements? {
+  are_sound = by_id.all((id, one) => {
+    one.flaw() is none
+      and Int(id) < @next_id
+      and by_id.all((other_id, other) => id == other_id or not one.clashes_with(other))
+  })
+
+  if are_sound { Agreements { ..self, by_id } } else { none }
+}
+
 pub fn Agreements.remove(edit self, id: AgreementId) {
   claim @adds_nothing_to(old self)
   claim every other_id, other in old @by_id {

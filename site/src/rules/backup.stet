@@ -2,6 +2,7 @@
 import json
 import ./agreement { Agreement }
 import ./book { Book }
+import ./receipt { Receipt }
 
 // A book's fields all have defaults, so without this wrapper any JSON would read as an empty book.
 data Saved { pricebook: Book }
@@ -27,6 +28,7 @@ pub fn from_text(text: Str) -> Book? {
   has_known_groups =
     book.customers.filter_map(one => one.group).all(id => book.group(id) is not none)
   has_no_strays = book.agreements.by_id.all((_, one) => names_only_ids_below(one, book.next_id))
+    and book.receipts.all((_, it) => restores_only_ids_below(it, book.next_id))
   if has_sound_ids and has_distinct_views and has_known_groups and has_no_strays {
     book
   } else {
@@ -42,6 +44,12 @@ fn names_only_ids_below(one: Agreement, limit: Int) -> Bool {
     :group(id) => Int(id) < limit
     :customer(id) => Int(id) < limit
   }
+}
+
+fn restores_only_ids_below(kept: Receipt, limit: Int) -> Bool {
+  kept.by_product.all(
+    (_, it) => it.before.net_prices.all((_, one) => names_only_ids_below(one, limit))
+  )
 }
 
 spec fn names(one: Agreement, id: Int) -> Bool {

@@ -7,6 +7,7 @@ import ./days { Day }
 import ./increase { Increase, have_same_promises, is_promised }
 import ./money { Quantity, Rate }
 import ./pricing { quote }
+import ./receipt { Receipt }
 import ./saved_view { SavedView }
 
 pub data Book {
@@ -16,6 +17,7 @@ pub data Book {
   agreements: Agreements = Agreements(),
   margin_floor: Rate = 15,
   increases: List<Increase> = [],
+  receipts: Map<Int, Receipt> = Map(),  // By position in `increases`.
   views: List<SavedView> = [],
   next_id: Int = 1,  // For the next group, customer or product.
 }
@@ -90,16 +92,22 @@ pub fn Book.increased(self, plan: Increase, today: Day) -> Book {
       products: @products,
       agreements: @agreements,
       increases: @increases,
+      receipts: @receipts,
     })
   }
 
   if plan.start < today { fail increase.Refusal.in_the_past }
-  Book {
+  var after = Book {
     ..self,
     products: @products.map(product => plan.on_product(product)),
     agreements: plan.on_agreements(@agreements),
     increases: @increases + [plan],
   }
+
+  // A browser has little room, and an increase that has begun has no more use for its receipt.
+  after.receipts.retain((at, _) => @increases.get(at) is some(earlier) and earlier.start > today)
+  after.receipts[@increases.size] = Receipt(self, after, plan.products)
+  after
 }
 
 pub spec fn Book.turns_into(self, after: Book, plan: Increase) -> Bool {

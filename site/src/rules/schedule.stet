@@ -34,6 +34,14 @@ pub fn Schedule.next_change(self, day: Day) -> Day? {
   @changes.keys().filter(other => other > day).min()
 }
 
+pub fn Schedule.agrees_with(self, other: Schedule) -> Bool {
+  claim result == (@opening == other.opening and every day: Day { @on(day) == other.on(day) })
+
+  @opening == other.opening
+    and @changes.all((day, price) => other.on(day) == price)
+    and other.changes.all((day, price) => @on(day) == price)
+}
+
 // The day of the next change after `day`, if that would bring this amount down.
 pub fn Schedule.fall_from(self, day: Day, price: Price) -> Day? {
   claim every later: Day {
