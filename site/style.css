@@ -56,6 +56,8 @@ aside section :is(a, small) { display: flex; align-items: center; justify-conten
 aside section a { color: inherit; text-decoration: none }
 aside section a:hover { background: var(--secondary) }
 aside section a[aria-current] { background: var(--selected); color: var(--primary-text); font-weight: 600 }
+.applied small { color: inherit }
+.applied :is(p, button) { margin: 0 .6rem .6rem; font-size: .8rem }
 .own-view { --gap: 0; flex-wrap: nowrap }
 .own-view a { flex: 1 }
 

@@ -1,4 +1,5 @@
-// The screen on which a bulk increase is planned, previewed and applied.
+// The screen on which a bulk increase is planned, previewed, applied and withdrawn.
+import locale
 import text_search
 import time { Date }
 import widgets/combobox { MultiSelect, Option }
@@ -8,6 +9,7 @@ import ../rules/agreement { Goods }
 import ../rules/book { Book }
 import ../rules/increase { Increase }
 import ../rules/money { Rate, Rise, Rounding }
+import ../rules/withdrawal
 import ../store
 import ./impact { Impact }
 import ./layout { Layout }
@@ -120,6 +122,45 @@ action apply() {
   (@rate, @cost_rate) = (none, 0)
 }
 
+fn withdrawal_detail(book: Book, plan: Increase) -> Text {
+  text = "{describe(plan)}. List prices, costs and net prices go back to what they were."
+  names = withdrawal.edited_products(book).map(product => "“{product.name}”")
+  match names.size {
+    0 => text
+    1 => "{text} But {names[0]} has been changed by hand since, and stays as it is."
+    else => "{text} But {locale.list(names)} have been changed by hand since, and stay as they are."
+  }
+}
+
+action withdraw() {
+  skip if running
+
+  asked_about = copy store.book
+  plan = asked_about.increases.last() else return
+  if not await dialog.confirm(
+    "Withdraw this increase?",
+    detail: withdrawal_detail(asked_about, plan),
+    accept: "Withdraw it",
+    is_destructive: true,
+  ) {
+    return
+  }
+
+  store.change(book => {
+    if book != asked_about { fail BookChanged {} }
+    book = withdrawal.withdrawn(asked_about, store.today)
+  }) catch problem {
+    message = match problem {
+      BookChanged(_) => "The book changed in another tab, so nothing was withdrawn."
+      withdrawal.Refusal(refusal) => refusal.message
+    }
+
+    return toasts.show(message, kind: :warning)
+  }
+
+  toasts.show("The increase has been withdrawn.", kind: :success)
+}
+
 view BulkIncrease() at "/increase" in Layout {
   live preview = current_preview()
 
@@ -173,10 +214,19 @@ view Plan(is_ready: Bool) {
     <button class="primary" disabled={not is_ready}>"Apply increase"</button>
   </form>
   <MarginFloor/>
-  if not store.book.increases.is_empty() {
-    <section class="applied">
-      <h2>"Already applied"</h2>
-      for at, plan in store.book.increases.reversed() key at { <small>{describe(plan)}</small> }
-    </section>
-  }
+  if not store.book.increases.is_empty() { <Applied/> }
+}
+
+view Applied() {
+  <section class="applied">
+    <h2>"Already applied"</h2>
+    for at, plan in reverse store.book.increases key at {
+      <small>{describe(plan)}</small>
+      if withdrawal.refusal(store.book, at, store.today) is some(refusal) {
+        <p class="muted">{refusal.message}</p>
+      } else {
+        <button class="small" on.click={withdraw()}>"Withdraw"</button>
+      }
+    }
+  </section>
 }

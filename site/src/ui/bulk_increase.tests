@@ -1,5 +1,5 @@
 import test_tabs { BrowserTab, css, open_tab, role, wait }
-import ./pages { figures, pick, rows, show_day }
+import ./pages { alerts, figures, pick, rows, show_day }
 
 with test_tabs
 
@@ -330,4 +330,104 @@ test "a shield that ends on the first day still counts, and shows the next day's
   expect rows(tab) == [
     "Casa Lucia Mozzarella, 6 lb Lucia pizza cheese through Apr 15, 2027 $23.00 $23.00 $28.35 from Apr 16, 2027 17.39% 17.39%",
   ]
+}
+
+// Returns the question that it asked.
+fn withdraw_last(tab: BrowserTab) -> Text {
+  tab.visit("/increase")
+  tab.reload()
+  tab.click("Withdraw")
+  question = tab.texts(css("dialog p"))[0]
+  tab.click("Withdraw it")
+  question
+}
+
+test "increases are withdrawn from the last back, after a reload, and Undo takes that back" {
+  set_time_limit(2m)
+  tab = after_two_increases()
+  expect tab.texts(css(".applied small, .applied p, .applied button")) == [
+    "2% on 16 products from Apr 1, 2027, net prices included",
+    "Withdraw",
+    "5% on 16 products from Jun 1, 2027, net prices included",
+    "Only the one that was applied last can be withdrawn.",
+  ]
+  expect withdraw_last(tab)
+    == "2% on 16 products from Apr 1, 2027, net prices included. List prices, costs and net prices go back to what they were."
+  expect butter_row(tab, "2027-04-01").contains("handshake $47.50 $38.00")
+  expect butter_row(tab, "2027-06-01").contains("handshake $49.88 $39.90")
+
+  expect withdraw_last(tab).starts_with("5% on") and tab.count(css(".applied")) == 0
+  tab.click("Agreements")
+  expect rows(tab).size == 22
+  expect rows(tab, having: "handshake")[0].ends_with("$38.00 In force From May 1, 2023")
+  tab.click("Undo")
+  expect butter_row(tab, "2027-06-01").contains("handshake $49.88 $39.90")
+  tab.click("Increase")
+  expect tab.is_visible("Withdraw")
+}
+
+test "a withdrawal names a product that was changed by hand, and leaves it whole" {
+  tab = open_tab("/increase")
+  tab.click("Raise net prices too")
+  apply_plan(tab)
+  tab.click("Price list")
+  tab.click("Butter, 10 lb")
+  tab.type("New list price", "55")
+  expect alerts(tab) == ["This list price would fall to $49.88 on Apr 1, 2027, as already planned."]
+  tab.click("Save")
+  expect withdraw_last(tab)
+    .ends_with("were. But “Butter, 10 lb” has been changed by hand since, and stays as it is.")
+  expect butter_row(tab, "2027-04-01").contains("$49.88 $39.90")
+  expect oat_row(tab, "2027-04-01").contains("$39.00 $36.00")
+}
+
+test "an increase can't be withdrawn on its first day, even if that comes during the question" {
+  tab = open_tab("/increase")
+  first_day = each("2027-03-01", "2027-03-02")
+  tab.type("Starting", first_day)
+  apply_plan(tab)
+  if first_day == "2027-03-02" {
+    tab.click("Withdraw")
+    wait(16h)
+    tab.click("Withdraw it")
+  }
+
+  expect tab.texts(css(".applied p")) == ["It has begun, so it can't be withdrawn."]
+  expect not tab.is_visible("Withdraw")
+}
+
+test "nothing is withdrawn if it's declined, or if another tab withdrew that increase first" {
+  tab = after_two_increases()
+  tab.click("Withdraw")
+  tab.click("Cancel")
+  tab.click("Withdraw")
+  expect withdraw_last(open_tab("/")).starts_with("2% on")
+  tab.click("Withdraw it")
+  expect tab.is_visible("The book changed in another tab, so nothing was withdrawn.")
+  expect tab.texts(css(".applied small"))
+    == ["5% on 16 products from Jun 1, 2027, net prices included"]
+}
+
+fn restore(tab: BrowserTab, backup: Str) {
+  tab.click("This book")
+  tab.add_file("book.json", "application/json", backup.bytes)
+  tab.type(css("input[type=file]"), "book.json")
+  tab.click("Replace")
+}
+
+test "an increase can be withdrawn from a restored backup" {
+  (tab, other) = (after_two_increases(), open_tab("/", browser: "other"))
+  tab.click("This book")
+  tab.click("Download a backup")
+  restore(other, tab.downloads()[0].text())
+  expect withdraw_last(other).starts_with("2% on")
+  expect butter_row(other, "2027-04-01").contains("handshake $47.50 $38.00")
+}
+
+test "the list says that an increase in an older book can't be withdrawn" {
+  tab = open_tab("/increase")
+  restore(tab, `{"pricebook":{"increases":[{"start":20909,"products":[],"rise":{"rate":5}}]}}`)
+  expect tab.texts(css(".applied p"))
+    == ["It was saved by an older version, so it can't be withdrawn."]
+  expect not tab.is_visible("Withdraw")
 }
