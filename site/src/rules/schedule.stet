@@ -45,7 +45,11 @@ pub fn Schedule.agrees_with(self, other: Schedule) -> Bool {
 // The day of the next change after `day`, if that would bring this amount down.
 pub fn Schedule.fall_from(self, day: Day, price: Price) -> Day? {
   claim every later: Day {
-    (result == later) == (later > day and @changes.has(later) and not @changes_between(day, later - 1) and @on(later) < price)
+    (result == later)
+      == (later > day
+        and @changes.has(later)
+        and not @changes_between(day, later - 1)
+        and @on(later) < price)
   }
 
   next = try @next_change(day)

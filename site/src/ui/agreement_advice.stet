@@ -9,7 +9,12 @@ import ../rules/money
 import ./words
 
 // A gap or a refusal stops the save, and a warning doesn't. `breach` warns of a broken promise.
-pub data Advice { gap: Text? = none, refusal: Text? = none, breach: Text? = none, warnings: List<Text> = [] }
+pub data Advice {
+  gap: Text? = none,
+  refusal: Text? = none,
+  breach: Text? = none,
+  warnings: List<Text> = [],
+}
 
 pub fn advice_on(book: Book, id: AgreementId?, form: Form, today: Day) -> Advice {
   new = form.agreement() catch gap { return Advice { gap: gap.message } }

@@ -82,8 +82,8 @@ pub view Editor(
   </dialog.AlertDialog>
 }
 
-// Save may be the first that this tab hears of another's promise. Its warning has to be drawn before
-// anything is saved.
+// Save may be the first that this tab hears of another's promise. Its warning has to be drawn
+// before anything is saved.
 pub fn is_unseen(warning: Text?, shown: Text?) -> Bool { warning is not none and warning != shown }
 
 // A deletion can be undone, so this only asks if agreements would go along with it.

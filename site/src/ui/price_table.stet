@@ -60,7 +60,12 @@ pub view PriceTable(customer: Customer) {
   </data_table.Table>
   <data_table.Footer table={@table}/>
   if @explained is some(product) {
-    question = Question { customer: customer.id, product, quantity: @quantity.value(), day: store.day }
+    question = Question {
+      customer: customer.id,
+      product,
+      quantity: @quantity.value(),
+      day: store.day,
+    }
     <Explanation book={store.book} question={question} on.close={@explained = none}/>
   }
 }

@@ -76,7 +76,8 @@ pub fn why_idle(book: Book, reason: idle.Reason) -> Text {
 pub fn breach_warning(before: Book, after: Book, today: Day) -> Text? {
   found = try breaches.find(before, after, today)
   first = found.earliest
-  promise = before.agreement(first.promised.source) else panic("a breach is of a promise in the book")
+  promise =
+    before.agreement(first.promised.source) else panic("a breach is of a promise in the book")
   customer = buyers_name(before, :customer(first.customer))
   order = with_minimum(goods_name(before, :product(first.product)), first.quantity)
   others = match found.other_customers {
