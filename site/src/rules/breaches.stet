@@ -9,6 +9,8 @@ import ./increase { is_promised }
 import ./money { Price, Quantity }
 import ./pricing { Quote, quote }
 
+part lemmas/breaches
+
 // An order that a promise covers, and the higher price that it would get.
 pub data Breach {
   customer: CustomerId,
@@ -40,33 +42,65 @@ pub fn find(before: Book, after: Book, today: Day) -> Breaches? {
   }
 
   changed = changed_promises(before.agreements, after.agreements)
-  var firsts = List<Breach>()
+  var first: Breach? = none, count = 0
   for at in 0..before.customers.size {
-    if first_for(before, after, at, changed, today) is some(it) { firsts.push(it) }
+    invariant count == range_list(0, at).count(done => is_hit(before, after, done, today))
+    invariant (first is none) == (count == 0)
+    invariant if first is some(it) {
+      any done in 0..at { it.is_true_for(before, after, done, today) }
+    }
+
+    invariant every done in 0..at {
+      every product in before.products {
+        Sale.at(before, after, done, product).is_kept_until(first?.day, today)
+      }
+    }
+
+    theirs = first_for(before, after, at, changed, today)
+    if theirs is not none { count += 1 }
+    first = earlier(first, theirs)
   }
 
-  Breaches { earliest: try firsts.min_by(it => it.day), other_customers: firsts.size - 1 }
+  Breaches { earliest: try first, other_customers: count - 1 }
 }
 
 // The promises that are in just one of the two.
 fn changed_promises(before: Agreements, after: Agreements) -> List<Agreement> {
+  claim has_changes(result, before, after)
+
   promises_lacking(before, after) + promises_lacking(after, before)
 }
 
 fn promises_lacking(all: Agreements, other: Agreements) -> List<Agreement> {
+  claim has_lacking(result, all, other)
+
   all.by_id.filter((id, one) => one.kind == :promise and other.by_id.get(id) != one).values()
 }
 
 fn first_for(before: Book, after: Book, at: Int, changed: [Agreement], today: Day) -> Breach? {
   require 0 <= at < before.customers.size and at < after.customers.size
+  proved require has_changes(changed, before.agreements, after.agreements)
+  claim (result is not none) == is_hit(before, after, at, today)
   claim if result is some(it) { it.is_true_for(before, after, at, today) }
   claim every product in before.products {
     Sale.at(before, after, at, product).is_kept_until(result?.day, today)
   }
 
-  before.products
-    .filter_map(product => Sale.at(before, after, at, product).first_breach(changed, today))
-    .min_by(it => it.day)
+  var first: Breach? = none
+  for row, product in before.products {
+    invariant if first is some(it) { it.is_true_for(before, after, at, today) }
+    invariant every done in before.products[..row] {
+      Sale.at(before, after, at, done).is_kept_until(first?.day, today)
+    }
+
+    first = earlier(first, Sale.at(before, after, at, product).first_breach(changed, today))
+  }
+
+  first
+}
+
+fn earlier(one: Breach?, other: Breach?) -> Breach? {
+  if (other else return one).day < (one else return other).day { other } else { one }
 }
 
 // One product's sale to one customer, in both books. `moved` is the customer in the later one.
@@ -95,32 +129,72 @@ fn Sale.order(self, quantity: Quantity, day: Day) -> Order {
 }
 
 fn Sale.first_breach(self, changed: [Agreement], today: Day) -> Breach? {
+  proved require has_changes(changed, @before, @after)
   claim if result is some(it) { it.day >= today and it.is_true(self) }
   claim @is_kept_until(result?.day, today)
 
   // This runs at each key in an editor, and few sales are touched by any one change.
-  if @customer == @moved and not changed.any(one => one.is_for(@customer, @product)) { return none }
+  if @customer == @moved and not changed.any(one => one.is_for(@customer, @product)) {
+    proof same_promises_are_kept(self, changed, today)
+    return none
+  }
 
-  quantities = @breaks()
-  @turns(today).filter_map(day => @smallest_breach(quantities, day)).min_by(it => it.day)
+  (quantities, days) = (@breaks(), @turns(today))
+  var first: Breach? = none
+  for at, day in days {
+    invariant if first is some(it) { it.day >= today and it.is_true(self) }
+    invariant every done in days[..at] {
+      (first is some(it) and it.day <= done)
+        or every quantity: Quantity { not @is_breached(quantity, done) }
+    }
+
+    first = earlier(first, @smallest_breach(quantities, day))
+  }
+
+  prove every day: Day {
+    every quantity: Quantity {
+      day < today or (first is some(it) and it.day <= day) or not @is_breached(quantity, day)
+    }
+  } by {
+    if day >= today { same_since_turn(self, days, today, quantity, day) }
+  }
+
+  first
 }
 
 fn Sale.breaks(self) -> List<Quantity> {
+  claim @breaks_only_at(result)
+
   Set.of(pricing.breaks(@before, @customer, @product) + pricing.breaks(@after, @moved, @product))
     .keys()
 }
 
 fn Sale.turns(self, today: Day) -> List<Day> {
+  claim @turns_only_on(result, today) and result.has(today) and every day in result { day >= today }
+
   later = pricing.turning_days(@before, @customer, @product, today)
     + pricing.turning_days(@after, @moved, @product, today)
   Set.of(later + [today]).keys()
 }
 
 fn Sale.smallest_breach(self, quantities: [Quantity], day: Day) -> Breach? {
-  quantities.filter_map(quantity => @breach(quantity, day)).min_by(it => it.quantity)
+  proved require @breaks_only_at(quantities)
+  claim if result is some(it) { it.day == day and it.is_true(self) }
+  claim every quantity: Quantity { result is not none or not @is_breached(quantity, day) }
+
+  smallest = quantities.filter_map(quantity => @breach(quantity, day)).min_by(it => it.quantity)
+
+  prove every quantity: Quantity { smallest is not none or not @is_breached(quantity, day) } by {
+    same_since_break(self, quantities, quantity, day)
+  }
+
+  smallest
 }
 
 fn Sale.breach(self, quantity: Quantity, day: Day) -> Breach? {
+  claim (result is not none) == @is_breached(quantity, day)
+  claim if result is some(it) { it.day == day and it.is_true(self) }
+
   order = @order(quantity, day)
   promised = quote(@before, order)
   if @before.by_id.get(try promised.source)?.kind != :promise { return none }
@@ -145,6 +219,8 @@ spec fn Sale.is_kept_until(self, end: Day?, today: Day) -> Bool {
 }
 
 spec fn is_hit(before: Book, after: Book, at: Int, today: Day) -> Bool {
+  opaque
+
   0 <= at < before.customers.size and at < after.customers.size and any product in before.products {
     not Sale.at(before, after, at, product).is_kept_until(none, today)
   }
