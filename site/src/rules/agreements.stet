@@ -60,6 +60,13 @@ pub fn Agreements.save(edit self, id: AgreementId?, new: Agreement) -> ignorable
 
 // These in place of all that are saved, or none if they break the rules.
 pub fn Agreements.with_only(self, by_id: Map<AgreementId, Agreement>) -> Agreements? {
+  claim if result is some(all) { identical(all.by_id, by_id) and all.next_id == @next_id }
+  claim (result is not none) == every id, one in by_id {
+    one.flaw() is none
+      and Int(id) < @next_id
+      and every other_id, other in by_id { id == other_id or not one.clashes_with(other) }
+  }
+
   are_sound = by_id.all((id, one) => {
     one.flaw() is none
       and Int(id) < @next_id

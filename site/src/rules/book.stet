@@ -86,6 +86,10 @@ pub fn Book.increased(self, plan: Increase, today: Day) -> Book {
 
   // It's recorded, and the rest of the book stays as it was.
   claim if succeeds { result.increases == @increases + [plan] }
+  claim if succeeds and @has_distinct_products() {
+    result.receipts.get(@increases.size) is some(it) and it.records(self, result, plan.products)
+  }
+
   claim if succeeds {
     identical(self, Book {
       ..result,
@@ -108,6 +112,12 @@ pub fn Book.increased(self, plan: Increase, today: Day) -> Book {
   after.receipts.retain((at, _) => @increases.get(at) is some(earlier) and earlier.start > today)
   after.receipts[@increases.size] = Receipt(self, after, plan.products)
   after
+}
+
+pub spec fn Book.has_distinct_products(self) -> Bool {
+  every later in 0..@products.size {
+    every earlier in 0..later { @products[earlier].id != @products[later].id }
+  }
 }
 
 pub spec fn Book.turns_into(self, after: Book, plan: Increase) -> Bool {

@@ -13,6 +13,8 @@ pub data Repricing { before: Amounts, after: Amounts }
 pub data Receipt { by_product: Map<ProductId, Repricing> }
 
 fn amounts(product: Product, all: Agreements) -> Amounts {
+  claim result.are_of(product, all)
+
   net_prices = all.by_id.filter((_, one) => one.is_net_price_on(product.id))
   Amounts { list: product.list, cost: product.cost, net_prices }
 }
@@ -20,9 +22,17 @@ fn amounts(product: Product, all: Agreements) -> Amounts {
 // The two books have their products in the same order.
 pub fn Receipt.new(before: Book, after: Book, picked: Set<ProductId>) -> Receipt {
   proved require after.products.size == before.products.size
+  claim if before.has_distinct_products() { result.records(before, after, picked) }
 
   var by_product = Map<ProductId, Repricing>()
   for at, product in before.products {
+    invariant every id, _ in by_product { picked.has(id) }
+    invariant if before.has_distinct_products() {
+      every done in 0..at {
+        not picked.has(before.products[done].id) or has_product(by_product, before, after, done)
+      }
+    }
+
     if not picked.has(product.id) { continue }
     by_product[product.id] = Repricing {
       before: amounts(product, before.agreements),
@@ -31,4 +41,29 @@ pub fn Receipt.new(before: Book, after: Book, picked: Set<ProductId>) -> Receipt
   }
 
   Receipt { by_product }
+}
+
+pub spec fn Receipt.records(self, before: Book, after: Book, picked: Set<ProductId>) -> Bool {
+  (every id, _ in @by_product { picked.has(id) }) and every at, product in before.products {
+    not picked.has(product.id) or has_product(@by_product, before, after, at)
+  }
+}
+
+spec fn has_product(
+  by_product: Map<ProductId, Repricing>,
+  before: Book,
+  after: Book,
+  at: Int,
+) -> Bool {
+  was = before.products.get(at) else return false
+  now = after.products.get(at) else return false
+  it = by_product.get(was.id) else return false
+  it.before.are_of(was, before.agreements) and it.after.are_of(now, after.agreements)
+}
+
+spec fn Amounts.are_of(self, product: Product, all: Agreements) -> Bool {
+  identical(@list, product.list)
+    and identical(@cost, product.cost)
+    and (every id, one in all.by_id { not one.is_net_price_on(product.id) or @net_prices.has(id) })
+    and every id, one in @net_prices { all.by_id.get(id) == one }
 }
