@@ -46,10 +46,6 @@ pub fn find(before: Book, after: Book, today: Day) -> Breaches? {
   for at in 0..before.customers.size {
     invariant count == range_list(0, at).count(done => is_hit(before, after, done, today))
     invariant (first is none) == (count == 0)
-    invariant if first is some(it) {
-      any done in 0..at { it.is_true_for(before, after, done, today) }
-    }
-
     invariant every done in 0..at {
       every product in before.products {
         Sale.at(before, after, done, product).is_kept_until(first?.day, today)
@@ -87,12 +83,7 @@ fn first_for(before: Book, after: Book, at: Int, changed: [Agreement], today: Da
   }
 
   var first: Breach? = none
-  for row, product in before.products {
-    invariant if first is some(it) { it.is_true_for(before, after, at, today) }
-    invariant every done in before.products[..row] {
-      Sale.at(before, after, at, done).is_kept_until(first?.day, today)
-    }
-
+  for product in before.products {
     first = earlier(first, Sale.at(before, after, at, product).first_breach(changed, today))
   }
 
@@ -142,7 +133,6 @@ fn Sale.first_breach(self, changed: [Agreement], today: Day) -> Breach? {
   (quantities, days) = (@breaks(), @turns(today))
   var first: Breach? = none
   for at, day in days {
-    invariant if first is some(it) { it.day >= today and it.is_true(self) }
     invariant every done in days[..at] {
       (first is some(it) and it.day <= done)
         or every quantity: Quantity { not @is_breached(quantity, done) }

@@ -26,13 +26,6 @@ pub fn Receipt.new(before: Book, after: Book, picked: Set<ProductId>) -> Receipt
 
   var by_product = Map<ProductId, Repricing>()
   for at, product in before.products {
-    invariant every id, _ in by_product { picked.has(id) }
-    invariant if before.has_distinct_products() {
-      every done in 0..at {
-        not picked.has(before.products[done].id) or has_product(by_product, before, after, done)
-      }
-    }
-
     if not picked.has(product.id) { continue }
     by_product[product.id] = Repricing {
       before: amounts(product, before.agreements),

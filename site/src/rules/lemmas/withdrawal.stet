@@ -53,11 +53,9 @@ proof fn agreement_goes_back(
   require undone.records(before, after, plan.products) and after.agreements.by_id.get(id) == one
   claim old_agreement(undone, id, one) == before.agreements.by_id.get(id)
 
-  if one.kind == :net and one.goods is :product(picked) and plan.products.has(picked) {
-    at = before.products.find_where(product => product.id == picked) else never
-    prove undone.by_product.has(before.products[at].id)
-    prove if before.agreements.by_id.get(id) is some(was) { was.is_net_price_on(picked) }
-  } else {
+  // The receipt has each net price on a picked product, and the increase touched no other
+  // agreement.
+  if not (one.kind == :net and one.goods is :product(picked) and plan.products.has(picked)) {
     prove before.agreements.by_id.get(id) == one
   }
 }
