@@ -87,7 +87,7 @@ test "a sheet says where a promise starts, if only larger orders have one that d
   expect figures(tab)[1] == "1" and promises_note(tab) == "safe through Aug 13, 2027"
   tab.type("Quantity", "1")
   show_day(tab, "2027-08-14")
-  expect promises_note(tab) == "nothing is locked in"
+  expect promises_note(tab) == "no promises"
 }
 
 test "a quantity that isn't a whole number gets a message while it's being typed" {
@@ -95,4 +95,14 @@ test "a quantity that isn't a whole number gets a message while it's being typed
   tab.type("Quantity", "2.5")
   expect tab.has_text(css("main"), "Enter a whole number from 1 to 1,000,000.")
   expect tab.is_focused("Quantity")
+}
+
+test "a net price with a last day is locked too, so the summary only says that nothing is promised" {
+  tab = open_tab("/agreements")
+  tab.click("Blue Door butter handshake")
+  tab.type("Last day, if any", "2027-10-31")
+  tab.click("Save")
+  tab.visit("/customers/12")
+  expect rows(tab, having: "handshake")[0].contains("through Oct 31, 2027")
+  expect figures(tab)[1] == "0" and promises_note(tab) == "no promises"
 }

@@ -96,7 +96,7 @@ fn promises_note(customer: Customer) -> Text {
   match promises.assurance(store.book, customer, @quantity.value(), store.day) {
     :safe_through(last) => "safe through {date(last)}"
     :starts_at(least) => "a promise starts at {least} units"
-    :nothing => "nothing is locked in"
+    :nothing => "no promises"
   }
 }
 
