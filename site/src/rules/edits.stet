@@ -14,7 +14,7 @@ pub table Refusal | message: Str {
   deleted         | "That has been deleted in another tab."
 }
 
-fn is_same_name(a: Str, b: Str) -> Bool { unicode.name_key(a) == unicode.name_key(b) }
+pub fn is_same_name(a: Str, b: Str) -> Bool { unicode.name_key(a) == unicode.name_key(b) }
 
 fn checked_name(typed: Str, taken: [Text]) -> Text {
   name = unicode.trim(typed)

@@ -1,7 +1,8 @@
 // The three kinds of CSV file, and their rows as a spreadsheet numbers them.
 import csv
 import unicode
-import ./faults { BadRow }
+import ./cells { Misread }
+import ./faults { BadRow, Fault }
 
 pub table Column | heading: Str {
   agreement      | "Agreement"
@@ -28,6 +29,12 @@ fn FileKind.needs(self, column: Column) -> Bool { self != :products or column ==
 
 // It has only the cells that aren't blank, without their outer spaces.
 pub data Row { number: Int, cells: Map<Column, Text> }
+
+// It's none if the cell is blank.
+pub fn Row.value<T: Owned>(self, column: Column, parse: fn(Str) -> T fails Misread) -> T? {
+  text = try @cells.get(column)
+  parse(text) catch why { fail Fault.misread(column, text, why) }
+}
 
 // `ignored` has the headings of the other columns, by position. One that holds nothing is left out.
 pub data Sheet {
@@ -58,16 +65,16 @@ pub fn read(bytes: [u8], kind: FileKind) -> Sheet {
     }
 
     if not has_row { break }
-    cells = reader.row.map(cleaned)
+    texts = reader.row.map(cleaned)
 
     // An unquoted $1,250.00 would otherwise be a list price of $1 and a cost of $250.
-    if cells.find_last_where(cell => not cell.is_empty()) is some(last) and last >= headings.size {
+    if texts.find_last_where(cell => not cell.is_empty()) is some(last) and last >= headings.size {
       sheet.bad_rows.push(BadRow { number: reader.row_number, fault: :too_wide })
       continue
     }
 
     var row = Row { number: reader.row_number, cells: Map() }
-    for at, cell in cells {
+    for at, cell in texts {
       if cell.is_empty() { continue }
       used[at] = true
       if places.get(at) is some(column) { row.cells[column] = cell }

@@ -1,0 +1,50 @@
+// An import that has been worked out on a copy of the book, to be previewed and then saved.
+import ../book { Book }
+import ../days { Day }
+import ./difference { Difference }
+import ./faults { BadRow }
+import ./product_rows
+import ./sheet { FileKind }
+
+// The book with a file's good rows in it. `accepted` counts the things that those rows are about.
+pub data Trial { after: Book, accepted: Int = 0, bad_rows: List<BadRow> = [] }
+
+pub type Plan {
+  pub readonly kind: FileKind,
+  pub readonly start: Day,
+  pub readonly before: Book,
+  pub readonly after: Book,
+  pub readonly shown: Difference,
+  pub readonly unchanged: Int,
+  pub readonly bad_rows: List<BadRow>,
+  pub readonly ignored: Map<Int, Text>,
+}
+
+// `start` is the day on which a products file's amounts begin.
+pub fn Plan.new(book: Book, kind: FileKind, bytes: [u8], start: Day) -> Plan {
+  file = sheet.read(bytes, kind)
+  trial = product_rows.tried(book, file.rows, start)
+  shown = difference.between(book, trial.after, start)
+  Plan {
+    kind,
+    start,
+    before: book,
+    after: trial.after,
+    shown,
+    unchanged: trial.accepted - shown.new_count() - shown.changes().size,
+    bad_rows: (file.bad_rows + trial.bad_rows).sorted_by(row => row.number),
+    ignored: file.ignored,
+  }
+}
+
+pub fn Plan.changes_nothing(self) -> Bool {
+  @shown.new_count() == 0 and @shown.changes().is_empty()
+}
+
+pub type Refusal = bad_rows | book_changed
+
+pub fn Plan.save(self, edit book: Book) {
+  if not @bad_rows.is_empty() { fail Refusal.bad_rows }
+  if book != @before { fail Refusal.book_changed }
+  book = copy @after
+}
