@@ -1,6 +1,7 @@
 // An import that has been worked out on a copy of the book, to be previewed and then saved.
 import ../book { Book }
 import ../days { Day }
+import ./customer_rows
 import ./difference { Difference }
 import ./faults { BadRow }
 import ./product_rows
@@ -23,7 +24,11 @@ pub type Plan {
 // `start` is the day on which a products file's amounts begin.
 pub fn Plan.new(book: Book, kind: FileKind, bytes: [u8], start: Day) -> Plan {
   file = sheet.read(bytes, kind)
-  trial = product_rows.tried(book, file.rows, start)
+  trial = match kind {
+    :customers => customer_rows.tried(book, file.rows)
+    else => product_rows.tried(book, file.rows, start)
+  }
+
   shown = difference.between(book, trial.after, start)
   Plan {
     kind,
