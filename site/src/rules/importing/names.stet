@@ -23,6 +23,10 @@ pub fn Names.find(self, name: Str) -> Size? {
   at
 }
 
+pub fn Names.position(self, name: Str) -> Size {
+  @find(name) else fail Fault.unknown(@column, name)
+}
+
 // The name of the product or customer that a row is about, which no earlier row may have had.
 pub fn first_mention(row: Row, column: Column, edit first_rows: Map<Text, Int>) -> Text {
   name = row.cells.get(column) else fail Fault.blank(column)

@@ -1,6 +1,7 @@
 // An import that has been worked out on a copy of the book, to be previewed and then saved.
 import ../book { Book }
 import ../days { Day }
+import ./agreement_rows
 import ./customer_rows
 import ./difference { Difference }
 import ./faults { BadRow }
@@ -25,8 +26,9 @@ pub type Plan {
 pub fn Plan.new(book: Book, kind: FileKind, bytes: [u8], start: Day) -> Plan {
   file = sheet.read(bytes, kind)
   trial = match kind {
+    :products => product_rows.tried(book, file.rows, start)
     :customers => customer_rows.tried(book, file.rows)
-    else => product_rows.tried(book, file.rows, start)
+    :agreements => agreement_rows.tried(book, file.rows)
   }
 
   shown = difference.between(book, trial.after, start)
