@@ -60,6 +60,7 @@ aside section a[aria-current] { background: var(--selected); color: var(--primar
 .applied :is(p, button) { margin: 0 .6rem .6rem; font-size: .8rem }
 .own-view { --gap: 0; flex-wrap: nowrap }
 .own-view a { flex: 1 }
+.importing > * { margin-block: 0 }
 
 /* Small parts */
 label.inline { display: flex; align-items: center; gap: .5rem; white-space: nowrap }
@@ -83,12 +84,17 @@ dialog.editor { width: min(35rem, 100vw - 1.5rem); max-width: none }
 .tiers .link { grid-column: 1 / -1; justify-self: start }
 
 /* The top bar sheds its trimmings as the window narrows. */
-@media (max-width: 68rem) {
+@media (max-width: 73rem) {
   .brand span, .tools label span { display: none }
 }
 
-@media (48rem < width < 58rem) {
+@media (48rem < width < 63rem) {
   .shell > header nav svg { display: none }
+}
+
+@media (48rem < width < 54rem) {
+  .shell > header { column-gap: .5rem }
+  .shell > header nav a { padding-inline: .3rem }
 }
 
 /* A phone shows either the sidebar or what was opened from it. */

@@ -3,6 +3,7 @@ import calls { CallError }
 import ./ui/agreement_list
 import ./ui/bulk_increase
 import ./ui/customers
+import ./ui/import_screen
 import ./ui/layout { Layout }
 import ./ui/price_list
 import ./ui/saved_views

@@ -13,7 +13,9 @@ test "every screen fits a phone and a tablet" {
   tab = open_tab("/")
   for width in [360, 800, 940] {
     tab.resize(width, 800)
-    for address in ["/", "/customers/11", "/products", "/agreements", "/increase", "/views"] {
+    for address in [
+      "/", "/customers/11", "/products", "/agreements", "/increase", "/views", "/import",
+    ] {
       tab.visit(address)
       expect (width, address, tab.overflows_horizontally(css("html"))) == (width, address, false)
     }
@@ -22,5 +24,16 @@ test "every screen fits a phone and a tablet" {
 
 test "random use of each screen never breaks the page" {
   set_time_limit(6m)
-  open_tab(each("/", "/products", "/agreements", "/increase", "/views")).run_random_steps(50)
+  open_tab(each("/", "/products", "/agreements", "/increase", "/views", "/import"))
+    .run_random_steps(50)
+}
+
+test "the top bar's links stop short of its date" {
+  set_time_limit(120s)
+  tab = open_tab("/import")
+  for width in [770, 866, 1010, 1170] {
+    tab.resize(width, 800)
+    (link, tools) = (tab.bounding_box("Import"), tab.bounding_box(css(".tools")))
+    expect (width, link.x + link.width <= tools.x) == (width, true)
+  }
 }

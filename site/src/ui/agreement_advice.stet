@@ -57,7 +57,7 @@ fn refusal_text(book: Book, refusal: Refusal) -> Text {
   }
 }
 
-table flaw_text(flaw: Flaw) -> Str {
+pub table flaw_text(flaw: Flaw) -> Str {
   :no_tiers          => "Add at least one row."
   :repeated_quantity => "Two rows start at the same quantity."
   :discount_over_100 => "A discount can't be over 100%."

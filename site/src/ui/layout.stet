@@ -71,6 +71,7 @@ view Sections() {
     </Section>
     <Section href="/increase" name="increase"><Icon name={icons.trending_up}/>"Increase"</Section>
     <Section href="/views" name="views"><Icon name={icons.scan_search}/>"Saved views"</Section>
+    <Section href="/import" name="import"><Icon name={icons.file_up}/>"Import"</Section>
   </nav>
 }
 

@@ -48,7 +48,10 @@ pub fn Plan.changes_nothing(self) -> Bool {
   @shown.new_count() == 0 and @shown.changes().is_empty()
 }
 
-pub type Refusal = bad_rows | book_changed
+pub table Refusal | message: Str {
+  bad_rows        | "The file has errors, so nothing was imported."
+  book_changed    | "The book has changed, so nothing was imported. Check the new preview."
+}
 
 pub fn Plan.save(self, edit book: Book) {
   if not @bad_rows.is_empty() { fail Refusal.bad_rows }

@@ -1,0 +1,219 @@
+import test_tabs { BrowserTab, css, open_tab }
+import ./pages { alerts, figures, rows, show_day }
+
+with test_tabs
+
+const ten_headings =
+  "Agreement,Kind,Customer,Group,Product,Category,First day,Last day,Quantity,Amount"
+
+const new_costs: List<Text> = ["Product,Cost", `"mozzarella, 6 lb",20.00`, `"Butter, 10 lb",35`]
+
+fn choose(tab: BrowserTab, kind: Str, bytes: [u8]) {
+  tab.click("Import")
+  tab.type("Kind of file", kind)
+  tab.add_file("ours.csv", "text/csv", bytes)
+  tab.type(css("main input[type=file]"), "ours.csv")
+}
+
+fn preview(tab: BrowserTab, kind: Str, lines: [Text]) { choose(tab, kind, lines.join("\n")) }
+
+fn with_empty_book() -> BrowserTab {
+  tab = open_tab("/import")
+  for target in ["This book", "Start an empty book", "Replace"] { tab.click(target) }
+
+  tab.reload()
+  tab
+}
+
+// A row of a customer's sheet.
+fn price(
+  tab: BrowserTab,
+  customer: Str,
+  product: Str,
+  day: Str = "2027-03-01",
+  quantity: Int = 1,
+) -> Text {
+  tab.click("Customers")
+  tab.click(customer)
+  show_day(tab, day)
+  tab.type("Quantity", "{quantity}")
+  rows(tab, having: product)[0]
+}
+
+test "three files fill an empty book" {
+  set_time_limit(2m)
+  tab = with_empty_book()
+  choose(
+    tab,
+    "Products",
+    [
+      "\u{feff}Product,Category,List price,Cost",
+      `"Flour, 50 lb",Dry goods,$26.00,17`,
+      `Mixer,Equipment,"$1,250.00",900`,
+      "",
+    ].join("\r\n"),
+  )
+  expect figures(tab) == ["2", "0", "0", "0"]
+  expect rows(tab) == [
+    "Dry goods Category",
+    "Equipment Category",
+    "Flour, 50 lb Product Dry goods · List price $26.00 · Cost $17.00",
+    "Mixer Product Equipment · List price $1,250.00 · Cost $900.00",
+  ]
+  tab.click("Import this file")
+
+  preview(tab, "Customers", ["group,CUSTOMER,Route", "Cafés,Dock Café,North", ",Hill School,South"])
+  expect figures(tab) == ["2", "0", "0", "0"] and tab.is_visible("Ignored column: “Route”.")
+  expect rows(tab) == ["Cafés Group", "Dock Café Customer Cafés", "Hill School Customer No group"]
+  tab.click("Import this file")
+
+  preview(tab, "Agreements", [
+    ten_headings,
+    "Café terms,Discount,,cafés,,,2027-01-01,,,4%",
+    `Hill flour,Promise,Hill School,,"Flour, 50 lb",,3/1/2027,6/30/2027,1,22.50`,
+    "Café terms,Discount,,cafés,,,2027-01-01,,10,7.5",
+  ])
+  expect figures(tab) == ["2", "0", "0", "0"]
+  expect rows(tab) == [
+    "Café terms Discount Cafés · All products · 4% off, 7.5% off from 10 · From Jan 1, 2027",
+    "Hill flour Promise Hill School · Flour, 50 lb · $22.50 · Mar 1, 2027 to Jun 30, 2027",
+  ]
+  tab.click("Import this file")
+
+  tab.reload()
+  expect price(tab, "Dock Café", "Flour", quantity: 9).contains("$26.00 $24.96")
+  expect price(tab, "Dock Café", "Flour", quantity: 10).contains("$26.00 $24.05")
+  expect price(tab, "Dock Café", "Mixer").contains("$1,250.00 $1,200.00")
+  expect price(tab, "Hill School", "Flour", day: "2027-06-30").contains("$26.00 $22.50")
+  expect price(tab, "Hill School", "Flour", day: "2027-07-01").contains("$26.00 $26.00")
+}
+
+test "new costs start on the chosen day, which at first is the As of day" {
+  tab = open_tab("/import")
+  preview(tab, "Products", new_costs)
+  if each(true, false) {
+    tab.type("Amounts start", "2027-04-01")
+  } else {
+    show_day(tab, "2027-04-01")
+  }
+
+  expect tab.value("Amounts start") == "2027-04-01"
+  expect figures(tab) == ["0", "1", "1", "0"] and tab.stored(:unsent, "book") is none
+  expect rows(tab) == ["Mozzarella, 6 lb Cost $19.00 $20.00"]
+  tab.click("Import this file")
+
+  preview(tab, "Products", new_costs)
+  expect alerts(tab) == ["This file changes nothing."] and tab.is_disabled("Import this file")
+  for (day, margin) in [("2027-03-31", "17.39%"), ("2027-04-01", "13.04%")] {
+    expect price(tab, "Casa Lucia", "Mozzarella, 6 lb", day: day)
+      .ends_with("$27.00 $23.00 {margin}")
+  }
+}
+
+test "every bad row is listed, and blocks the whole file" {
+  tab = open_tab("/import")
+  preview(tab, "Products", [
+    "Product,Category,List price,Cost",
+    "Rye flour,Dry goods,30,20",
+    "Spelt,Dry goods,31.005,20",
+    ",,,",
+    "Yeast,Dry goods,9,",
+    "rye flour,Dry goods,32,20",
+  ])
+  expect rows(tab, having: "Row") == [
+    "Row 3 List price “31.005” has more than two decimals.",
+    "Row 5 A new product needs a cost.",
+    "Row 6 It has the same product as row 2.",
+  ]
+  expect figures(tab) == ["1", "0", "0", "3"] and tab.is_disabled("Import this file")
+  tab.click("Price list")
+  expect rows(tab).size == 16
+}
+
+test "a clash names the other agreement or its row" {
+  tab = open_tab("/import")
+  spring = "Spring,Discount,Northside Catering,,,,2027-03-01,2027-05-31,1,3"
+  preview(tab, "Agreements", [
+    ten_headings,
+    `New butter,Net price,Blue Door Bakery,,"Butter, 10 lb",,2027-04-01,,1,40`,
+    spring,
+    "Summer,Discount,Northside Catering,,,,2027-05-31,,1,2",
+  ])
+  expect rows(tab) == [
+    "Row 2 This overlaps “Blue Door butter handshake” (From May 1, 2023), which has the same rank. An import never edits an agreement.",
+    "Row 3 This overlaps “Summer” in row 4, which has the same rank.",
+    "Row 4 This overlaps “Spring” in row 3, which has the same rank.",
+  ]
+  expect tab.is_disabled("Import this file")
+
+  preview(tab, "Agreements", [
+    ten_headings,
+    spring,
+    "Summer,Discount,Northside Catering,,,,2027-06-01,,1,2",
+  ])
+  tab.click("Import this file")
+  tab.click("Agreements")
+  expect rows(tab).size == 24
+  expect price(tab, "Northside Catering", "sugar", day: "2027-05-31").contains("$36.86")
+  expect price(tab, "Northside Catering", "sugar", day: "2027-06-01").contains("$37.24")
+}
+
+test "one Undo takes back a whole file" {
+  tab = open_tab("/import")
+  preview(tab, "Customers", ["Customer,Group", "Ember & Oak,", "Saffron House,Hotels"])
+  expect figures(tab) == ["0", "2", "0", "0"]
+  expect rows(tab)
+    == ["Ember & Oak Group Restaurants No group", "Saffron House Group Restaurants Hotels"]
+  tab.click("Import this file")
+  expect price(tab, "Saffron House", "Olive oil").contains("$42.00 $39.90")
+  tab.click("Undo")
+  for customer in ["Ember & Oak", "Saffron House"] {
+    expect price(tab, customer, "Olive oil").contains("$42.00 $37.50")
+    expect tab.has_text(css("article hgroup"), "Restaurants")
+  }
+
+  expect tab.is_disabled("Undo")
+}
+
+test "nothing is saved if the book has changed since the preview, which is then shown afresh" {
+  (tab, other) = (open_tab("/import"), open_tab("/products", browser: "other"))
+  tab.type("Amounts start", "2027-04-01")
+  preview(tab, "Products", new_costs)
+  other.click("Mozzarella, 6 lb")
+  other.type("New cost", "19.50")
+  other.click("Save")
+  (saved, is_heard) = (other.stored(:unsent, "book"), each(true, false))
+  tab.store(:unsent, "book", saved, is_heard: is_heard)
+  expect tab.is_visible("Preview again") == is_heard
+
+  tab.click("Import this file")
+  expect tab.stored(:unsent, "book") == saved
+  expect tab.is_visible("The book has changed, so nothing was imported. Check the new preview.")
+  expect rows(tab, having: "Cost") == ["Mozzarella, 6 lb Cost $19.50 $20.00"]
+  tab.click("Import this file")
+  expect price(tab, "Casa Lucia", "Mozzarella", day: "2027-03-31").ends_with("15.21%")
+  expect price(tab, "Casa Lucia", "Mozzarella", day: "2027-04-01").ends_with("13.04%")
+}
+
+test "a blocked file can be previewed again once another tab has ended its clash" {
+  (tab, other) = (open_tab("/import"), open_tab("/agreements"))
+  preview(tab, "Agreements", [ten_headings, "New terms,Discount,,Hotels,,,4/1/2027,,,6"])
+  other.click("Hotel terms")
+  other.click("Delete")
+  expect figures(tab) == ["0", "0", "0", "1"]
+  tab.click("Preview again")
+  expect figures(tab) == ["1", "0", "0", "0"] and not tab.is_disabled("Import this file")
+}
+
+test "a file in another encoding, or of another kind, is refused with advice" {
+  tab = open_tab("/import")
+  choose(tab, "Customers", concat(["Customer,Group\nCaf", [u8(0xe9)]]))
+  expect alerts(tab)
+    == ["This isn't a UTF-8 CSV file. In your spreadsheet, choose Save As, and then “CSV UTF-8”."]
+  preview(tab, "Customers", new_costs)
+  expect alerts(tab)[0]
+    .starts_with("Row 1 lacks Customer and Group, which a file of customers needs.")
+  expect not tab.is_visible("Import this file")
+  tab.type("Kind of file", "Products")
+  expect figures(tab) == ["0", "1", "1", "0"]
+}
