@@ -1,8 +1,10 @@
-// What an import would do: its counts, its bad rows, and all that's new or changed.
+// What an import would do: its counts, bad rows and warnings, and all that's new or changed.
 import fields
 import extra/data_table { Column, column }
 import ../rules/book { Book }
+import ../rules/days { Day }
 import ../rules/importing/difference { Shift }
+import ../rules/importing/falls
 import ../rules/importing/plan { Plan }
 import ./import_words { ignored_columns, why_bad }
 import ./parts { Stat }
@@ -60,8 +62,25 @@ fn changed_line(book: Book, name: Str, shift: Shift) -> Line {
   }
 }
 
-// The children go under the counts.
-pub view ImportPreview(plan: Plan, children: view()) {
+fn fall_lines(plan: Plan) -> List<Line> {
+  falls.find(plan.before.products, plan.after.products, plan.start).map(it => Line {
+    name: it.product,
+    what: words.fall_warning(it.column.heading.lower_ascii(), it.to, it.day),
+  })
+}
+
+// This is about the whole file, so it waits until every row is good. No change to a product can
+// break a promise, and nothing has been promised to a new customer.
+fn breach_warning(plan: Plan, today: Day) -> Text? {
+  if plan.kind == :products or not plan.bad_rows.is_empty() { return none }
+  after = Book { ..plan.after, customers: plan.after.customers[..plan.before.customers.size] }
+  words.breach_warning(plan.before, after, today)
+}
+
+// The children go above the lists.
+pub view ImportPreview(plan: Plan, today: Day, children: view()) {
+  live breach = breach_warning(plan, today)
+  live falling = fall_lines(plan)
   live errors = plan.bad_rows.map(row => Line {
     name: "Row {row.number}",
     what: why_bad(plan.before, row.fault),
@@ -88,11 +107,22 @@ pub view ImportPreview(plan: Plan, children: view()) {
     />
   </dl>
   if not plan.ignored.is_empty() { <p class="muted">{ignored_columns(plan.ignored)}</p> }
+  if @breach is some(text) { <p class="alert warning" role="status">{text}</p> }
+  if not @falling.is_empty() {
+    <p class="alert warning" role="status">
+      "{@falling.size.with_noun("new amount", "new amounts")} would later fall."
+    </p>
+  }
   children()
   <Listing
     title="Errors"
     lines={@errors}
     columns={[listed("name", "Where"), listed("what", "What's wrong")]}
+  />
+  <Listing
+    title="Amounts that would fall"
+    lines={@falling}
+    columns={[listed("name", "Product"), listed("what", "Warning")]}
   />
   <Listing
     title="Changed"

@@ -104,7 +104,7 @@ view ImportScreen() at "/import" in Layout {
     </div>
     if @upload is some(upload) { <h2>"Preview of {upload.name}"</h2> }
     match @preview {
-      some(:ready(plan)) => <ImportPreview plan={plan}>
+      some(:ready(plan)) => <ImportPreview plan={plan} today={store.today}>
         <Verdict plan={plan} on.save={save(plan)} on.refresh={preview_again()}/>
       </ImportPreview>
       some(:refused(message)) => <p class="alert danger" role="alert">{message}</p>

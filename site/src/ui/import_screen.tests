@@ -158,10 +158,13 @@ test "a clash names the other agreement or its row" {
   expect price(tab, "Northside Catering", "sugar", day: "2027-06-01").contains("$37.24")
 }
 
-test "one Undo takes back a whole file" {
+test "a file can break a promise after a warning, and one Undo takes it all back" {
   tab = open_tab("/import")
   preview(tab, "Customers", ["Customer,Group", "Ember & Oak,", "Saffron House,Hotels"])
   expect figures(tab) == ["0", "2", "0", "0"]
+  expect alerts(tab) == [
+    "Ember & Oak's $37.50 under “Olive harvest lock” becomes $42.00 on Mar 1, 2027, which breaks a promise on Olive oil, 3 L. 1 other customer is hit.",
+  ]
   expect rows(tab)
     == ["Ember & Oak Group Restaurants No group", "Saffron House Group Restaurants Hotels"]
   tab.click("Import this file")
@@ -216,4 +219,41 @@ test "a file in another encoding, or of another kind, is refused with advice" {
   expect not tab.is_visible("Import this file")
   tab.type("Kind of file", "Products")
   expect figures(tab) == ["0", "1", "1", "0"]
+}
+
+test "a promise is judged by the whole file, and a new customer has none to break" {
+  tab = open_tab("/import")
+  dearer = `Own oil,Promise,Casa Lucia,,"Olive oil, 3 L",,3/10/2027,3/31/2027,1,41`
+  preview(tab, "Agreements", [ten_headings, dearer, dearer.replace("Casa Lucia", "Saffron House")])
+  expect alerts(tab) == [
+    "Casa Lucia's $37.50 under “Olive harvest lock” becomes $41.00 on Mar 10, 2027, which breaks a promise on Olive oil, 3 L. 1 other customer is hit.",
+  ]
+  expect not tab.is_disabled("Import this file")
+  preview(tab, "Customers", ["Customer,Group", "Newcomer,", "Lakeview Inn,Restaurants"])
+  expect figures(tab) == ["1", "1", "0", "0"] and alerts(tab).is_empty()
+}
+
+// Raises all list and net prices by 5% from April 1.
+fn after_increase(cost_rise: Str) -> BrowserTab {
+  tab = open_tab("/increase")
+  tab.type("Your costs rise by, in %", cost_rise)
+  for target in ["Raise net prices too", "Apply increase", "Apply"] { tab.click(target) }
+
+  tab
+}
+
+test "each new amount that would fall gets a warning" {
+  tab = after_increase("10")
+  preview(tab, "Products", [
+    "Product,List price,Cost",
+    `"Butter, 10 lb",55,39`,
+    `"Cane sugar, 50 lb",39.90,28.61`,
+  ])
+  expect alerts(tab) == ["3 new amounts would later fall."]
+  expect rows(tab, having: "fall") == [
+    "Butter, 10 lb This list price would fall to $49.88 on Apr 1, 2027, as already planned.",
+    "Butter, 10 lb This cost would fall to $38.50 on Apr 1, 2027, as already planned.",
+    "Cane sugar, 50 lb This cost would fall to $28.60 on Apr 1, 2027, as already planned.",
+  ]
+  expect not tab.is_disabled("Import this file")
 }

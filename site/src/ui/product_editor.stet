@@ -107,9 +107,7 @@ pub view ProductEditor(product: Product?, on.close) {
 
 view FallWarning(name: Str, schedule: Schedule, from: Date, typed: Price?) {
   if typed is some(amount) and schedule.fall_from(from.day_number(), amount) is some(day) {
-    <p class="alert warning" role="status">
-      "This {name} would fall to {dollars(schedule.on(day))} on {date(day)}, as already planned."
-    </p>
+    <p class="alert warning" role="status">{words.fall_warning(name, schedule.on(day), day)}</p>
   }
 }
 

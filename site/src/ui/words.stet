@@ -89,6 +89,10 @@ pub fn breach_warning(before: Book, after: Book, today: Day) -> Text? {
     + "on {date(first.day)}, which breaks a promise on {order}. {others} hit."
 }
 
+pub fn fall_warning(name: Str, to: Usd, day: Day) -> Text {
+  "This {name} would fall to {dollars(to)} on {date(day)}, as already planned."
+}
+
 // Names up to three, and counts the rest.
 pub fn some_of(names: [Text]) -> Text {
   if names.size <= 3 {
