@@ -1,7 +1,7 @@
 // All the agreements that have been saved, and which of them decides an order.
 import json { Json }
 import ./agreement { Agreement, AgreementId, Buyers, Flaw, Goods }
-import ./catalog { Order }
+import ./catalog { Customer, Order, Product }
 
 pub type Agreements {
   pub readonly by_id: Map<AgreementId, Agreement> = Map(),
@@ -74,6 +74,15 @@ pub fn Agreements.with_only(self, by_id: Map<AgreementId, Agreement>) -> Agreeme
   })
 
   if are_sound { Agreements { ..self, by_id } } else { none }
+}
+
+// Each quote reads every agreement, so a search of many orders first narrows them down by these.
+pub fn Agreements.only_for(self, customer: Customer) -> Agreements {
+  Agreements { by_id: @by_id.filter((_, one) => one.buyers.has(customer)), next_id: @next_id }
+}
+
+pub fn Agreements.only_on(self, product: Product) -> Agreements {
+  Agreements { by_id: @by_id.filter((_, one) => one.goods.has(product)), next_id: @next_id }
 }
 
 pub fn Agreements.remove(edit self, id: AgreementId) {

@@ -6,8 +6,9 @@ import ../rules/days { Day }
 import ../rules/importing/difference { Shift }
 import ../rules/importing/falls
 import ../rules/importing/plan { Plan }
+import ../rules/importing/squeezes { Squeeze }
 import ./import_words { ignored_columns, why_bad }
-import ./parts { Stat }
+import ./parts { Margin, Stat }
 import ./words { date, dollars, group_name }
 
 const first_page_size = data_table.Query {}.page_size
@@ -81,6 +82,7 @@ fn breach_warning(plan: Plan, today: Day) -> Text? {
 pub view ImportPreview(plan: Plan, today: Day, children: view()) {
   live breach = breach_warning(plan, today)
   live falling = fall_lines(plan)
+  live thin = squeezes.find(plan.before, plan.after.products, plan.start)
   live errors = plan.bad_rows.map(row => Line {
     name: "Row {row.number}",
     what: why_bad(plan.before, row.fault),
@@ -113,6 +115,11 @@ pub view ImportPreview(plan: Plan, today: Day, children: view()) {
       "{@falling.size.with_noun("new amount", "new amounts")} would later fall."
     </p>
   }
+  if not @thin.is_empty() {
+    <p class="alert warning" role="status">
+      "{@thin.size.with_noun("price", "prices")} would turn thin on {date(plan.start)}."
+    </p>
+  }
   children()
   <Listing
     title="Errors"
@@ -124,6 +131,7 @@ pub view ImportPreview(plan: Plan, today: Day, children: view()) {
     lines={@falling}
     columns={[listed("name", "Product"), listed("what", "Warning")]}
   />
+  if not @thin.is_empty() { <ThinPrices prices={@thin}/> }
   <Listing
     title="Changed"
     lines={@changes}
@@ -142,17 +150,52 @@ fn listed(field: Str, label: Str) -> Column {
   column(field, label, sortable: false, cell_class: "wrap")
 }
 
+view ThinPrices(prices: List<Squeeze>) {
+  live columns = [
+    column("customer", "Customer"),
+    column("product", "Product"),
+    column("price", "Price"),
+    column("margin", "Margin"),
+  ]
+  live table = data_table.table(
+    prices,
+    it => "{Int(it.customer_id)} {Int(it.product_id)} {it.quantity}",
+    @columns,
+  )
+
+  <Section title="Prices that turn thin" table={@table}>
+    view cell(it, field) {
+      match field {
+        "customer" => "{it.customer}"
+        "product" => "{words.with_minimum(it.product, it.quantity)}"
+        "price" => "{dollars(it.price)}"
+        else => <Margin margin={it.margin} is_thin={true}/>
+      }
+    }
+  </Section>
+}
+
 view Listing(title: Str, lines: List<Line>, columns: List<Column>) {
   live numbered = List.filled_by(lines.size, position => Line { ..lines[position], position })
   live table = data_table.table(@numbered, line => "{line.position}", columns)
 
   if not lines.is_empty() {
-    <section class="stack tight">
-      <h2>{title}</h2>
-      <data_table.Table table={@table} label={title}/>
-      if lines.size > first_page_size {
-        <data_table.Footer table={@table} label="Pages of {title}"/>
-      }
-    </section>
+    <Section title={title} table={@table}>
+      view cell(line, field) { "{@table.cell_text(line, field)}" }
+    </Section>
   }
+}
+
+view Section<T: fields.Fields + Owned + Copy>(
+  title: Str,
+  table: data_table.table<T>,
+  cell: view(T, Text),
+) {
+  <section class="stack tight">
+    <h3>{title}</h3>
+    <data_table.Table table={table} label={title} cell={cell}/>
+    if table.records.size > first_page_size {
+      <data_table.Footer table={table} label="Pages of {title}"/>
+    }
+  </section>
 }

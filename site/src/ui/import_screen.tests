@@ -99,7 +99,9 @@ test "new costs start on the chosen day, which at first is the As of day" {
 
   expect tab.value("Amounts start") == "2027-04-01"
   expect figures(tab) == ["0", "1", "1", "0"] and tab.stored(:unsent, "book") is none
-  expect rows(tab) == ["Mozzarella, 6 lb Cost $19.00 $20.00"]
+  expect alerts(tab) == ["1 price would turn thin on Apr 1, 2027."]
+  expect rows(tab)
+    == ["Casa Lucia Mozzarella, 6 lb $23.00 13.04%", "Mozzarella, 6 lb Cost $19.00 $20.00"]
   tab.click("Import this file")
 
   preview(tab, "Products", new_costs)
