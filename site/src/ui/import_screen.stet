@@ -1,10 +1,12 @@
-// The screen on which a spreadsheet's file is chosen, previewed and imported.
+// The screen on which a spreadsheet's file is downloaded, previewed and imported.
 import browser
+import icons { Icon }
 import time { Date }
 import uploads
 import widgets/toasts
 import ../rules/book { Book }
 import ../rules/days { Day }
+import ../rules/importing/download { file_of }
 import ../rules/importing/plan { Plan }
 import ../rules/importing/sheet { FileKind }
 import ../store
@@ -22,6 +24,12 @@ fn Upload.preview(self, kind: FileKind, start: Day) -> Preview {
   Preview.ready(Plan(@book, kind, @bytes, start)) catch problem {
     :refused(why_unreadable(kind, problem))
   }
+}
+
+fn download_file(kind: FileKind) {
+  store.catch_up()
+  name = "{kind.name}-{Date.from_day_number(store.day)}.csv"
+  Files.download(File([file_of(store.book, kind, store.day)], name))
 }
 
 table hint(kind: FileKind) -> Str {
@@ -76,6 +84,9 @@ view ImportScreen() at "/import" in Layout {
           for one in FileKind.all { <option value={one.name}>{one.label}</option> }
         </select>
       </label>
+      <button class="ghost" on.click={download_file(@kind)}>
+        <Icon name={icons.download}/>"Download the book's {@kind.name}"
+      </button>
     </div>
     <p class="muted">
       "Row 1 names the columns: "

@@ -1,4 +1,5 @@
 import test_tabs { BrowserTab, css, open_tab }
+import unicode
 import ./pages { alerts, figures, rows, show_day }
 
 with test_tabs
@@ -258,4 +259,45 @@ test "each new amount that would fall gets a warning" {
     "Cane sugar, 50 lb This cost would fall to $28.60 on Apr 1, 2027, as already planned.",
   ]
   expect not tab.is_disabled("Import this file")
+}
+
+fn downloaded(tab: BrowserTab, kind: Str) -> Text {
+  tab.click("Import")
+  tab.type("Kind of file", kind)
+  tab.click("Download the book's {kind.lower_ascii()}")
+  (tab.downloads().last() else panic("there's a download")).text()
+}
+
+test "downloads come back unchanged, and an edit to one counts as made by hand" {
+  set_time_limit(2m)
+  tab = after_increase("0")
+  for (kind, count) in [("Products", "16"), ("Customers", "12"), ("Agreements", "26")] {
+    choose(tab, kind, downloaded(tab, kind))
+    expect figures(tab) == ["0", "0", count, "0"] and alerts(tab) == ["This file changes nothing."]
+  }
+
+  choose(tab, "Products", downloaded(tab, "Products").replace("47.50", "55"))
+  expect figures(tab) == ["0", "1", "15", "0"]
+  expect rows(tab) == [
+    "Butter, 10 lb This list price would fall to $49.88 on Apr 1, 2027, as already planned.",
+    "Butter, 10 lb List price $47.50 $55.00",
+  ]
+  for target in ["Import this file", "Increase", "Withdraw"] { tab.click(target) }
+
+  expect tab.texts(css("dialog p"))[0]
+    .ends_with("were. But “Butter, 10 lb” has been changed by hand since, and stays as it is.")
+}
+
+test "products are downloaded with their amounts on the As of day" {
+  tab = after_increase("10")
+  show_day(tab, "2027-04-01")
+  expect downloaded(tab, "Products").lines().has(`"Butter, 10 lb",Dairy,49.88,38.50`)
+  expect tab.downloads()[0].name == "products-2027-04-01.csv"
+}
+
+test "an empty book gives just the headings" {
+  tab = with_empty_book()
+  expect ["Products", "Customers", "Agreements"].map(
+    kind => Text(unicode.trim(downloaded(tab, kind)))
+  ) == ["Product,Category,List price,Cost", "Customer,Group", ten_headings]
 }

@@ -90,7 +90,8 @@ pub fn read(bytes: [u8], kind: FileKind) -> Sheet {
   sheet
 }
 
-fn cleaned(cell: Text) -> Text { unicode.trim(cell) }
+// A download puts a ' before a name that a spreadsheet would run, or turn into a number.
+fn cleaned(cell: Text) -> Text { unicode.trim(csv.unescape_formula(cell)) }
 
 fn places_of(kind: FileKind, headings: [Text]) -> Map<Int, Column> {
   keys = headings.map(heading => unicode.name_key(heading))
