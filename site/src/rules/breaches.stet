@@ -130,6 +130,15 @@ fn Sale.first_breach(self, changed: [Agreement], today: Day) -> Breach? {
     return none
   }
 
+  // An import can touch every sale at once.
+  (before, after) = (@before.only_on(@product), @after.only_on(@product))
+  Sale { ..self, before, after }.search(today)
+}
+
+fn Sale.search(self, today: Day) -> Breach? {
+  claim if result is some(it) { it.day >= today and it.is_true(self) }
+  claim @is_kept_until(result?.day, today)
+
   (quantities, days) = (@breaks(), @turns(today))
   var first: Breach? = none
   for at, day in days {

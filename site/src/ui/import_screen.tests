@@ -301,3 +301,49 @@ test "an empty book gives just the headings" {
     kind => Text(unicode.trim(downloaded(tab, kind)))
   ) == ["Product,Category,List price,Cost", "Customer,Group", ten_headings]
 }
+
+// No two of the first 1,000 clash. Many are for everyone, which is the most work for the warnings.
+fn large_deal(at: Int) -> Text {
+  (customer, group, product) = ("Customer {at % 200}", "Group {at % 10}", "Product {at % 500}")
+  (scope, amount) = match at {
+    0..=199 => ("Discount,,{group},,Category {at / 10},1/1/2027,", 4)
+    200..=299 => ("Discount,{customer},,,,1/1/2027,", 6)
+    300..=499 => ("Discount,,,{product},,1/1/2027,", 3)
+    500..=599 => ("Promise,,,{product},,1/1/2027,{at % 9 + 4}/28/2027", 28)
+    600..=699 => ("Promise,,{group},{product},,1/1/2027,{at % 9 + 4}/15/2027", 27)
+    else => ("Net price,{customer},,{product},,1/1/2027,", 26)
+  }
+
+  "Deal {at},{scope},1,{amount}\nDeal {at},{scope},{at % 7 + 10},{amount - 1}"
+}
+
+test "files of 500 products, 200 customers and 1,000 deals are imported, and then all changed" {
+  set_time_limit(5m)
+  tab = with_empty_book()
+  products = List.filled_by(500, at => "Product {at},Category {at % 20},30,18")
+  customers = List.filled_by(200, at => "Customer {at},Group {at % 10}")
+  for (kind, headings, lines) in [
+    ("Products", "Product,Category,List price,Cost", products),
+    ("Customers", "Customer,Group", customers),
+    ("Agreements", ten_headings, List.filled_by(1000, large_deal)),
+  ] {
+    preview(tab, kind, [Text(headings)] + lines)
+    expect figures(tab) == ["{lines.size}", "0", "0", "0"] and alerts(tab).is_empty()
+    tab.click("Import this file")
+    expect tab.is_visible("Choose a file to see what it would change.")
+  }
+
+  // At $21.50, only the 300 net prices' breaks, of $25, are under the floor.
+  preview(tab, "Products", [Text("Product,Cost")] + List.filled_by(500, at => "Product {at},21.50"))
+  expect alerts(tab) == ["300 prices would turn thin on Mar 1, 2027."]
+  preview(tab, "Products", [Text("Product,Cost")] + List.filled_by(500, at => "Product {at},29"))
+  expect rows(tab)[0] == "Customer 0 Product 0 $28.00 -3.58%"
+  tab.click("Import this file")
+
+  preview(
+    tab,
+    "Customers",
+    [Text("Customer,Group")] + List.filled_by(200, at => "Customer {at},Group {(at + 1) % 10}"),
+  )
+  expect alerts(tab)[0].ends_with("199 other customers are hit.")
+}
