@@ -78,11 +78,32 @@ pub fn Agreements.with_only(self, by_id: Map<AgreementId, Agreement>) -> Agreeme
 
 // Each quote reads every agreement, so a search of many orders first narrows them down by these.
 pub fn Agreements.only_for(self, customer: Customer) -> Agreements {
+  claim result.is_part_of(self)
+  claim every id, one in @by_id { result.by_id.has(id) == one.buyers.has(customer) }
+
   Agreements { by_id: @by_id.filter((_, one) => one.buyers.has(customer)), next_id: @next_id }
 }
 
 pub fn Agreements.only_on(self, product: Product) -> Agreements {
+  claim result.is_part_of(self)
+  claim every id, one in @by_id { result.by_id.has(id) == one.goods.has(product) }
+
   Agreements { by_id: @by_id.filter((_, one) => one.goods.has(product)), next_id: @next_id }
+}
+
+spec fn Agreements.is_part_of(self, all: Agreements) -> Bool {
+  every id, one in @by_id { all.by_id.get(id) == one }
+}
+
+// Whether these are some of `all`, and include each that's for this customer and product.
+pub spec fn Agreements.stand_for(
+  self,
+  all: Agreements,
+  customer: Customer,
+  product: Product,
+) -> Bool {
+  @is_part_of(all)
+    and every id, one in all.by_id { @by_id.has(id) or not one.is_for(customer, product) }
 }
 
 pub fn Agreements.remove(edit self, id: AgreementId) {

@@ -132,7 +132,9 @@ fn Sale.first_breach(self, changed: [Agreement], today: Day) -> Breach? {
 
   // An import can touch every sale at once.
   (before, after) = (@before.only_on(@product), @after.only_on(@product))
-  Sale { ..self, before, after }.search(today)
+  narrowed = Sale { ..self, before, after }
+  proof same_among_fewer(self, narrowed)
+  narrowed.search(today)
 }
 
 fn Sale.search(self, today: Day) -> Breach? {

@@ -3,10 +3,11 @@ import unicode
 import ../agreement { Agreement, Buyers, Goods, Tier }
 import ../agreements { Agreements }
 import ../book { Book }
-import ../days { Period }
+import ../days { Day, Period }
 import ../edits
 import ../money { Price, Quantity }
 import ./cells
+import ./difference
 import ./faults { BadRow, Fault }
 import ./names { Names }
 import ./plan { Trial }
@@ -16,6 +17,8 @@ import ./sheet { Row }
 data Draft { agreement: Agreement, rows: List<Int> = [], first_rows: Map<Quantity, Int> = Map() }
 
 pub fn tried(book: Book, rows: [Row]) -> Trial {
+  claim every start: Day { difference.grows_into(book, result.after, start) }
+
   var by_row = Map<Int, Fault>()
   drafts = drafts_in(rows, Directory(book), edit by_row)
   new = drafts.filter(draft => not book.agreements.by_id.any((_, one) => draft.could_be(one)))

@@ -2,12 +2,16 @@
 import ../book { Book }
 import ../catalog { GroupId }
 import ../edits
+import ./difference
 import ./faults { BadRow }
 import ./names { Names, first_mention }
 import ./plan { Trial }
 import ./sheet { Row }
+import ../days { Day }
 
 pub fn tried(book: Book, rows: [Row]) -> Trial {
+  claim every start: Day { difference.grows_into(book, result.after, start) }
+
   known = Names(:customer, book.customers.map(one => copy one.name))
   var groups = Names(:group, book.groups.map(one => copy one.name))
   var trial = Trial { after: book }, first_rows = Map<Text, Int>()

@@ -21,9 +21,13 @@ pub type Plan {
   pub readonly bad_rows: List<BadRow>,
   pub readonly ignored: Map<Int, Text>,
 }
+  claim difference.grows_into(@before, @after, @start)
+  claim @shown.is_between(@before, @after, @start)
 
 // `start` is the day on which a products file's amounts begin.
 pub fn Plan.new(book: Book, kind: FileKind, bytes: [u8], start: Day) -> Plan {
+  claim if succeeds { identical(result.before, book) and result.start == start }
+
   file = sheet.read(bytes, kind)
   trial = match kind {
     :products => product_rows.tried(book, file.rows, start)
@@ -54,6 +58,26 @@ pub table Refusal | message: Str {
 }
 
 pub fn Plan.save(self, edit book: Book) {
+  claim succeeds == (@bad_rows.is_empty() and old book == @before)
+  claim if succeeds { identical(book, @after) } else { identical(book, old book) }
+
+  // Nobody is moved, and nothing is repriced on any day, unless the preview names them.
+  claim if succeeds {
+    every at, was in @before.customers {
+      book.customers[at] == was or any it in @shown.changed_customers { it.name == was.name }
+    }
+  }
+
+  claim if succeeds {
+    every at, was in @before.products {
+      identical(book.products[at], was) or any it in @shown.changed_products { it.name == was.name }
+    }
+  }
+
+  claim every id, one in book.agreements.by_id {
+    every other_id, other in book.agreements.by_id { id == other_id or not one.clashes_with(other) }
+  }
+
   if not @bad_rows.is_empty() { fail Refusal.bad_rows }
   if book != @before { fail Refusal.book_changed }
   book = copy @after

@@ -6,6 +6,7 @@ import ../days { Day }
 import ../edits { ProductEntry }
 import ../money { Price }
 import ./cells
+import ./difference
 import ./faults { BadRow, Fault }
 import ./names { Names, first_mention }
 import ./plan { Trial }
@@ -15,6 +16,8 @@ import ./sheet { Row }
 data Entry { name: Text, at: Size?, category: Text?, list: Price?, cost: Price? }
 
 pub fn tried(book: Book, rows: [Row], start: Day) -> Trial {
+  claim difference.grows_into(book, result.after, start)
+
   known = Names(:product, book.products.map(one => copy one.name))
   var spellings = Map.of(book.categories(), name => (unicode.name_key(name), copy name))
   var trial = Trial { after: book }, first_rows = Map<Text, Int>()
@@ -56,6 +59,10 @@ fn entry_in(
 
 // An amount that's already right isn't set again, since that could drop a change from its history.
 fn changed(take product: Product, entry: Entry, start: Day) -> Product {
+  claim difference.is_kept(old product, result, start)
+  claim result.list.on(start) == (entry.list else (old product).list.on(start))
+  claim result.cost.on(start) == (entry.cost else (old product).cost.on(start))
+
   if entry.category is some(name) and not edits.is_same_name(name, product.category) {
     product.category = name
   }

@@ -62,3 +62,28 @@ proof fn same_since_turn(sale: Sale, turns: [Day], today: Day, quantity: Quantit
   pricing.same_since_turn(sale.before, order, turns, today)
   pricing.same_since_turn(sale.after, Order { ..order, customer: sale.moved }, turns, today)
 }
+
+proof fn same_among_fewer(sale: Sale, narrowed: Sale) {
+  require identical(narrowed, Sale { ..sale, before: narrowed.before, after: narrowed.after })
+  require narrowed.before.stand_for(sale.before, sale.customer, sale.product)
+  require narrowed.after.stand_for(sale.after, sale.moved, sale.product)
+  claim every day: Day {
+    every quantity: Quantity { are_alike(sale, narrowed, quantity, day) }
+  }
+
+  prove every day: Day {
+    every quantity: Quantity { are_alike(sale, narrowed, quantity, day) }
+  } by {
+    order = sale.order(quantity, day)
+    pricing.same_among_fewer(sale.before, narrowed.before, order)
+    pricing.same_among_fewer(sale.after, narrowed.after, Order { ..order, customer: sale.moved })
+  }
+}
+
+spec fn are_alike(sale: Sale, other: Sale, quantity: Quantity, day: Day) -> Bool {
+  order = sale.order(quantity, day)
+  moved = Order { ..order, customer: sale.moved }
+  quote(sale.before, order) == quote(other.before, order)
+    and quote(sale.after, moved) == quote(other.after, moved)
+    and sale.is_breached(quantity, day) == other.is_breached(quantity, day)
+}
