@@ -22,6 +22,12 @@ pub Squeeze is fields.Fields
 
 // `products` begins with the book's own, as the file leaves them, and goes on with the new ones.
 pub fn find(book: Book, products: [Product], day: Day) -> List<Squeeze> {
+  // No order that turns thin is left out, and nothing is made up.
+  claim every at, now in products { are_complete(result, book, book.products.get(at), now, day) }
+  claim every it in result {
+    any at, now in products { it.is_true_on(book, book.products.get(at), now, day) }
+  }
+
   var found = List<Squeeze>()
   for at, now in products {
     found.append(on_product(book, book.products.get(at), now, day))
@@ -31,7 +37,13 @@ pub fn find(book: Book, products: [Product], day: Day) -> List<Squeeze> {
 }
 
 fn on_product(book: Book, was: read Product?, now: Product, day: Day) -> List<Squeeze> {
-  if was == now { return [] }
+  claim are_complete(result, book, was, now, day)
+  claim every it in result { it.is_true_on(book, was, now, day) }
+
+  if was is some(known) and known == now {
+    proof same_product_is_no_thinner(book, known, now, day)
+    return []
+  }
 
   // A new category brings other agreements.
   (old_deals, new_deals) = (book.agreements.only_on(was else now), book.agreements.only_on(now))
@@ -39,6 +51,7 @@ fn on_product(book: Book, was: read Product?, now: Product, day: Day) -> List<Sq
   for customer in book.customers {
     (before, after) = (old_deals.only_for(customer), new_deals.only_for(customer))
     sale = Sale { before, after, customer, was, now, day, floor: book.margin_floor }
+    proof same_among_fewer(whole_sale(book, customer, was, now, day), sale)
     found.append(sale.squeezes())
   }
 
@@ -61,20 +74,36 @@ fn Sale.order(self, product: Product, quantity: Quantity) -> Order {
 }
 
 fn Sale.squeezes(self) -> List<Squeeze> {
+  claim every quantity: Quantity { @is_shown_in(result, quantity) }
+  claim every it in result { it.is_true(self) }
+
   old_breaks = pricing.breaks(@before, @customer, @was else @now)
   new_breaks = pricing.breaks(@after, @customer, @now)
   tried = (old_breaks + new_breaks.filter(quantity => not old_breaks.has(quantity))).sorted()
   var found = List<Squeeze>()
-  for quantity in tried {
+  for at, quantity in tried {
+    invariant every it in found { it.is_true(self) and tried[..at].has(it.quantity) }
+    invariant every done in tried[..at] { @is_shown_in(found, done) }
+
     if @squeeze(quantity) is some(it) and found.all(seen => seen.price != it.price) {
       found.push(it)
     }
+  }
+
+  prove every quantity: Quantity { @is_shown_in(found, quantity) } by {
+    from = pricing.last_break(tried, quantity)
+    pricing.same_since_break(@before, @order(@was else @now, quantity), tried, from)
+    pricing.same_since_break(@after, @order(@now, quantity), tried, from)
+    prove @is_shown_in(found, from)
   }
 
   found
 }
 
 fn Sale.squeeze(self, quantity: Quantity) -> Squeeze? {
+  claim (result is not none) == @turns_thin(quantity)
+  claim if result is some(it) { it.quantity == quantity and it.is_true(self) }
+
   (price, cost) = (quote(@after, @order(@now, quantity)).price, @now.cost.on(@day))
   if not money.is_thin(price, cost, @floor) { return none }
   if @was is some(was)
@@ -90,5 +119,112 @@ fn Sale.squeeze(self, quantity: Quantity) -> Squeeze? {
     quantity,
     price,
     margin: money.margin(price, cost),
+  }
+}
+
+spec fn Sale.price(self, quantity: Quantity) -> Price {
+  quote(@after, @order(@now, quantity)).price
+}
+
+spec fn Sale.turns_thin(self, quantity: Quantity) -> Bool {
+  was_thin = @was is some(was)
+    and money.is_thin(quote(@before, @order(was, quantity)).price, was.cost.on(@day), @floor)
+  money.is_thin(@price(quantity), @now.cost.on(@day), @floor) and not was_thin
+}
+
+// A price is listed once, at the smallest order that it turns thin for.
+spec fn Sale.is_shown_in(self, found: [Squeeze], quantity: Quantity) -> Bool {
+  not @turns_thin(quantity) or any it in found {
+    (it.customer_id, it.product_id) == (@customer.id, @now.id)
+      and it.quantity <= quantity
+      and it.price == @price(quantity)
+  }
+}
+
+spec fn Squeeze.is_true(self, sale: Sale) -> Bool {
+  (@customer_id, @customer) == (sale.customer.id, sale.customer.name)
+    and (@product_id, @product) == (sale.now.id, sale.now.name)
+    and sale.turns_thin(@quantity)
+    and @price == sale.price(@quantity)
+    and @margin == money.margin(@price, sale.now.cost.on(sale.day))
+}
+
+// A sale under all of the book's agreements.
+spec fn whole_sale(
+  book: Book,
+  customer: Customer,
+  was: read Product?,
+  now: Product,
+  day: Day,
+) -> Sale {
+  Sale {
+    before: book.agreements,
+    after: book.agreements,
+    customer,
+    was,
+    now,
+    day,
+    floor: book.margin_floor,
+  }
+}
+
+spec fn are_complete(
+  found: [Squeeze],
+  book: Book,
+  was: read Product?,
+  now: Product,
+  day: Day,
+) -> Bool {
+  every customer in book.customers {
+    every quantity: Quantity {
+      whole_sale(book, customer, was, now, day).is_shown_in(found, quantity)
+    }
+  }
+}
+
+spec fn Squeeze.is_true_on(self, book: Book, was: read Product?, now: Product, day: Day) -> Bool {
+  any customer in book.customers { @is_true(whole_sale(book, customer, was, now, day)) }
+}
+
+proof fn same_among_fewer(whole: Sale, sale: Sale) {
+  require identical(sale, Sale { ..whole, before: sale.before, after: sale.after })
+  require sale.before.stand_for(whole.before, sale.customer, sale.was else sale.now)
+  require sale.after.stand_for(whole.after, sale.customer, sale.now)
+  claim every quantity: Quantity { are_alike(whole, sale, quantity) }
+
+  prove every quantity: Quantity { are_alike(whole, sale, quantity) } by {
+    pricing.same_among_fewer(
+      whole.before,
+      sale.before,
+      sale.order(sale.was else sale.now, quantity),
+    )
+    pricing.same_among_fewer(whole.after, sale.after, sale.order(sale.now, quantity))
+  }
+}
+
+spec fn are_alike(one: Sale, other: Sale, quantity: Quantity) -> Bool {
+  one.price(quantity) == other.price(quantity)
+    and one.turns_thin(quantity) == other.turns_thin(quantity)
+}
+
+proof fn same_product_is_no_thinner(book: Book, was: Product, now: Product, day: Day) {
+  require was == now
+  claim every customer in book.customers {
+    every quantity: Quantity {
+      not whole_sale(book, customer, was, now, day).turns_thin(quantity)
+    }
+  }
+
+  prove was.list.last_change(day) == now.list.last_change(day)
+  prove was.cost.last_change(day) == now.cost.last_change(day)
+  prove was.list.on(day) == now.list.on(day) and was.cost.on(day) == now.cost.on(day)
+  prove every customer in book.customers {
+    every quantity: Quantity {
+      not whole_sale(book, customer, was, now, day).turns_thin(quantity)
+    }
+  } by {
+    order = Order { customer, product: was, quantity, day }
+    prove book.agreements.winner(order) == book.agreements.winner(Order { ..order, product: now })
+    prove quote(book.agreements, order) == quote(book.agreements, Order { ..order, product: now })
   }
 }
