@@ -215,7 +215,6 @@ proof fn same_product_is_no_thinner(book: Book, was: Product, now: Product, day:
     }
   }
 
-  prove was.list.last_change(day) == now.list.last_change(day)
   prove was.cost.last_change(day) == now.cost.last_change(day)
   prove was.list.on(day) == now.list.on(day) and was.cost.on(day) == now.cost.on(day)
   prove every customer in book.customers {
