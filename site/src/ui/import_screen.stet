@@ -20,8 +20,9 @@ data Upload { name: Text, bytes: List<u8>, book: Book }
 
 type Preview = ready(Plan) | refused(Text)
 
-fn Upload.preview(self, kind: FileKind, start: Day) -> Preview {
-  Preview.ready(Plan(@book, kind, @bytes, start)) catch problem {
+fn Upload.preview(self, kind: FileKind, start: Day?) -> Preview {
+  day = start else return :refused("Choose the day on which the amounts start.")
+  Preview.ready(Plan(@book, kind, @bytes, day)) catch problem {
     :refused(why_unreadable(kind, problem))
   }
 }
@@ -40,10 +41,18 @@ table hint(kind: FileKind) -> Str {
 
 view ImportScreen() at "/import" in Layout {
   var kind = FileKind.products
-  var chosen_start: Day? = none
+  var start: Date? = Date.from_day_number(store.day)
+  var has_chosen_start = false
   var upload: Upload? = none
-  live start: Day = @chosen_start else store.day
-  live preview = @upload?.preview(@kind, @start)
+  live start_day: Day? = if @kind == :products { @start?.day_number() } else { store.day }
+  live preview = @upload?.preview(@kind, @start_day)
+
+  task follow_the_as_of_day {
+    run while not @has_chosen_start
+    restart on store.day
+
+    @start = Date.from_day_number(store.day)
+  }
 
   action open(file: File) {
     restart if running
@@ -104,12 +113,7 @@ view ImportScreen() at "/import" in Layout {
       if @kind == :products {
         <label class="inline">
           "Amounts start"
-          <input
-            type="date"
-            required
-            value={Date.from_day_number(@start)}
-            on.input={@chosen_start = value.day_number()}
-          />
+          <input type="date" value={edit @start} on.input={@has_chosen_start = true}/>
         </label>
       }
     </div>

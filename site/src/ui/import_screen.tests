@@ -113,6 +113,16 @@ test "new costs start on the chosen day, which at first is the As of day" {
   }
 }
 
+test "a starting day that's half typed isn't taken for the last whole one" {
+  tab = open_tab("/import")
+  preview(tab, "Products", new_costs)
+  tab.focus("Amounts start")
+  for key in each("0 4 3 1", "backspace").words() { tab.press(key) }
+
+  expect alerts(tab) == ["Choose the day on which the amounts start."]
+  expect not tab.is_visible("Import this file")
+}
+
 test "every bad row is listed, and blocks the whole file" {
   tab = open_tab("/import")
   preview(tab, "Products", [
