@@ -1,22 +1,10 @@
 import test_tabs { BrowserTab, css, open_tab }
 import unicode
-import ./pages { alerts, figures, rows, show_day }
+import ./pages { alerts, choose, figures, preview, price, rows, show_day, ten_headings }
 
 with test_tabs
 
-const ten_headings =
-  "Agreement,Kind,Customer,Group,Product,Category,First day,Last day,Quantity,Amount"
-
 const new_costs: List<Text> = ["Product,Cost", `"mozzarella, 6 lb",20.00`, `"Butter, 10 lb",35`]
-
-fn choose(tab: BrowserTab, kind: Str, bytes: [u8]) {
-  tab.click("Import")
-  tab.type("Kind of file", kind)
-  tab.add_file("ours.csv", "text/csv", bytes)
-  tab.type(css("main input[type=file]"), "ours.csv")
-}
-
-fn preview(tab: BrowserTab, kind: Str, lines: [Text]) { choose(tab, kind, lines.join("\n")) }
 
 fn with_empty_book() -> BrowserTab {
   tab = open_tab("/import")
@@ -24,21 +12,6 @@ fn with_empty_book() -> BrowserTab {
 
   tab.reload()
   tab
-}
-
-// A row of a customer's sheet.
-fn price(
-  tab: BrowserTab,
-  customer: Str,
-  product: Str,
-  day: Str = "2027-03-01",
-  quantity: Int = 1,
-) -> Text {
-  tab.click("Customers")
-  tab.click(customer)
-  show_day(tab, day)
-  tab.type("Quantity", "{quantity}")
-  rows(tab, having: product)[0]
 }
 
 test "three files fill an empty book" {

@@ -27,3 +27,30 @@ pub fn write_oil_promise(tab: BrowserTab, price: Str) {
   tab.type("Promised through", "2027-03-31")
   tab.type("Price each, row 1", price)
 }
+
+// A row of a customer's sheet.
+pub fn price(
+  tab: BrowserTab,
+  customer: Str,
+  product: Str,
+  day: Str = "2027-03-01",
+  quantity: Int = 1,
+) -> Text {
+  tab.click("Customers")
+  tab.click(customer)
+  show_day(tab, day)
+  tab.type("Quantity", "{quantity}")
+  rows(tab, having: product)[0]
+}
+
+pub const ten_headings =
+  "Agreement,Kind,Customer,Group,Product,Category,First day,Last day,Quantity,Amount"
+
+pub fn choose(tab: BrowserTab, kind: Str, bytes: [u8]) {
+  tab.click("Import")
+  tab.type("Kind of file", kind)
+  tab.add_file("ours.csv", "text/csv", bytes)
+  tab.type(css("main input[type=file]"), "ours.csv")
+}
+
+pub fn preview(tab: BrowserTab, kind: Str, lines: [Text]) { choose(tab, kind, lines.join("\n")) }

@@ -5,6 +5,7 @@ import ../rules/catalog { Product, ProductId }
 import ../rules/days { Day }
 import ../rules/money { Percent, Price, Rate }
 import ../store
+import ./category_editor { CategoryEditor }
 import ./layout { Layout }
 import ./parts { Margin }
 import ./product_editor { ProductEditor }
@@ -41,6 +42,7 @@ fn row_for(product: Product, day: Day, floor: Rate) -> Row {
 
 view PriceList() at "/products" in Layout {
   var is_adding = false
+  var is_renaming = false
   var edited: ProductId? = none
   live rows =
     store.book.products.map(product => row_for(product, store.day, store.book.margin_floor))
@@ -62,6 +64,9 @@ view PriceList() at "/products" in Layout {
         <h1>"Price list"</h1>
         <p>"Discounts come off these prices, and an order with no agreement pays them in full."</p>
       </hgroup>
+      <button disabled={store.book.categories().is_empty()} on.click={@is_renaming = true}>
+        "Rename a category"
+      </button>
       <button class="primary" on.click={@is_adding = true}>"New product"</button>
     </header>
     <DataTable table={@table} label="Products" empty="There are no products yet.">
@@ -83,4 +88,5 @@ view PriceList() at "/products" in Layout {
       on.close={(@is_adding, @edited) = (false, none)}
     />
   }
+  if @is_renaming { <CategoryEditor on.close={@is_renaming = false}/> }
 }
