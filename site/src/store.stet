@@ -6,6 +6,7 @@ import extra/undo
 import ./rules/backup
 import ./rules/book { Book }
 import ./rules/days { Day }
+import ./rules/renaming { Plan, Rename }
 import ./rules/sample { sample_book }
 
 fn local_day() -> Day {
@@ -29,7 +30,12 @@ pub fn show_day(chosen: Day) {
   @chosen_day = if chosen == @today { none } else { chosen }
 }
 
-var history = undo.History<Book>.new(max_steps: 50)
+// The renames that were made in this tab and haven't been undone, for picked categories to follow.
+pub var renames = List<Rename>()
+
+data Version { book: Book, renames: List<Rename> }
+
+var history = undo.History<Version>.new(max_steps: 50)
 
 // Once another tab has saved, an Undo here would erase its work.
 live slot = storage.slot(
@@ -74,22 +80,39 @@ pub fn catch_up() {
   @slot.read_again()
 }
 
+fn latest() -> Version {
+  catch_up()
+  Version { book: @book, renames: @renames }
+}
+
+fn keep(take next: Version) {
+  @renames = copy next.renames
+  @slot.set(take next.book)
+}
+
 // Saves a change as one step that can be undone. If it fails, nothing is saved.
 pub fn change<E>(make_change: fn(edit Book) fails E) fails E {
-  catch_up()
-  var next = copy @book
-  @history.change(edit next, make_change)
-  @slot.set(next)
+  var next = latest()
+  @history.change(edit next, it => make_change(edit it.book))
+  keep(next)
+}
+
+pub fn rename_category(plan: Plan) {
+  var next = latest()
+  @history.change(edit next, it => {
+    plan.save(edit it.book)
+    it.renames.push(plan.rename)
+  })
+
+  keep(next)
 }
 
 pub fn undo_change() {
-  catch_up()
-  var next = copy @book
-  if @history.undo(edit next) { @slot.set(next) }
+  var next = latest()
+  if @history.undo(edit next) { keep(next) }
 }
 
 pub fn redo_change() {
-  catch_up()
-  var next = copy @book
-  if @history.redo(edit next) { @slot.set(next) }
+  var next = latest()
+  if @history.redo(edit next) { keep(next) }
 }

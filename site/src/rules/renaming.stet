@@ -68,3 +68,22 @@ pub fn Plan.save(self, edit book: Book) {
   if book != @before { fail BookChanged {} }
   book = copy @after
 }
+
+// What's now the name of a category that was picked when the `earlier` renames had been made. Those
+// that aren't among the `current` ones have been undone. The category that a merge went into was
+// there before it, so that keeps its name.
+pub fn followed(picked: Str, earlier: [Rename], current: [Rename]) -> Text {
+  var shared = 0
+  while shared < earlier.size and current.get(shared) == earlier[shared] { shared += 1 }
+
+  var name: Text = picked
+  for undone in reverse earlier[shared..] {
+    if name == undone.to and not undone.is_merge { name = copy undone.from }
+  }
+
+  for made in current[shared..] {
+    if name == made.from { name = copy made.to }
+  }
+
+  name
+}

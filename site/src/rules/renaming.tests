@@ -126,3 +126,16 @@ test "an increase is withdrawn in full after a rename, which stays" (
   (back, expected) = (withdrawn(renamed, 0), Plan(book, "Drinks", to).after)
   expect back.products == expected.products and back.agreements.by_id == expected.agreements.by_id
 }
+
+test "a pick follows the renames that were made or undone since, and no others" {
+  to_b = Rename { from: "A", to: "B", is_merge: false }
+  to_c = Rename { from: "B", to: "C", is_merge: false }
+  merge = Rename { from: "A", to: "D", is_merge: true }
+  expect followed("A", [], [to_b, to_c]) == "C" and followed("D", [], [to_b, to_c]) == "D"
+  expect followed("C", [to_b, to_c], []) == "A"
+  expect followed("B", [to_b], [merge]) == "D"
+  expect followed("D", [merge], []) == "D"
+
+  // This is a new category with the old name.
+  expect followed("A", [to_b], [to_b, to_c]) == "A"
+}

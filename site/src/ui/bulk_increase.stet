@@ -9,6 +9,7 @@ import ../rules/agreement { Goods }
 import ../rules/book { Book }
 import ../rules/increase { Increase }
 import ../rules/money { Rate, Rise, Rounding }
+import ../rules/renaming { Rename }
 import ../rules/withdrawal
 import ../store
 import ./impact { Impact }
@@ -23,7 +24,16 @@ var cost_rate: Rate? = 0
 var start: Date? = Date.from_day_number(store.today).with_day(1).plus_months(1)
 var rounding = Rounding.cent
 var raises_net_prices = false
-var picked = List<Goods>()
+var as_picked = List<Goods>()
+var renames_when_picked = List<Rename>()
+
+// A merge can make two picks one.
+live picked: List<Goods> = Set.of(@as_picked.map(goods => followed(goods))).keys()
+
+fn followed(goods: Goods) -> Goods {
+  :category(name) = goods else return goods
+  :category(renaming.followed(name, @renames_when_picked, store.renames))
+}
 
 fn option_for(goods: Goods) -> Option {
   value = match goods {
@@ -37,9 +47,10 @@ fn option_for(goods: Goods) -> Option {
 
 fn set_picked(options: [Option]) {
   known = @picked + goods_choices(store.book).map(choice => copy choice.value)
-  @picked = options.filter_map(
+  @as_picked = options.filter_map(
     option => copy known.first_where(goods => option_for(goods).value == option.value)
   )
+  @renames_when_picked = copy store.renames
 }
 
 live products = store.book.products.filter(

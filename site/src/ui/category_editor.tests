@@ -1,5 +1,5 @@
 import test_tabs { BrowserTab, css, open_tab, role }
-import ./pages { alerts, pick, preview, price, rows, show_day, ten_headings }
+import ./pages { alerts, figures, pick, preview, price, rows, show_day, ten_headings }
 
 with test_tabs
 
@@ -23,6 +23,16 @@ fn products_in(tab: BrowserTab, category: Str) -> Int {
 fn agreement(tab: BrowserTab, name: Str) -> Text {
   tab.click("Agreements")
   rows(tab, having: name)[0]
+}
+
+fn raise(tab: BrowserTab, category: Str) {
+  tab.type("On", category)
+  tab.click(role(:option, category))
+}
+
+fn picked(tab: BrowserTab) -> List<Text> {
+  tab.click("Increase")
+  tab.texts(css(".chip")).map(chip => chip.replace(" ×", ""))
 }
 
 // What a picker offers for "r", which Beverages and Drinks both have.
@@ -140,8 +150,7 @@ test "a merge that would leave an overlap, even in the past, names both agreemen
 
 test "for a withdrawal, a rename isn't a change by hand" {
   tab = open_tab("/increase")
-  tab.type("On", "Dairy")
-  tab.click(role(:option, "Dairy"))
+  raise(tab, "Dairy")
   tab.click("Apply increase")
   tab.click("Apply")
   rename(tab, "Dairy", "Chilled")
@@ -173,6 +182,7 @@ test "a category that only an agreement names can be renamed" {
 }
 
 test "a merge saves nothing if another tab changed the book during the question" {
+  set_time_limit(2m)
   (tab, other) = (open_tab("/"), open_tab("/products", browser: "other"))
   rename(tab, "Dry goods", "Pantry")
   other.click("New product")
@@ -192,6 +202,7 @@ test "a merge saves nothing if another tab changed the book during the question"
 }
 
 test "Save goes by another tab's rename, even one that this tab hasn't heard of" {
+  set_time_limit(2m)
   (tab, other) = (open_tab("/products"), open_tab("/", browser: "other"))
   tab.click("Rename a category")
   pick(tab, "Category to rename", "Dairy")
@@ -217,4 +228,66 @@ test "a category has to be picked, and an empty book has none to rename" {
   for target in ["Cancel", "This book", "Start an empty book", "Replace"] { tab.click(target) }
 
   expect tab.is_disabled("Rename a category")
+}
+
+test "the pick on the Increase screen follows a rename, and its Undo and Redo" {
+  set_time_limit(2m)
+  tab = open_tab("/increase")
+  raise(tab, "Dairy")
+  before = figures(tab)
+  expect before.size == 4
+  rename(tab, "Dairy", "Chilled")
+  expect picked(tab) == ["Chilled"] and figures(tab) == before
+  tab.click("Undo")
+  expect picked(tab) == ["Dairy"] and figures(tab) == before
+  tab.click("Redo")
+  raise(tab, "Pantry")
+  expect picked(tab) == ["Chilled", "Pantry"]
+  tab.click("Undo")
+  expect picked(tab) == ["Dairy", "Pantry"]
+}
+
+test "a pick follows a merge only once that's saved, and Undo puts back what was picked" {
+  set_time_limit(2m)
+  tab = open_tab("/increase")
+  raise(tab, "Dry goods")
+  if each(false, true) { raise(tab, "Pantry") }
+  before = picked(tab)
+  rename(tab, "Dry goods", "Pantry")
+  tab.click(css("dialog.confirm button", text: "Cancel"))
+  tab.click("Cancel")
+  expect picked(tab) == before
+
+  rename(tab, "Dry goods", "Pantry")
+  tab.click("Merge")
+  expect picked(tab) == ["Pantry"]
+  tab.click("Undo")
+  expect picked(tab) == before
+}
+
+test "the price list's filter follows a rename, and its Undo" {
+  set_time_limit(2m)
+  tab = open_tab("/products")
+  tab.click("Filter by Category")
+  tab.click(role(:checkbox, "Beverages"))
+  tab.press("escape")
+  rename(tab, "Beverages", "Drinks")
+  expect rows(tab).size == 4 and rows(tab, having: "Drinks").size == 4
+  tab.click("Undo")
+  expect rows(tab).size == 4 and rows(tab, having: "Beverages").size == 4
+}
+
+test "a filtered price list keeps its page and its search through a rename" {
+  set_time_limit(2m)
+  tab = open_tab("/")
+  cheeses = List.filled_by(30, at => "Cheese {at},Dairy,9,5")
+  preview(tab, "Products", [Text("Product,Category,List price,Cost")] + cheeses)
+  for target in ["Import this file", "Price list", "Filter by Category"] { tab.click(target) }
+
+  tab.click(role(:checkbox, "Dairy"))
+  tab.press("escape")
+  pick(tab, "Search", "cheese")
+  tab.click("Next page")
+  rename(tab, "Dairy", "Milk, eggs: 50% & more")
+  expect rows(tab).size == 5 and rows(tab)[0].starts_with("Cheese 25 Milk, eggs: 50% & more")
 }

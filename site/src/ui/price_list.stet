@@ -1,9 +1,10 @@
 // The screen with every product's list price and cost.
 import fields
-import extra/data_table { DataTable, column }
+import extra/data_table { DataTable, Query, column }
 import ../rules/catalog { Product, ProductId }
 import ../rules/days { Day }
 import ../rules/money { Percent, Price, Rate }
+import ../rules/renaming { Rename }
 import ../store
 import ./category_editor { CategoryEditor }
 import ./layout { Layout }
@@ -40,10 +41,24 @@ fn row_for(product: Product, day: Day, floor: Rate) -> Row {
   }
 }
 
+// Otherwise a filter on a category that's then renamed would keep the old name, and match nothing.
+fn followed(query: Query, earlier: [Rename]) -> Query {
+  var now = query
+  for name in query.filter_values("category") { now = now.with_filter("category", name, false) }
+  for name in query.filter_values("category") {
+    now = now.with_filter("category", renaming.followed(name, earlier, store.renames), true)
+  }
+
+  now.with_page(query.page)
+}
+
 view PriceList() at "/products" in Layout {
   var is_adding = false
   var is_renaming = false
   var edited: ProductId? = none
+  var as_asked = Query {}
+  var renames_when_asked = List<Rename>()
+  live query = followed(@as_asked, @renames_when_asked)
   live rows =
     store.book.products.map(product => row_for(product, store.day, store.book.margin_floor))
   live product: Product? = store.book.products.first_where(one => @edited == one.id)
@@ -55,7 +70,13 @@ view PriceList() at "/products" in Layout {
     column("cost", "Cost"),
     column("margin", "Margin"),
   ]
-  live table = data_table.table(@rows, row => "{Int(row.id)}", @columns)
+  live table = data_table.table(
+    @rows,
+    row => "{Int(row.id)}",
+    @columns,
+    @query,
+    on.query: (@as_asked, @renames_when_asked) = (value, store.renames),
+  )
 
   <title>"Price list · Pricebook"</title>
   <div class="screen">
