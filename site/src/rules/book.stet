@@ -66,12 +66,25 @@ pub fn Book.has_goods(self, goods: Goods) -> Bool {
 
 // A category lasts for as long as a product or an agreement names it.
 pub fn Book.categories(self) -> List<Text> {
+  claim every name: Text { result.has(name) == @names_category(name) }
+
   var names = Set.of(@products.map(product => copy product.category))
   for _, one in @agreements.by_id {
+    invariant every name in names { @names_category(name) }
+    invariant every product in @products { names.has(product.category) }
+    invariant every id, done in @agreements.by_id {
+      if not _rest.has(id) and done.goods is :category(name) { names.has(name) }
+    }
+
     if one.goods is :category(name) { names.add(name) }
   }
 
   names.keys().sorted()
+}
+
+pub spec fn Book.names_category(self, name: Str) -> Bool {
+  (any product in @products { product.category == name })
+    or any _, one in @agreements.by_id { one.goods is :category(its) and its == name }
 }
 
 // The book as it would be after an increase. The preview and the real thing both come from here.
