@@ -68,6 +68,7 @@ proof fn nothing_new_covers(
     any _, one in before.by_id { one.covers(order) and one.rank() == part.rank() }
   }
 
+  // An old id still has that agreement, or a part of it.
   if before.by_id.get(id) is some(one) { prove plan.carries_over(id, one, after) }
 }
 
