@@ -1,4 +1,5 @@
 import test_tabs { BrowserTab, css, open_tab, role }
+import time { Date }
 import ./pages { alerts, figures, pick, preview, price, rows, show_day, ten_headings }
 
 with test_tabs
@@ -290,4 +291,24 @@ test "a filtered price list keeps its page and its search through a rename" {
   tab.click("Next page")
   rename(tab, "Dairy", "Milk, eggs: 50% & more")
   expect rows(tab).size == 5 and rows(tab)[0].starts_with("Cheese 25 Milk, eggs: 50% & more")
+}
+
+test "a category of 500 products and 1,000 agreements is renamed, and then merged" {
+  set_time_limit(5m)
+  tab = open_tab("/")
+  products = List.filled_by(500, at => "Product {at},Bev,30,18")
+  preview(tab, "Products", [Text("Product,Category,List price,Cost")] + products)
+  tab.click("Import this file")
+  deals = List.filled_by(1000, at => {
+    day = Date.from_day_number(20_000 + at)
+    "Deal {at},Discount,,,,Bev,{day},{day},,4"
+  })
+
+  preview(tab, "Agreements", [Text(ten_headings)] + deals)
+  tab.click("Import this file")
+  rename(tab, "Bev", "Drinks")
+  rename(tab, "Drinks", "beverages")
+  expect question(tab)[1].starts_with("This moves 500 products and 1,000 agreements from")
+  tab.click("Merge")
+  expect price(tab, "Riverside Hospital", "Espresso").contains("Beverages Deal 878 through")
 }
