@@ -83,3 +83,74 @@ Most of these are deliberate, but could hurt someone.
     So Excel is likely to garble a name such as "Crèmerie".
 12. **A blank row above the headings is refused if it's written as `,,,`,** as a spreadsheet would write
     it. Only a wholly empty line is skipped.
+
+## January 8, 2027, again, at 2ef1bd4
+
+**Tried,** on the built site in Chromium, where the review above didn't look: the owner's rules against
+the preview's totals; pickers by keyboard and with many matches; saved views with odd or renamed names;
+sorting; dates in the years 0 and 9999, and the largest order; editing and deleting a net price that an
+increase split; backups mended by hand; a large unreadable book; midnight with unsaved work; a killed
+browser; files that are cut short, joined or end their lines in CR; and ended deals in a book of the
+owner's size. I found no way to break SPEC.md's three rules. The code hasn't changed, so the four bugs
+above still stand, and the numbers here go on from theirs. "The sample" is again as of March 1, 2027.
+
+### Bugs, worst first
+
+**5. An increase whose "On" field reads "Dairy" raises every product.**
+
+- Input: on the sample's Increase screen, type `Dairy` in "On", and press Tab to go to "Starting". Enter
+  March 1, 2027, press "Apply increase" and accept.
+- Right: only Dairy's 4 products rise, or else the page doesn't go on showing "Dairy" as what it's on.
+  The agreement editor refuses a name that's typed but not picked.
+- Seen: the field still reads "Dairy" when the question opens, and all 16 products rise. Espresso beans
+  go from $58.00 to $60.90. The preview is of all 16, and the question says "5% on 16 products", but
+  nothing says that "Dairy" was ignored. It starts today, so it can't be withdrawn, and a reload clears
+  Undo. Clicking elsewhere leaves the field as Tab does. Enter does pick Dairy.
+
+**6. A customer who's raised only after their promise ends is counted as reached.**
+
+- Input: on the sample, give Blue Door Bakery a promise of $37 on butter, from March 1 through June 30.
+  Preview 5% on butter from April 1, with "Raise net prices too".
+- Right: "Customers reached" is 11 of 12. The owner's rule 5 in README.md says that "a customer who's
+  raised only when their shield ends counts as shielded, and not as reached". Blue Door pays $37.00
+  through June 30, and its net price of $38.00, raised to $39.90, takes over only on July 1.
+- Seen: 12 of 12, with Blue Door counted both as reached and as shielded. README.md does have the preview
+  list a fixed price that takes over later, but makes no exception to rule 5 for one.
+
+**7. A product can't be picked if 100 others come before it and have its name inside theirs.**
+
+- Input: into the sample, import `Beef steak 1` to `Beef steak 100`, and `Tea`. Start an agreement, and
+  type `Tea` in "What it's on".
+- Right: Tea is offered, since that's its whole name.
+- Seen: the 100 steaks are offered, with no sign that the list is cut short, and Enter picks "Beef steak
+  1". There's nothing more to type, and a space on either side matches nothing. So the editor can't put a
+  deal on Tea. The Increase screen's "On" doesn't offer it either.
+
+**More of bug 3: ended deals slow a book of the owner's own size.** Take 500 products, 200 customers and
+1,000 net prices, where Agreements opens in 2 s. Add a discount for everyone on all products that ended
+last December. Typing a name of 12 letters in its editor took 19 s. With 12 such past sales, Agreements
+opened in 18 s, and saving an unrelated net price there took 16 s.
+
+### For the owner to decide
+
+13. **A supplier's cost file keeps a mistaken increase from being withdrawn.** Apply 5% from April 1, with
+    no rise in costs, and import a cost of $35.10 for butter. Withdraw names butter, leaves it rising to
+    $49.88, and takes the increase off the list. That's rule 4, but a monthly file can touch every
+    product. With 500 of them, the question is one paragraph of 500 names.
+14. **An increase splits a net price into two agreements of one name, and the editor doesn't mention the
+    other.** Apply 5% from April 1 with net prices. Change Blue Door's butter to $45, and it falls to
+    $39.90 on April 1, without the warning that a list price would get. Delete it, and it's back then.
+15. **The editors don't warn of a thin discount, list price or cost.** 50% off butter, at a margin of
+    -47%, saves without a word. So does a cost of $260 for sugar that lists at $38. The warning that
+    point 1 speaks of is only for net prices and promises.
+16. **A price's return can't be entered before its cut.** Set butter to $47.50 from May 1, as it is now,
+    and then to $42 from April 1. The first is dropped without a word, so $42 holds for good.
+17. **A mended backup with a misspelt key loses that part of the book.** Change `"agreements"` to
+    `"agreemnts"`, and it's restored with none of its 22. The question doesn't say what a backup holds.
+18. **A row with too few cells isn't an error.** A products file that's cut off at `"Butter, 10 lb",4` is
+    previewed as a list price of $4.00. Nor is a row that spills into an ignored column, which mending bug 4
+    may not catch: under `Product,Cost,Notes`, an unquoted `1,035.00` is a cost of $1.00.
+19. **A saved view that's filtered to a customer goes empty when they're renamed.** It says "No results",
+    though their finding is still there.
+20. **The Increase screen offers a category and a product of one name as two rows that look the same,**
+    such as "Honey" and "Honey". The agreement editor marks the category.
