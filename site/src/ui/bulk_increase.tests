@@ -431,3 +431,34 @@ test "the list says that an increase in an older book can't be withdrawn" {
     == ["It was saved by an older version, so it can't be withdrawn."]
   expect not tab.is_visible("Withdraw")
 }
+
+const pick_or_clear = "Pick what you've typed in “On” from its list, or clear it."
+
+fn expect_held_back(tab: BrowserTab) {
+  expect figures(tab).is_empty() and tab.is_disabled("Apply increase")
+  expect tab.is_visible(pick_or_clear)
+  tab.press_in("Raise prices by, in %", "enter")
+  expect tab.count(css("dialog")) == 0
+}
+
+test "nothing is previewed or applied until what's typed in On is picked or cleared" {
+  tab = open_tab("/increase")
+  tab.type("Starting", "2027-03-01")
+  tab.type("On", "Dairy")
+  tab.press("tab")
+  expect_held_back(tab)
+
+  tab.type("On", "")
+  expect tab.count(css(".names span")) == 16
+  pick(tab, "On", "Dairy")
+  apply_plan(tab)
+  expect butter_row(tab, "2027-03-01").contains("$49.88 $38.00")
+  expect rows(tab, having: "Espresso")[0].contains("$58.00 $53.36")
+}
+
+test "what's only typed in On holds back an increase on what's picked there too" {
+  tab = plan("Pantry")
+  tab.type("On", "Dairy")
+  tab.press("tab")
+  expect_held_back(tab)
+}
