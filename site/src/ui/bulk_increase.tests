@@ -1,4 +1,7 @@
+import random
 import test_tabs { BrowserTab, css, open_tab, role, wait }
+import unicode
+import ../rules/sample { sample_book }
 import ./pages { alerts, figures, pick, rows, show_day }
 
 with test_tabs
@@ -461,4 +464,39 @@ test "what's only typed in On holds back an increase on what's picked there too"
   tab.type("On", "Dairy")
   tab.press("tab")
   expect_held_back(tab)
+}
+
+const entries: List<Text> = ["Dairy", "Pantry", "Olive", "Fish", " \u{a0}", ""]
+const keys: List<Text> = ["enter", "tab", "escape", "backspace"]
+
+fn use_on(tab: BrowserTab, edit rng: random.Rng) {
+  match rng.below(7) {
+    0 | 1 => tab.type("On", entries[rng.below(entries.size)])
+    2 | 3 => pick(tab, "On", entries[rng.below(entries.size)])
+    4 | 5 => tab.press_in("On", keys[rng.below(keys.size)])
+    else => for link in ["Import", "Increase"] { tab.click(link) }
+  }
+
+  if tab.count(css("dialog")) > 0 { tab.click("Cancel") }
+}
+
+// The products that someone who reads the field would expect to rise.
+fn shown_in_on(tab: BrowserTab) -> List<Text> {
+  if unicode.trim(tab.value("On")) != "" { return [] }
+  chips = tab.texts(css(".chip")).map(chip => chip.replace(" ×", ""))
+  is_all = chips.is_empty() or chips.has("All products")
+  sample_book(20_000).products
+    .filter(it => is_all or chips.has(it.name) or chips.has(it.category))
+    .map(it => copy it.name)
+}
+
+test "however On is used, the increase that's on offer is of just what it shows" {
+  set_time_limit(3m)
+  var rng = random.new(each(1, 2, 3))
+  tab = open_tab("/increase")
+  for _ in 0..20 {
+    use_on(tab, edit rng)
+    expect tab.texts(css(".names span")) == shown_in_on(tab)
+    expect tab.is_disabled("Apply increase") == shown_in_on(tab).is_empty()
+  }
 }
