@@ -2,6 +2,7 @@
 import locale
 import text_search
 import time { Date }
+import unicode
 import widgets/combobox { MultiSelect, Option }
 import widgets/dialog
 import widgets/toasts
@@ -59,7 +60,11 @@ live products = store.book.products.filter(
 
 type Preview = ready(plan: Increase, after: Book) | waiting(Text)
 
-fn current_preview() -> Preview {
+fn current_preview(has_unpicked_text: Bool) -> Preview {
+  if has_unpicked_text {
+    return :waiting("Pick what you've typed in “On” from its list, or clear it.")
+  }
+
   rise = Rise {
     rate: @rate else return :waiting("Enter a rise from 0 to 100% to see whom it would reach."),
     rounding: @rounding,
@@ -100,10 +105,10 @@ fn describe(plan: Increase) -> Text {
 
 type BookChanged {}
 
-action apply() {
+action apply(preview: Preview) {
   skip if running
 
-  :ready(plan, _) = current_preview() else return
+  :ready(plan, _) = preview else return
   previewed = copy store.book
   if not await dialog.confirm(
     "Apply this increase?",
@@ -173,11 +178,16 @@ action withdraw() {
 }
 
 view BulkIncrease() at "/increase" in Layout {
-  live preview = current_preview()
+  // What's typed in "On" and not picked yet. Like the field's text, it goes when the screen does.
+  var search = ""
+  live has_unpicked_text = not unicode.trim(@search).is_empty()
+  live preview = current_preview(@has_unpicked_text)
 
   <title>"Bulk increase · Pricebook"</title>
   <div class="with-sidebar shows-both">
-    <aside aria-label="The increase"><Plan is_ready={@preview is :ready(_, _)}/></aside>
+    <aside aria-label="The increase">
+      <Plan search={edit @search} is_ready={@preview is :ready(_, _)} on.apply={apply(@preview)}/>
+    </aside>
     <article>
       <hgroup>
         <h1>"Whom would it really reach?"</h1>
@@ -193,12 +203,11 @@ view BulkIncrease() at "/increase" in Layout {
   </div>
 }
 
-view Plan(is_ready: Bool) {
-  var search = ""
+view Plan(edit search: Text, is_ready: Bool, on.apply) {
   live offered =
     goods_choices(store.book).filter(choice => text_search.contains(choice.label, @search))
 
-  <form on.submit={apply()}>
+  <form on.submit={on.apply()}>
     <label>"Raise prices by, in %" <input inputmode="decimal" value={edit @rate}/></label>
     <div class="stack tight">
       <label for="raised-goods">"On"</label>
