@@ -1,5 +1,5 @@
-import test_tabs { BrowserTab, open_tab }
-import ./ui/pages { alerts, pick, rows, write_oil_promise }
+import test_tabs { BrowserTab, css, open_tab, wait }
+import ./ui/pages { alerts, pick, rename, rows, write_oil_promise }
 
 with test_tabs
 
@@ -110,4 +110,44 @@ test "no editor breaks a promise that it hadn't heard of, without warning first"
   expect tab.stored(:unsent, "book") == saved and alerts(tab)[0].contains("“Olive harvest lock”")
   tab.click("Save")
   expect tab.stored(:unsent, "book") != saved
+}
+
+const lost_notice = "Another tab saved the book, so this tab's unsaved changes are gone."
+
+fn categories(tab: BrowserTab) -> List<Text> {
+  tab.click("Price list")
+  names: List<Text> = ["Beverages", "Chilled", "Dairy", "Drinks", "Larder", "Pantry"]
+  names.filter(name => rows(tab, having: " {name} $").size == 4)
+}
+
+fn with_unsaved_rename() -> BrowserTab {
+  tab = open_tab("/")
+  tab.set_storage_full(true)
+  rename(tab, "Dairy", "Chilled")
+  tab.set_storage_full(false)
+  tab
+}
+
+test "a tab whose save failed takes up another tab's book, and says what's gone" {
+  set_time_limit(2m)
+  (tab, other) = (with_unsaved_rename(), open_tab("/"))
+  rename(other, "Pantry", "Larder")
+  wait(10m)
+  expect categories(tab) == ["Beverages", "Dairy", "Larder"]
+  expect tab.is_visible(lost_notice) and tab.is_disabled("Undo") and tab.is_disabled("Redo")
+
+  rename(tab, "Beverages", "Drinks")
+  for one in [tab, other] {
+    one.reload()
+    expect categories(one) == ["Dairy", "Drinks", "Larder"]
+  }
+}
+
+test "until another tab saves, a change that couldn't be stored is saved with the next one" {
+  set_time_limit(2m)
+  tab = with_unsaved_rename()
+  rename(tab, "Beverages", "Drinks")
+  expect not tab.is_visible(lost_notice)
+  tab.reload()
+  expect categories(tab) == ["Chilled", "Drinks", "Pantry"]
 }

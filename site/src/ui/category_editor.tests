@@ -1,16 +1,8 @@
 import test_tabs { BrowserTab, css, open_tab, role }
 import time { Date }
-import ./pages { alerts, figures, pick, preview, price, rows, show_day, ten_headings }
+import ./pages { alerts, figures, pick, preview, price, rename, rows, show_day, ten_headings }
 
 with test_tabs
-
-fn rename(tab: BrowserTab, from: Str, typed: Str) {
-  tab.click("Price list")
-  tab.click("Rename a category")
-  pick(tab, "Category to rename", from)
-  tab.type("New name", typed)
-  tab.click("Save")
-}
 
 fn question(tab: BrowserTab) -> List<Text> { tab.texts(css("dialog.confirm h2, dialog.confirm p")) }
 

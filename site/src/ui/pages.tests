@@ -17,6 +17,14 @@ pub fn alerts(tab: BrowserTab) -> List<Text> { tab.texts(css(".alert")) }
 
 pub fn show_day(tab: BrowserTab, date: Str) { pick(tab, "As of", date) }
 
+pub fn rename(tab: BrowserTab, from: Str, typed: Str) {
+  tab.click("Price list")
+  tab.click("Rename a category")
+  pick(tab, "Category to rename", from)
+  tab.type("New name", typed)
+  tab.click("Save")
+}
+
 // Fills in a promise on olive oil for the customer who's open, and leaves it unsaved.
 pub fn write_oil_promise(tab: BrowserTab, price: Str) {
   tab.click("New agreement")
