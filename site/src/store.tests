@@ -1,3 +1,4 @@
+import random
 import test_tabs { BrowserTab, css, open_tab, wait }
 import ./ui/pages { alerts, pick, rename, rows, write_oil_promise }
 
@@ -150,4 +151,46 @@ test "until another tab saves, a change that couldn't be stored is saved with th
   expect not tab.is_visible(lost_notice)
   tab.reload()
   expect categories(tab) == ["Chilled", "Drinks", "Pantry"]
+}
+
+fn stored_groups(tab: BrowserTab) -> List<Text> {
+  text = tab.stored(:unsent, "book") else panic("a book has been saved")
+  (backup.from_text(text) else panic("it can be read")).groups.map(group => copy group.name)
+}
+
+fn add_group(tab: BrowserTab, name: Str) {
+  tab.click("New group")
+  tab.type("Name", name)
+  tab.click("Save")
+}
+
+test "whichever saves fail, no tab saves over a change of another's" {
+  set_time_limit(5m)
+  var rng = random.new(each(1, 2, 3, 4))
+  tabs = [open_tab("/"), open_tab("/", browser: "other")]
+  add_group(tabs[0], "First")
+  tabs[1].store(:unsent, "book", tabs[0].stored(:unsent, "book"))
+
+  // The groups that each tab has added since the other last saved, which only it may take back.
+  var own: List<List<Text>> = [["First"], []]
+  for step in 0..24 {
+    at = rng.below(2)
+    (tab, before) = (tabs[at], stored_groups(tabs[at]))
+    tab.set_storage_full(rng.below(3) == 0)
+    button = ["Undo", "Redo", "New group", "New group"][rng.below(4)]
+    if button == "New group" {
+      own[at].push("Group {step}")
+      add_group(tab, "Group {step}")
+    } else if not tab.is_disabled(button) {
+      tab.click(button)
+    }
+
+    after = stored_groups(tab)
+    expect after.filter(name => not own[at].has(name))
+      == before.filter(name => not own[at].has(name))
+    if after != before {
+      own[1 - at].clear()
+      tabs[1 - at].store(:unsent, "book", tab.stored(:unsent, "book"), is_heard: rng.below(2) == 0)
+    }
+  }
 }
