@@ -3,6 +3,7 @@ import locale
 import router
 import storage
 import extra/undo
+import widgets/toasts
 import ./rules/backup
 import ./rules/book { Book }
 import ./rules/days { Day }
@@ -37,19 +38,44 @@ data Version { book: Book, renames: List<Rename> }
 
 var history = undo.History<Version>.new(max_steps: 50)
 
+live sample = sample_book(@today)
+
 // Once another tab has saved, an Undo here would erase its work.
 live slot = storage.slot(
   "book",
-  sample_book(@today),
+  @sample,
   from_text: backup.from_text,
   to_text: backup.to_text,
   area: :unsent,
   on.outside_change: @history.clear(),
 )
 
-pub live book: Book = @slot.value
-pub live is_first_visit = @slot.found is none and not @slot.is_unreadable
-pub live is_unreadable = @slot.is_unreadable
+// From a failed save until the next good one, the slot takes no other tab's book. So meanwhile this
+// tab watches storage itself, for anything but the text that its save left there.
+type Saving = saved | failed(stored: Text?) | overtaken(stored: Text)
+
+var saving = Saving.saved
+var saved_renames = List<Rename>()  // As of the last good save.
+live other_tabs = storage.watch("book", on.outside_change: take_up_other_save())
+
+fn take_up_other_save() {
+  if @saving is :saved { return }
+  stored = Storage.get(:unsent, "book") else return
+  if @saving == :failed(stored) or @saving == :overtaken(stored) { return }
+  if @saving is :failed(_) {
+    notice = "Another tab saved the book, so this tab's unsaved changes are gone."
+    toasts.show(notice, kind: :warning, duration: 0s)
+  }
+
+  (@saving, @renames) = (:overtaken(stored), copy @saved_renames)
+  @history.clear()
+}
+
+live found: Book? = if @saving is :overtaken(text) { backup.from_text(text) } else { @slot.found }
+
+pub live book: Book = @found else @sample
+pub live is_first_visit = @found is none and not @is_unreadable
+pub live is_unreadable = if @saving is :overtaken(_) { @found is none } else { @slot.is_unreadable }
 pub live can_undo = @history.can_undo()
 pub live can_redo = @history.can_redo()
 
@@ -66,7 +92,7 @@ pub fn unreadable_book() -> Text? {
 
 // A change that couldn't be stored is only in this tab. A reload would lose it, so the browser asks
 // first, but going to another screen wouldn't.
-live leaving = router.hold_before_leaving(@slot.has_failed, "Leave without saving?")
+live leaving = router.hold_before_leaving(@saving is :failed(_), "Leave without saving?")
 
 task allow_other_screens {
   run while @leaving.is_held
@@ -78,6 +104,7 @@ task allow_other_screens {
 pub fn catch_up() {
   @today = local_day()
   @slot.read_again()
+  take_up_other_save()
 }
 
 fn latest() -> Version {
@@ -88,6 +115,11 @@ fn latest() -> Version {
 fn keep(take next: Version) {
   @renames = copy next.renames
   @slot.set(take next.book)
+  if @slot.has_failed {
+    @saving = :failed(Storage.get(:unsent, "book"))
+  } else {
+    (@saving, @saved_renames) = (:saved, copy @renames)
+  }
 }
 
 // Saves a change as one step that can be undone. If it fails, nothing is saved.

@@ -194,3 +194,65 @@ test "whichever saves fail, no tab saves over a change of another's" {
     }
   }
 }
+
+test "a tab that has taken up another's book goes on following it, with nothing left to lose" {
+  set_time_limit(2m)
+  (tab, other) = (with_unsaved_rename(), open_tab("/"))
+  rename(other, "Pantry", "Larder")
+  other.click("Undo")
+  expect categories(tab) == ["Beverages", "Dairy", "Pantry"]
+  expect tab.count(css("[data-kind=warning]"), showing: lost_notice) == 1
+  tab.reload()
+  expect tab.browser_messages().is_empty()
+}
+
+test "it can then save the very book that it lost, or the one from before" {
+  set_time_limit(2m)
+  (tab, other) = (open_tab("/"), open_tab("/"))
+  rename(tab, "Beverages", "Drinks")
+  tab.set_storage_full(true)
+  rename(tab, "Dairy", "Chilled")
+  tab.set_storage_full(false)
+  rename(other, "Dairy", "Larder")
+  name = each("Chilled", "Dairy")
+  rename(tab, "Larder", name)
+  expect categories(other) == [name, "Drinks", "Pantry"]
+}
+
+test "a save that fails after that is reported too, and so is its loss" {
+  set_time_limit(2m)
+  (tab, other) = (open_tab("/"), open_tab("/"))
+  for name in ["Roasters", "Bakers"] {
+    tab.set_storage_full(true)
+    add_group(tab, "Unsaved")
+    expect tab.is_visible("Your changes couldn't be saved on this device.")
+    tab.click("Dismiss")
+    tab.set_storage_full(false)
+    add_group(other, name)
+    expect tab.is_visible(lost_notice) and tab.is_visible("Edit {name}")
+    tab.click("Dismiss")
+  }
+}
+
+test "a pick on the Increase screen goes back when the rename that it followed is lost" {
+  set_time_limit(2m)
+  (tab, other) = (open_tab("/increase"), open_tab("/"))
+  pick(tab, "On", "Dairy")
+  pick(tab, "On", "Beverages")
+  rename(tab, "Beverages", "Drinks")
+  tab.set_storage_full(true)
+  rename(tab, "Dairy", "Chilled")
+  tab.set_storage_full(false)
+  rename(other, "Pantry", "Larder")
+  tab.click("Increase")
+  expect tab.texts(css(".chip")) == ["Dairy ×", "Drinks ×"]
+}
+
+test "a tab whose save failed sets aside what another saved, if it can't read that" {
+  set_time_limit(2m)
+  tab = with_unsaved_rename()
+  tab.store(:unsent, "book", "damaged")
+  expect tab.is_visible(lost_notice) and tab.has_text(css(".banner"), "couldn't be read")
+  rename(tab, "Beverages", "Drinks")
+  expect tab.stored(:unsent, "book.unread") == "damaged"
+}
