@@ -1,5 +1,5 @@
-import test_tabs { BrowserTab, css, open_tab }
-import ./pages { alerts, pick, rows, write_oil_promise }
+import test_tabs { BrowserTab, css, in_row, open_tab }
+import ./pages { alerts, pick, price, rows, write_oil_promise }
 
 with test_tabs
 
@@ -133,4 +133,62 @@ test "cutting a group's promise short names one customer, and counts the others"
   expect alerts(tab) == [
     "Casa Lucia's $37.50 under “Olive harvest lock” becomes $39.48 on Mar 21, 2027, which breaks a promise on Olive oil, 3 L. 2 other customers are hit.",
   ]
+}
+
+// Applies 5% on everything from April 1, with net prices.
+fn after_increase() -> BrowserTab {
+  tab = open_tab("/increase")
+  for target in ["Raise net prices too", "Apply increase", "Apply", "Agreements"] {
+    tab.click(target)
+  }
+
+  tab
+}
+
+fn open_butter(tab: BrowserTab) { tab.click(in_row("$38.00", "Blue Door butter handshake")) }
+
+fn butter(tab: BrowserTab, day: Str) -> Text { price(tab, "Blue Door Bakery", "Butter", day: day) }
+
+const butter_follows = "Another net price takes over on Apr 1, 2027: $39.90."
+
+test "the editor gives the net price that follows, and warns if that's lower than what's typed" {
+  tab = after_increase()
+  open_butter(tab)
+  expect tab.has_text(css("dialog"), butter_follows)
+  tab.type("Price each, row 1", "39.90")
+  expect alerts(tab) == ["At a cost of $35.00, the margin is under 15%."]
+  tab.type("Price each, row 1", "45")
+  expect alerts(tab) == ["This net price would fall to $39.90 on Apr 1, 2027, as already planned."]
+  tab.click("Save")
+  expect butter(tab, "2027-03-31").contains("handshake $47.50 $45.00")
+  expect butter(tab, "2027-04-01").contains("handshake $49.88 $39.90")
+}
+
+test "a fall is found at a break too" {
+  tab = after_increase()
+  tab.click(in_row("$36.00, $32.50 from 25", "Alder oat milk price"))
+  expect tab.has_text(css("dialog"), "on Apr 1, 2027: $37.80, $34.13 from 25.")
+  tab.type("Price each, row 2", "35")
+  expect alerts(tab)
+    == ["This net price for 25 units would fall to $34.13 on Apr 1, 2027, as already planned."]
+}
+
+test "deleting a net price that another follows asks first, and deletes only that one" {
+  set_time_limit(2m)
+  tab = after_increase()
+  before = tab.stored(:unsent, "book")
+  open_butter(tab)
+  tab.click("Delete")
+  expect tab.texts(css("dialog.confirm p")) == ["{butter_follows} That one won't be deleted."]
+  tab.click(css("dialog.confirm button", text: "Cancel"))
+  expect tab.stored(:unsent, "book") == before
+
+  tab.click("Delete")
+  tab.click("Delete it")
+  expect butter(tab, "2027-03-01").contains("Café terms $47.50 $45.60")
+  expect butter(tab, "2027-04-01").contains("handshake $49.88 $39.90")
+
+  for target in ["Agreements", "Hotel terms", "Delete"] { tab.click(target) }
+
+  expect tab.count(css("dialog")) == 0 and rows(tab, having: "Hotel terms").is_empty()
 }
