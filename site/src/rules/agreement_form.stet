@@ -71,21 +71,23 @@ pub table Gap | message: Str {
 }
 
 pub fn Form.agreement(self) -> Agreement {
-  name = unicode.trim(@name)
-  if name.is_empty() { fail Gap.unnamed }
+  if unicode.trim(@name).is_empty() { fail Gap.unnamed }
+  one = @so_far()
+  if one.tiers.size < @tiers.size { fail Gap.tier }
+  one
+}
+
+// The agreement as far as it's written. Its name may be blank, and unfinished rows are left out.
+pub fn Form.so_far(self) -> Agreement {
   buyers = @buyers else fail Gap.buyers
   goods = @goods else fail Gap.goods
   first = (@first else fail Gap.first_day).day_number()
   last = @last.map(date => date.day_number())
   if (last else first) < first { fail Gap.backward }
 
-  tiers = @tiers.map(row => Tier {
-    quantity: row.quantity else fail Gap.tier,
-    amount: row.amount else fail Gap.tier,
-  })
-
+  tiers = @tiers.filter_map(row => Tier { quantity: try row.quantity, amount: try row.amount })
   Agreement {
-    name,
+    name: unicode.trim(@name),
     kind: @kind,
     buyers,
     goods,

@@ -6,17 +6,33 @@ import ../rules/book { Book }
 import ../rules/days { Day }
 import ../rules/idle
 import ../rules/money
+import ../rules/succession
 import ./words
 
 // A gap or a refusal stops the save, and a warning doesn't. `breach` warns of a broken promise.
+// `takeover` gives the net price that follows this one.
 pub data Advice {
   gap: Text? = none,
   refusal: Text? = none,
   breach: Text? = none,
   warnings: List<Text> = [],
+  takeover: Text? = none,
 }
 
 pub fn advice_on(book: Book, id: AgreementId?, form: Form, today: Day) -> Advice {
+  var advice = advice_on_saving(book, id, form, today)
+  typed = form.so_far() catch _ { return advice }
+  next = succession.successor(book.agreements, typed) else return advice
+  advice.takeover = words.takeover(next)
+  if succession.first_fall(typed, next) is some(fall) {
+    name = if fall.quantity == 1 { "net price" } else { "net price for {fall.quantity} units" }
+    advice.warnings.push(words.fall_warning(name, fall.amount, next.period.first))
+  }
+
+  advice
+}
+
+fn advice_on_saving(book: Book, id: AgreementId?, form: Form, today: Day) -> Advice {
   new = form.agreement() catch gap { return Advice { gap: gap.message } }
   if not book.has_buyers(new.buyers) { return Advice { gap: Gap.buyers.message } }
   if not book.has_goods(new.goods) { return Advice { gap: Gap.goods.message } }

@@ -3,10 +3,12 @@ import icons { Icon }
 import widgets/toasts
 import ../rules/agreement { AgreementId, Buyers, Kind }
 import ../rules/agreement_form { Form, Gap }
+import ../rules/succession
 import ../store
 import ./agreement_advice { advice_on }
-import ./editor { Editor, Subject, is_unseen }
+import ./editor { Editor, Subject, confirm_deletion, is_unseen }
 import ./pickers { Picker, buyer_choices, goods_choices }
+import ./words
 
 // A new agreement has no id.
 data Editing { id: AgreementId?, form: Form }
@@ -48,8 +50,18 @@ view Fields(id: AgreementId?, initial: Form) {
     @editing = none
   }
 
-  fn delete() {
+  action delete() {
+    skip if running
+
     known = id else return
+
+    // What's deleted is the saved agreement, whatever has been typed since.
+    if store.book.agreement(known) is some(saved)
+        and succession.successor(store.book.agreements, saved) is some(next) {
+      detail = "{words.takeover(next)} That one won't be deleted."
+      if not await confirm_deletion("“{initial.name}”", detail, "Delete it") { return }
+    }
+
     store.change(book => book.agreements.remove(known))
     toasts.show("Deleted “{initial.name}”.")
     @editing = none
@@ -91,6 +103,7 @@ view Fields(id: AgreementId?, initial: Form) {
       <small class="muted">"An increase set this last day, so it promises nothing."</small>
     }
     <Tiers draft={edit @draft}/>
+    if @advice.takeover is some(text) { <p>"{text} Saving this one doesn't change that one."</p> }
     for warning in @advice.warnings { <p class="alert warning" role="status">{warning}</p> }
   </Editor>
 }

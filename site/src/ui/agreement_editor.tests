@@ -192,3 +192,27 @@ test "deleting a net price that another follows asks first, and deletes only tha
 
   expect tab.count(css("dialog")) == 0 and rows(tab, having: "Hotel terms").is_empty()
 }
+
+test "the price that follows is given while the form is unfinished, until the last day is changed" {
+  tab = after_increase()
+  open_butter(tab)
+  tab.type("Price each, row 1", "45")
+  tab.click("Add a quantity break")
+  tab.type("Name", "")
+  expect tab.has_text(css("dialog"), butter_follows) and alerts(tab)[0].contains("fall to $39.90")
+  tab.type("Last day, if any", "2027-03-30")
+  expect not tab.has_text(css("dialog"), butter_follows) and alerts(tab).is_empty()
+  tab.click("Delete")
+  expect tab.has_text(css("dialog.confirm"), butter_follows)
+}
+
+test "a net price isn't deleted if another tab changes the book during the question" {
+  (tab, other) = (after_increase(), open_tab("/agreements"))
+  open_butter(tab)
+  tab.click("Delete")
+  other.click(in_row("$39.90", "Blue Door butter handshake"))
+  other.click("Delete")
+  tab.click("Delete it")
+  expect tab.is_visible("The book changed in another tab, so nothing was deleted.")
+  expect rows(other, having: "handshake").size == 1
+}

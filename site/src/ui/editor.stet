@@ -90,13 +90,14 @@ pub fn is_unseen(warning: Text?, shown: Text?) -> Bool { warning is not none and
 pub fn may_delete(name: Text, agreements: Int) -> Bool {
   if agreements == 0 { return true }
   detail = "This also deletes {agreements.with_noun("agreement", "agreements")}."
+  await confirm_deletion(name, detail, "Delete all")
+}
+
+// It's false if the book has changed by the time of the answer.
+pub fn confirm_deletion(name: Text, detail: Text, accept: Text) -> Bool {
   asked_about = copy store.book
-  is_accepted = await dialog.confirm(
-    "Delete {name}?",
-    detail: detail,
-    accept: "Delete all",
-    is_destructive: true,
-  )
+  is_accepted =
+    await dialog.confirm("Delete {name}?", detail: detail, accept: accept, is_destructive: true)
   if not is_accepted { return false }
 
   store.catch_up()

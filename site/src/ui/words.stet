@@ -93,6 +93,10 @@ pub fn fall_warning(name: Str, to: Usd, day: Day) -> Text {
   "This {name} would fall to {dollars(to)} on {date(day)}, as already planned."
 }
 
+pub fn takeover(next: Agreement) -> Text {
+  "Another net price takes over on {date(next.period.first)}: {terms(next)}."
+}
+
 // Names up to three, and counts the rest.
 pub fn some_of(names: [Text]) -> Text {
   if names.size <= 3 {
