@@ -4,9 +4,11 @@
 By hand: stet build && SITE=site/tmp/site test/large_book.py [PRODUCTS CUSTOMERS NET_PRICES_EACH]
 """
 import contextlib
+import datetime
 import http.server
 import json
 import os
+import random
 import shutil
 import subprocess
 import sys
@@ -55,7 +57,7 @@ class Tab:
 
     def until(self, condition):
         """Waits until the condition holds, and a frame has been drawn since."""
-        deadline = time.monotonic() + 400
+        deadline = time.monotonic() + 120
         while not self.run(f"!!({condition})"):
             assert time.monotonic() < deadline, f"never true: {condition}"
             time.sleep(0.02)
@@ -140,6 +142,20 @@ def fill_book(tab, products, customers, each):
     tab.bring_in("agreements", [DEAL_HEADINGS] + rows)
 
 
+def age_book(tab, products, customers):
+    """Adds deals that set no price: ended ones of every scope, and one that's always outranked."""
+    draw = random.Random(1)
+    rows = []
+    for at in range(1000):
+        day = datetime.date(YEAR - 1, 1, 1) - datetime.timedelta(at + 1)
+        buyers = draw.choice([",", f",Group {draw.randrange(10)}", f"Customer {draw.randrange(customers)},"])
+        goods = draw.choice([",", f",Category {draw.randrange(20)}", f"Product {draw.randrange(products)},"])
+        rows.append(f"Old {at},Discount,{buyers},{goods},{day},{day},{draw.randrange(1, 500)},5")
+    rows += [f"Terms {at},Discount,,Group {at},,,1/1/{YEAR},,,0" for at in range(10)]
+    rows += [f"Hidden,Discount,,,,,1/1/{YEAR},,,0"]
+    tab.bring_in("agreements", [DEAL_HEADINGS] + rows)
+
+
 @contextlib.contextmanager
 def timed(step, times):
     start = time.monotonic()
@@ -148,8 +164,12 @@ def timed(step, times):
     print(f"{times[step]:6.1f} s  {step}", flush=True)
 
 
-def time_screens(tab, products, customers, each):
+def time_screens(tab, products, customers, each, idle):
     times = {}
+    with timed("A customer's sheet opens", times):
+        tab.click("Customers")
+        tab.shows("tbody tr", "Product 0")
+
     with timed("Agreements opens", times):
         tab.click("Agreements")
         tab.shows("tbody tr", "In force")
@@ -164,7 +184,7 @@ def time_screens(tab, products, customers, each):
     with timed("Saved views opens", times):
         tab.click("Saved views")
         tab.shows("aside h2", "Saved views")
-    assert tab.texts("aside .badge") == ["0"] * 5
+    assert tab.texts("aside .badge") == [f"{idle}", "0", "0", "0", "0"]
 
     with timed("Increase opens", times):
         tab.click("Increase")
@@ -178,13 +198,17 @@ def time_screens(tab, products, customers, each):
         tab.type("aside form input", "6")
         tab.shows(".stats", "of the 6% asked for")
     assert tab.texts(".stats .figure")[1] == f"{6 * share:.3g}%"
+    tab.type("aside form input", "5")
     return times
 
 
 if __name__ == "__main__":
-    size = [int(word) for word in sys.argv[1:]] or [2000, 300, 10]
+    products, customers, each = [int(word) for word in sys.argv[1:]] or [2000, 300, 10]
     with open_site() as tab:
-        fill_book(tab, *size)
-        slow = [step for step, seconds in time_screens(tab, *size).items() if seconds > LIMIT]
-    if slow:
-        sys.exit(f"Over {LIMIT} s: {'; '.join(slow)}")
+        fill_book(tab, products, customers, each)
+        fresh = time_screens(tab, products, customers, each, idle=0)
+        print("With 1,000 more ended deals, and one for everyone that's always outranked:")
+        age_book(tab, products, customers)
+        aged = time_screens(tab, products, customers, each, idle=1)
+    if max(*fresh.values(), *aged.values()) > LIMIT:
+        sys.exit(f"A step took over {LIMIT} s.")
