@@ -9,6 +9,8 @@ import ./money { Price, Quantity, Rate }
 import ./pricing { Quote }
 import ./saved_view { Check }
 
+part lemmas/audit
+
 pub const notice_days = 60
 
 pub type Trouble =
@@ -35,7 +37,17 @@ pub fn Finding.check(self) -> Check {
 }
 
 // One product's sale to one customer on one day, at any quantity.
-data Sale { book: read Book, customer: read Customer, product: read Product, day: Day }
+data Sale {
+  all: read Agreements,
+  floor: Rate,
+  customer: read Customer,
+  product: read Product,
+  day: Day,
+}
+
+fn Sale.in_book(book: Book, customer: Customer, product: Product, day: Day) -> Sale {
+  Sale { all: book.agreements, floor: book.margin_floor, customer, product, day }
+}
 
 fn Sale.order(self, quantity: Quantity) -> Order {
   Order { customer: @customer, product: @product, quantity, day: @day }
@@ -44,33 +56,67 @@ fn Sale.order(self, quantity: Quantity) -> Order {
 pub fn findings(book: Book, day: Day) -> List<Finding> {
   // No order's trouble is left out.
   claim every customer in book.customers {
-    every product in book.products { are_complete(result, Sale { book, customer, product, day }) }
+    every product in book.products {
+      are_complete(result, Sale.in_book(book, customer, product, day))
+    }
   }
 
   // Nothing is made up.
   claim every it in result {
     any customer in book.customers {
-      any product in book.products { it.is_true(Sale { book, customer, product, day }) }
+      any product in book.products { it.is_true(Sale.in_book(book, customer, product, day)) }
     }
   }
 
+  by_product = book.products.map(product => book.agreements.only_on(product, day))
   var found = List<Finding>()
-  for customer in book.customers { found.append(for_customer(book, customer, day)) }
+  for customer in book.customers { found.append(for_customer(book, by_product, customer, day)) }
 
   found
 }
 
-fn for_customer(book: Book, customer: Customer, day: Day) -> List<Finding> {
+fn for_customer(
+  book: Book,
+  by_product: [Agreements],
+  customer: Customer,
+  day: Day,
+) -> List<Finding> {
+  proved require by_product.size == book.products.size
+  proved require every at, product in book.products {
+    by_product[at].are_still_on(book.agreements, product, day)
+  }
+
   claim every product in book.products {
-    are_complete(result, Sale { book, customer, product, day })
+    are_complete(result, Sale.in_book(book, customer, product, day))
   }
 
   claim every it in result {
-    any product in book.products { it.is_true(Sale { book, customer, product, day }) }
+    any product in book.products { it.is_true(Sale.in_book(book, customer, product, day)) }
   }
 
   var found = List<Finding>()
-  for product in book.products { found.append(examine(Sale { book, customer, product, day })) }
+  for at, product in book.products {
+    found.append(
+      examine_among(Sale.in_book(book, customer, product, day), by_product[at].only_for(customer))
+    )
+  }
+
+  found
+}
+
+fn examine_among(sale: Sale, fewer: Agreements) -> List<Finding> {
+  proved require fewer.stand_for(sale.all, sale.customer, sale.product, sale.day)
+  claim are_complete(result, sale)
+  claim every it in result { it.is_true(sale) }
+
+  narrowed = Sale { ..sale, all: fewer }
+  found = examine(narrowed)
+  prove every it in found { it.is_true(sale) } by { true_among_all(sale, fewer, it) }
+  prove every check: Check {
+    every quantity: Quantity { reports(found, check, sale, quantity) }
+  } by {
+    reported_among_all(sale, fewer, found, check, quantity)
+  }
 
   found
 }
@@ -89,7 +135,7 @@ fn at_cliffs(sale: Sale) -> List<Finding> {
   claim every it in result { it.is_true(sale) }
   claim every quantity: Quantity { reports(result, :cliffs, sale, quantity) }
 
-  all = sale.book.agreements
+  all = sale.all
   cliffs.find(all, sale.customer, sale.product, sale.day)
     .map(cliff => { finding(all, sale.order(cliff.quantity), :cliff(cliff)) })
 }
@@ -99,7 +145,7 @@ fn at_steps(sale: Sale) -> List<Finding> {
   claim every quantity: Quantity { reports(result, :thin, sale, quantity) }
   claim every quantity: Quantity { reports(result, :ending, sale, quantity) }
 
-  all = sale.book.agreements
+  all = sale.all
   var found = List<Finding>()
   steps = pricing.steps(all, sale.customer, sale.product, sale.day)
   for at, step in steps {
@@ -108,7 +154,7 @@ fn at_steps(sale: Sale) -> List<Finding> {
     }
 
     order = sale.order(step.quantity)
-    if money.is_thin(step.quote.price, order.cost(), sale.book.margin_floor) {
+    if money.is_thin(step.quote.price, order.cost(), sale.floor) {
       found.push(finding(all, order, :thin(order.cost())))
     }
 
@@ -128,10 +174,10 @@ fn at_steps(sale: Sale) -> List<Finding> {
 fn first_overpayment(sale: Sale) -> Finding? {
   claim if result is some(it) { it.trouble is :overpaying(_) and it.is_true(sale) }
   claim every quantity: Quantity {
-    result is not none or not overpays(sale.book.agreements, sale.order(quantity))
+    result is not none or not overpays(sale.all, sale.order(quantity))
   }
 
-  all = sale.book.agreements
+  all = sale.all
   tried = pricing.breaks(all, sale.customer, sale.product)
   for at, quantity in tried {
     invariant every done in tried[..at] { not overpays(all, sale.order(done)) }
@@ -192,8 +238,8 @@ spec fn are_complete(found: [Finding], sale: Sale) -> Bool {
 }
 
 spec fn reports(found: [Finding], check: Check, sale: Sale, quantity: Quantity) -> Bool {
-  (all, order) = (sale.book.agreements, sale.order(quantity))
-  not has_trouble(check, all, order, sale.book.margin_floor)
+  (all, order) = (sale.all, sale.order(quantity))
+  not has_trouble(check, all, order, sale.floor)
     or any it in found { it.stands_for(check, all, order) }
 }
 
@@ -218,13 +264,12 @@ spec fn Finding.stands_for(self, check: Check, all: Agreements, order: Order) ->
 }
 
 spec fn Finding.is_true(self, sale: Sale) -> Bool {
-  (all, order) = (sale.book.agreements, sale.order(@quantity))
+  (all, order) = (sale.all, sale.order(@quantity))
   @is_about(order) and @quote == pricing.quote(all, order) and match @trouble {
     :cliff(cliff) => cliffs.is_cliff(all, order)
       and cliff.quantity == @quantity
       and cliff.has_right_totals(all, order)
-    :thin(cost) =>
-      cost == order.cost() and money.is_thin(@quote.price, cost, sale.book.margin_floor)
+    :thin(cost) => cost == order.cost() and money.is_thin(@quote.price, cost, sale.floor)
     :overpaying(better) => is_better_offer(better, all, order)
     :ending(last, next) => is_ending(all, order, @quote, last, next)
   }

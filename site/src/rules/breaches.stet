@@ -131,9 +131,9 @@ fn Sale.first_breach(self, changed: [Agreement], today: Day) -> Breach? {
   }
 
   // An import can touch every sale at once.
-  (before, after) = (@before.only_on(@product), @after.only_on(@product))
+  (before, after) = (@before.only_on(@product, today), @after.only_on(@product, today))
   narrowed = Sale { ..self, before, after }
-  proof same_among_fewer(self, narrowed)
+  proof same_among_fewer(self, narrowed, today)
   narrowed.search(today)
 }
 

@@ -5,6 +5,7 @@ import ./book { Book }
 import ./catalog { Customer, Order, Product }
 import ./days { Day }
 import ./money { Quantity }
+import ./pricing
 
 pub type Reason = ended | no_customers | no_products | outranked(by: List<AgreementId>)
 
@@ -18,17 +19,59 @@ pub fn reason(book: Book, id: AgreementId, from: Day) -> Reason? {
   }
 
   all = book.agreements
-  if book.customers.any(
-    customer => book.products.any(product => wins_a_trial(all, id, customer, product, from))
-  ) {
-    return none
-  }
-
   one = all.by_id.get(id) else never
   if one.period.ends_before(from) { return :ended }
-  if not book.customers.any(customer => one.buyers.has(customer)) { return :no_customers }
-  if not book.products.any(product => one.goods.has(product)) { return :no_products }
-  :outranked(rivals(book, one, from))
+  customers = book.customers.filter(customer => one.buyers.has(customer))
+  if customers.is_empty() { return :no_customers }
+  products = book.products.filter(product => one.goods.has(product))
+  if products.is_empty() { return :no_products }
+  if products.any(product => wins_on(all, id, customers, product, from)) { return none }
+  :outranked(rivals(all, one, customers, products, from))
+}
+
+fn wins_on(
+  all: Agreements,
+  id: AgreementId,
+  customers: [Customer],
+  product: Product,
+  from: Day,
+) -> Bool {
+  claim result == any customer in customers { wins_some_order(all, id, customer, product, from) }
+
+  fewer = all.only_on(product, from)
+  prove every customer in customers {
+    wins_some_order(fewer, id, customer, product, from)
+      == wins_some_order(all, id, customer, product, from)
+  } by {
+    same_wins(all, fewer, id, customer, product, from)
+  }
+
+  customers.any(customer => wins_a_trial(fewer, id, customer, product, from))
+}
+
+proof fn same_wins(
+  all: Agreements,
+  fewer: Agreements,
+  id: AgreementId,
+  customer: Customer,
+  product: Product,
+  from: Day,
+) {
+  require fewer.are_still_on(all, product, from)
+  claim wins_some_order(fewer, id, customer, product, from)
+    == wins_some_order(all, id, customer, product, from)
+
+  prove every quantity: Quantity {
+    every day: Day {
+      day < from
+        or fewer.winner(Order { customer, product, quantity, day })
+          == all.winner(Order { customer, product, quantity, day })
+    }
+  } by {
+    if day >= from {
+      pricing.same_among_fewer(all, fewer, Order { customer, product, quantity, day }, from)
+    }
+  }
 }
 
 spec fn wins_some_order(
@@ -133,14 +176,20 @@ proof fn trials_are_enough(
 }
 
 // The agreements that win in place of one that never does.
-fn rivals(book: Book, one: Agreement, from: Day) -> List<AgreementId> {
+fn rivals(
+  all: Agreements,
+  one: Agreement,
+  customers: [Customer],
+  products: [Product],
+  from: Day,
+) -> List<AgreementId> {
+  by_product = products.map(product => all.only_on(product, from))
   var found = Set<AgreementId>()
-  for customer in book.customers {
-    for product in book.products {
-      if not one.is_for(customer, product) { continue }
-      for day in trial_days(book.agreements, one, customer, product, from) {
+  for customer in customers {
+    for at, product in products {
+      for day in trial_days(by_product[at], one, customer, product, from) {
         order = Order { customer, product, quantity: one.minimum(), day }
-        if one.covers(order) and book.agreements.winner(order) is some(rival) { found.add(rival) }
+        if one.covers(order) and by_product[at].winner(order) is some(rival) { found.add(rival) }
       }
     }
   }

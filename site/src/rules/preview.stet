@@ -1,6 +1,7 @@
 // Whom an increase would reach, found by pricing the same orders in the book before it and after.
 import fields
 import ./agreement { Kind }
+import ./agreements { Agreements }
 import ./book { Book }
 import ./catalog { Customer, CustomerId, Order, Product, ProductId }
 import ./days { Day }
@@ -59,33 +60,74 @@ pub fn lines(before: Book, after: Book, plan: Increase) -> List<Line> {
     any customer in before.customers { line.is_right(before, after, plan, customer) }
   }
 
+  by_product = deals_by_product(before, after, plan)
   var found = List<Line>()
   for row, customer in before.customers {
     invariant if before.turns_into(after, plan) {
       every done in before.customers[..row] { are_complete(found, before, after, plan, done) }
     }
 
-    found.append(lines_for(before, after, plan, customer))
+    found.append(lines_for(before, after, by_product, plan, customer))
   }
 
   found
 }
 
-fn lines_for(before: Book, after: Book, plan: Increase, customer: Customer) -> List<Line> {
+// The agreements in each book that could set a product's prices from the start on. Every quote
+// reads all that it's given, so a sale is priced among just these.
+data Deals { before: Agreements, after: Agreements }
+
+// It's none for a product that isn't picked.
+fn deals_by_product(before: Book, after: Book, plan: Increase) -> List<Deals?> {
   require after.products.size == before.products.size
+  claim are_by_product(result, before, after, plan)
+
+  var found = List<Deals?>()
+  for at, product in before.products {
+    invariant found.size == at
+    invariant every done in 0..at { are_on_product(found[done], before, after, plan, done) }
+
+    found.push(
+      if plan.products.has(product.id) {
+        Deals {
+          before: before.agreements.only_on(product, plan.start),
+          after: after.agreements.only_on(after.products[at], plan.start),
+        }
+      } else {
+        none
+      }
+    )
+  }
+
+  found
+}
+
+fn Deals.only_for(self, customer: Customer) -> Deals {
+  Deals { before: @before.only_for(customer), after: @after.only_for(customer) }
+}
+
+fn lines_for(
+  before: Book,
+  after: Book,
+  by_product: [Deals?],
+  plan: Increase,
+  customer: Customer,
+) -> List<Line> {
+  require after.products.size == before.products.size
+  proved require are_by_product(by_product, before, after, plan)
   claim if before.turns_into(after, plan) { are_complete(result, before, after, plan, customer) }
   claim every line in result { line.is_right(before, after, plan, customer) }
 
   var found = List<Line>()
-  for at, product in before.products {
+  for at in 0..before.products.size {
     invariant if before.turns_into(after, plan) {
       every done in 0..at {
         Sale.at(before, after, customer, done).is_shown_in(found, plan)
       }
     }
 
-    if plan.products.has(product.id) {
-      found.append(Sale.at(before, after, customer, at).lines(plan))
+    if by_product[at] is some(deals) {
+      found.append(Sale.at(before, after, customer, at).lines(deals.only_for(customer), plan))
     }
   }
 
@@ -111,37 +153,53 @@ fn Sale.order(self, quantity: Quantity, day: Day) -> Order {
   Order { customer: @customer, product: @product, quantity, day }
 }
 
-fn Sale.lines(self, plan: Increase) -> List<Line> {
+fn Sale.lines(self, deals: Deals, plan: Increase) -> List<Line> {
+  proved require deals.are_for(self, plan.start)
   claim if @follows(plan) { @is_shown_in(result, plan) }
   claim every line in result {
     line.day >= plan.start and line.describes(self, line.quantity, line.day)
   }
 
-  @points_from(plan).map(point => @line(point))
+  points = @points_from(deals, plan)
+  prove every point in points { deals.suffice(self, point.day) }
+  found = points.map(point => @line(deals, point))
+  prove every point in points {
+    any line in found {
+      line.describes(self, line.quantity, line.day)
+        and (line.quantity, line.day, line.is_warning)
+          == (point.quantity, point.day, point.is_warning)
+        and (line.after, line.is_thin) == (point.now, @is_thin(point))
+    }
+  }
+
+  found
 }
 
 // What a sale costs at one quantity on one day, before the increase and after it.
 data Point { quantity: Quantity, day: Day, was: Quote, now: Price, is_warning: Bool = false }
 
-fn Sale.point(self, quantity: Quantity, day: Day) -> Point {
+fn Sale.point(self, deals: Deals, quantity: Quantity, day: Day) -> Point {
+  proved require deals.suffice(self, day)
   claim (result.quantity, result.day) == (quantity, day) and result.prices(self, quantity)
   claim not result.is_warning
 
+  proof same_among_fewer(self, deals, quantity, day)
   order = @order(quantity, day)
-  was = pricing.quote(@before.agreements, order)
-  now = pricing.quote(@after.agreements, Order { ..order, product: @raised })
+  was = pricing.quote(deals.before, order)
+  now = pricing.quote(deals.after, Order { ..order, product: @raised })
   Point { quantity, day, was, now: now.price }
 }
 
 // Two discounts can round to one price until the list price rises, so a break counts if it changes
 // the price in either book.
-fn Sale.first_points(self, plan: Increase) -> List<Point> {
+fn Sale.first_points(self, deals: Deals, plan: Increase) -> List<Point> {
+  proved require deals.are_for(self, plan.start)
   claim every it in result { it.day == plan.start and it.prices(self, it.quantity) }
   claim if @follows(plan) {
     every quantity: Quantity { @has_point(result, quantity, plan.start) }
   }
 
-  tried = pricing.breaks(@before.agreements, @customer, @product)
+  tried = pricing.breaks(deals.before, @customer, @product)
   var found = List<Point>()
   for at, quantity in tried {
     invariant every it in found { it.day == plan.start and it.prices(self, it.quantity) }
@@ -153,10 +211,10 @@ fn Sale.first_points(self, plan: Increase) -> List<Point> {
     prove if @follows(plan) and at > 0 and tried[at - 1] < quantity {
       found[found.size - 1].prices(self, quantity - 1)
     } by {
-      same_since_break(self, plan, plan.start, tried, tried[at - 1], quantity - 1)
+      same_since_break(self, deals, plan, plan.start, tried, tried[at - 1], quantity - 1)
     }
 
-    next = @point(quantity, plan.start)
+    next = @point(deals, quantity, plan.start)
     if found.last() is some(last) and last.was == next.was and last.now == next.now { continue }
     found.push(next)
   }
@@ -165,9 +223,9 @@ fn Sale.first_points(self, plan: Increase) -> List<Point> {
     if @follows(plan) { @has_point(found, quantity, plan.start) }
   } by {
     from = pricing.last_break(tried, quantity)
-    same_since_break(self, plan, plan.start, tried, from, quantity)
+    same_since_break(self, deals, plan, plan.start, tried, from, quantity)
     if from < quantity {
-      same_since_break(self, plan, plan.start, tried, from, quantity - 1)
+      same_since_break(self, deals, plan, plan.start, tried, from, quantity - 1)
     }
 
     prove @has_point(found, from, plan.start)
@@ -178,7 +236,8 @@ fn Sale.first_points(self, plan: Increase) -> List<Point> {
 
 // Each quantity's price on the first day. A fixed price that takes over later is included too,
 // since the increase won't reach it, and so is a warning of each price that's thin only later.
-fn Sale.points_from(self, plan: Increase) -> List<Point> {
+fn Sale.points_from(self, deals: Deals, plan: Increase) -> List<Point> {
+  proved require deals.are_for(self, plan.start)
   claim every it in result { it.day >= plan.start and it.prices(self, it.quantity) }
   claim if @follows(plan) {
     every quantity: Quantity { @has_point(result, quantity, plan.start) }
@@ -192,13 +251,14 @@ fn Sale.points_from(self, plan: Increase) -> List<Point> {
     if @follows(plan) and day >= plan.start { @has_thin_prices(result, day) }
   }
 
-  turns = pricing.turning_days(@before.agreements, @customer, @product, plan.start)
-  var found = @first_points(plan)
+  turns = pricing.turning_days(deals.before, @customer, @product, plan.start)
+  prove pricing.has_every_turn(turns, @before.agreements, @customer, @product, plan.start)
+  var found = @first_points(deals, plan)
   for at, day in turns {
     invariant every done in turns[..at] { @has_fixed_prices(found, done) }
 
-    @add_fixed_prices(edit found, day)
-    @add_warnings(edit found, plan, day)
+    @add_fixed_prices(deals, edit found, day)
+    @add_warnings(deals, edit found, plan, day)
   }
 
   prove every day: Day {
@@ -216,7 +276,8 @@ fn Sale.points_from(self, plan: Increase) -> List<Point> {
   found
 }
 
-fn Sale.add_fixed_prices(self, edit found: List<Point>, day: Day) {
+fn Sale.add_fixed_prices(self, deals: Deals, edit found: List<Point>, day: Day) {
+  proved require deals.suffice(self, day)
   claim every it in old found { found.has(it) }
   claim every it in found {
     (old found).has(it) or (it.day == day and it.prices(self, it.quantity))
@@ -224,22 +285,25 @@ fn Sale.add_fixed_prices(self, edit found: List<Point>, day: Day) {
 
   claim @has_fixed_prices(found, day)
 
-  steps = pricing.steps(@before.agreements, @customer, @product, day)
+  steps = pricing.steps(deals.before, @customer, @product, day)
   for at, step in steps {
     invariant every done in steps[..at] { has_if_fixed(found, @before, done.quote) }
 
+    proof same_among_fewer(self, deals, step.quantity, day)
     is_new = found.all(seen => seen.is_warning or seen.was != step.quote)
     if is_new and is_fixed(@before.agreement(step.quote.source)?.kind) {
-      found.push(@point(step.quantity, day))
+      found.push(@point(deals, step.quantity, day))
     }
   }
 
   prove every quantity: Quantity { has_if_fixed(found, @before, @old_quote(quantity, day)) } by {
-    prove pricing.has_step(steps, @before.agreements, @order(quantity, day))
+    same_among_fewer(self, deals, quantity, day)
+    prove pricing.has_step(steps, deals.before, @order(quantity, day))
   }
 }
 
-fn Sale.add_warnings(self, edit found: List<Point>, plan: Increase, day: Day) {
+fn Sale.add_warnings(self, deals: Deals, edit found: List<Point>, plan: Increase, day: Day) {
+  proved require deals.are_for(self, plan.start) and day >= plan.start
   claim every it in old found { found.has(it) }
   claim every it in found {
     (old found).has(it) or (it.day == day and it.prices(self, it.quantity))
@@ -247,11 +311,11 @@ fn Sale.add_warnings(self, edit found: List<Point>, plan: Increase, day: Day) {
 
   claim if @follows(plan) { @has_thin_prices(found, day) }
 
-  tried = pricing.breaks(@before.agreements, @customer, @product)
+  tried = pricing.breaks(deals.before, @customer, @product)
   for at, quantity in tried {
     invariant every done in tried[..at] { @has_if_thin(found, done, day) }
 
-    next = @point(quantity, day)
+    next = @point(deals, quantity, day)
     if @is_thin(next) and not found.any(seen => seen.stands_for(next) and @is_thin(seen)) {
       found.push(Point { ..next, is_warning: true })
     }
@@ -260,7 +324,7 @@ fn Sale.add_warnings(self, edit found: List<Point>, plan: Increase, day: Day) {
   prove every quantity: Quantity {
     if @follows(plan) { @has_if_thin(found, quantity, day) }
   } by {
-    same_since_break(self, plan, day, tried, pricing.last_break(tried, quantity), quantity)
+    same_since_break(self, deals, plan, day, tried, pricing.last_break(tried, quantity), quantity)
     prove @has_if_thin(found, pricing.last_break(tried, quantity), day)
   }
 }
@@ -273,15 +337,19 @@ fn Sale.is_thin(self, point: Point) -> Bool {
   money.is_thin(point.now, @raised.cost.on(point.day), @before.margin_floor)
 }
 
-fn Sale.next_price(self, point: Point) -> NextPrice? {
+fn Sale.next_price(self, deals: Deals, point: Point) -> NextPrice? {
+  proved require deals.suffice(self, point.day)
+
   source = try @before.agreement(point.was.source)
   if not is_fixed(source.kind) or point.now > point.was.price { return none }
   day = try source.period.day_after()
+  proof same_among_fewer(self, deals, point.quantity, day)
   order = Order { ..@order(point.quantity, day), product: @raised }
-  NextPrice { day, price: pricing.quote(@after.agreements, order).price }
+  NextPrice { day, price: pricing.quote(deals.after, order).price }
 }
 
-fn Sale.line(self, point: Point) -> Line {
+fn Sale.line(self, deals: Deals, point: Point) -> Line {
+  proved require deals.suffice(self, point.day)
   claim result.quantity == point.quantity and result.day == point.day
   claim (result.after, result.is_thin, result.is_warning)
     == (point.now, @is_thin(point), point.is_warning)
@@ -304,7 +372,7 @@ fn Sale.line(self, point: Point) -> Line {
     last_day: source?.agreed_last_day(),
     before: was,
     after: now,
-    next: @next_price(point),
+    next: @next_price(deals, point),
     margin_before: money.margin(was, old_cost),
     margin: money.margin(now, new_cost),
     was_thin: money.is_thin(was, old_cost, @before.margin_floor),

@@ -50,7 +50,8 @@ fn line(book: Book, order: Order) -> Line {
 
   quote = pricing.quote(book.agreements, order)
   source = book.agreement(quote.source)
-  steps = pricing.steps(book.agreements, order.customer, order.product, order.day)
+  deals = book.agreements.only_on(order.product, order.day)
+  steps = pricing.steps(deals, order.customer, order.product, order.day)
   Line {
     id: order.product.id,
     product: order.product.name,

@@ -1,5 +1,4 @@
 // Sums up a preview for each customer, and for each of their products.
-import fields
 import ./catalog { CustomerId }
 import ./money { Percent }
 import ./preview { Line }
@@ -49,8 +48,6 @@ pub data Reach {
   average: Percent,
   cells: List<Cell>,
 }
-
-pub Reach is fields.Fields
 
 pub fn by_customer(lines: [Line]) -> List<Reach> {
   claim every line in lines {

@@ -10,6 +10,7 @@ import ../rules/agreement { Goods }
 import ../rules/book { Book }
 import ../rules/increase { Increase }
 import ../rules/money { Rate, Rise, Rounding }
+import ../rules/preview { Line }
 import ../rules/renaming { Rename }
 import ../rules/withdrawal
 import ../store
@@ -58,7 +59,9 @@ live products = store.book.products.filter(
   product => @picked.is_empty() or @picked.any(goods => goods.has(product))
 )
 
-type Preview = ready(plan: Increase, after: Book) | waiting(Text)
+// The lines are here and not in a live value of Impact's, which would work them out three times
+// over.
+type Preview = ready(plan: Increase, after: Book, lines: List<Line>) | waiting(Text)
 
 fn current_preview(has_unpicked_text: Bool) -> Preview {
   if has_unpicked_text {
@@ -87,7 +90,7 @@ fn current_preview(has_unpicked_text: Bool) -> Preview {
     return :waiting(refusal_text(refusal))
   }
 
-  :ready(plan, after)
+  :ready(plan, after, preview.lines(store.book, after, plan))
 }
 
 table refusal_text(refusal: increase.Refusal) -> Str {
@@ -105,10 +108,10 @@ fn describe(plan: Increase) -> Text {
 
 type BookChanged {}
 
-action apply(preview: Preview) {
+action apply(shown: Preview) {
   skip if running
 
-  :ready(plan, _) = preview else return
+  :ready(plan, _, _) = shown else return
   previewed = copy store.book
   if not await dialog.confirm(
     "Apply this increase?",
@@ -181,12 +184,12 @@ view BulkIncrease() at "/increase" in Layout {
   // What's typed in "On" and not picked yet. Like the field's text, it goes when the screen does.
   var search = ""
   live has_unpicked_text = not unicode.trim(@search).is_empty()
-  live preview = current_preview(@has_unpicked_text)
+  live shown = current_preview(@has_unpicked_text)
 
   <title>"Bulk increase · Pricebook"</title>
   <div class="with-sidebar shows-both">
     <aside aria-label="The increase">
-      <Plan search={edit @search} is_ready={@preview is :ready(_, _)} on.apply={apply(@preview)}/>
+      <Plan search={edit @search} is_ready={@shown is :ready(_, _, _)} on.apply={apply(@shown)}/>
     </aside>
     <article>
       <hgroup>
@@ -195,8 +198,8 @@ view BulkIncrease() at "/increase" in Layout {
           "Nothing changes until you apply it. Even then, promises stay, and so do net prices that you gave a last day."
         </p>
       </hgroup>
-      match @preview {
-        :ready(plan, after) => <Impact before={store.book} after={after} plan={plan}/>
+      match @shown {
+        :ready(plan, after, lines) => <Impact lines={lines} after={after} plan={plan}/>
         :waiting(message) => <p class="empty" role="status">{message}</p>
       }
     </article>

@@ -2,7 +2,7 @@ import random
 import test_tabs { BrowserTab, css, open_tab, role, wait }
 import unicode
 import ../rules/sample { sample_book }
-import ./pages { alerts, figures, pick, rows, show_day }
+import ./pages { alerts, figures, pick, preview, rows, show_day }
 
 with test_tabs
 
@@ -499,4 +499,27 @@ test "however On is used, the increase that's on offer is of just what it shows"
     expect tab.texts(css(".names span")) == shown_in_on(tab)
     expect tab.is_disabled("Apply increase") == shown_in_on(tab).is_empty()
   }
+}
+
+test "a wide map has the right square under each name, wherever it's scrolled to" {
+  set_time_limit(3m)
+  tab = open_tab("/")
+  sundries = List.filled_by(600, at => "Product {at},Sundries,{at + 100},1")
+  preview(tab, "Products", [Text("Product,Category,List price,Cost")] + sundries)
+  for target in ["Import this file", "Increase"] { tab.click(target) }
+
+  for goods in ["Dairy", "All products"] { pick(tab, "On", goods) }
+
+  for (distance, at) in [(0.0, 0), (12_300.0, 310), (20_000.0, 599), (-15_000.0, 200)] {
+    tab.scroll_by(css(".map"), distance, 0.0)
+    wait(1s)
+    raised = money.Usd.units((at + 100) * 105)
+    square = tab.bounding_box("Northside Catering, Product {at}: ${at + 100}.00 to ${raised}")
+    strip = tab.bounding_box(css(".names"))
+    expect square.x - strip.x == F64((16 + at) * 39) and 0.0 < square.x < 1280.0
+  }
+
+  tab.press_in("On", "backspace")
+  wait(1s)
+  expect tab.count(css("td .square")) == 12 * 4 and not tab.overflows_horizontally(css(".map"))
 }

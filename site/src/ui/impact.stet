@@ -38,10 +38,9 @@ pub proof fn every_line_is_in_a_list(line: Line) {
 // This outlasts the view, which goes whenever a field is half typed.
 var chosen_tab = Tab.map
 
-pub view Impact(before: Book, after: Book, plan: Increase) {
+pub view Impact(lines: List<Line>, after: Book, plan: Increase) {
   var question: Question? = none
-  live lines = preview.lines(before, after, plan)
-  live reached = reach.by_customer(@lines)
+  live reached = reach.by_customer(lines)
 
   fn explain(line: Line) {
     @question = Question {
@@ -52,7 +51,7 @@ pub view Impact(before: Book, after: Book, plan: Increase) {
     }
   }
 
-  <Totals lines={@lines} customers={@reached} plan={plan} floor={percent(before.margin_floor)}/>
+  <Totals lines={lines} customers={@reached} plan={plan} floor={percent(after.margin_floor)}/>
   <tabs.Tabs
     id="impact"
     aria-label="Preview"
@@ -69,7 +68,7 @@ pub view Impact(before: Book, after: Book, plan: Increase) {
       <Prices
         key={@chosen_tab}
         tab={@chosen_tab}
-        lines={@lines.filter(line => @chosen_tab.has(line))}
+        lines={lines.filter(line => @chosen_tab.has(line))}
         start={plan.start}
         on.explain={explain(value)}
       />

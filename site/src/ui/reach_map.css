@@ -4,9 +4,9 @@
 .strip { display: flex; gap: 4px }
 
 .names { height: 6.6rem; align-items: end; padding-inline-end: 4rem }
-.names span { flex: none; width: 2.2rem; font-size: .75rem; white-space: nowrap; transform: translateX(1.2rem) rotate(-48deg); transform-origin: bottom left }
+.names span { flex: none; width: 35px; font-size: .75rem; white-space: nowrap; transform: translateX(1.2rem) rotate(-48deg); transform-origin: bottom left }
 
-.square { display: grid; place-items: center; flex: none; width: 2.2rem; height: 1.75rem; min-height: 0; border-radius: .3rem; color: var(--card); background: var(--tone, var(--secondary)) }
+.square { display: grid; place-items: center; flex: none; width: 35px; height: 1.75rem; min-height: 0; border-radius: .3rem; color: var(--card); background: var(--tone, var(--secondary)) }
 .square[data-kind="raised"] { color: var(--discount); background: var(--discount-soft) }
 .square[data-kind="partly"] { color: var(--discount); background: linear-gradient(135deg, var(--discount-soft) 66%, var(--promise) 66%) }
 .square[data-kind="unchanged"] { color: var(--muted-foreground) }

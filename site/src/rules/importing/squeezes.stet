@@ -46,7 +46,8 @@ fn on_product(book: Book, was: read Product?, now: Product, day: Day) -> List<Sq
   }
 
   // A new category brings other agreements.
-  (old_deals, new_deals) = (book.agreements.only_on(was else now), book.agreements.only_on(now))
+  (old_deals, new_deals) =
+    (book.agreements.only_on(was else now, day), book.agreements.only_on(now, day))
   var found = List<Squeeze>()
   for customer in book.customers {
     (before, after) = (old_deals.only_for(customer), new_deals.only_for(customer))
@@ -188,8 +189,8 @@ spec fn Squeeze.is_true_on(self, book: Book, was: read Product?, now: Product, d
 
 proof fn same_among_fewer(whole: Sale, sale: Sale) {
   require identical(sale, Sale { ..whole, before: sale.before, after: sale.after })
-  require sale.before.stand_for(whole.before, sale.customer, sale.was else sale.now)
-  require sale.after.stand_for(whole.after, sale.customer, sale.now)
+  require sale.before.stand_for(whole.before, sale.customer, sale.was else sale.now, sale.day)
+  require sale.after.stand_for(whole.after, sale.customer, sale.now, sale.day)
   claim every quantity: Quantity { are_alike(whole, sale, quantity) }
 
   prove every quantity: Quantity { are_alike(whole, sale, quantity) } by {
@@ -197,8 +198,9 @@ proof fn same_among_fewer(whole: Sale, sale: Sale) {
       whole.before,
       sale.before,
       sale.order(sale.was else sale.now, quantity),
+      sale.day,
     )
-    pricing.same_among_fewer(whole.after, sale.after, sale.order(sale.now, quantity))
+    pricing.same_among_fewer(whole.after, sale.after, sale.order(sale.now, quantity), sale.day)
   }
 }
 

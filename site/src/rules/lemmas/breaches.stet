@@ -63,20 +63,27 @@ proof fn same_since_turn(sale: Sale, turns: [Day], today: Day, quantity: Quantit
   pricing.same_since_turn(sale.after, Order { ..order, customer: sale.moved }, turns, today)
 }
 
-proof fn same_among_fewer(sale: Sale, narrowed: Sale) {
+proof fn same_among_fewer(sale: Sale, narrowed: Sale, today: Day) {
   require identical(narrowed, Sale { ..sale, before: narrowed.before, after: narrowed.after })
-  require narrowed.before.stand_for(sale.before, sale.customer, sale.product)
-  require narrowed.after.stand_for(sale.after, sale.moved, sale.product)
+  require narrowed.before.stand_for(sale.before, sale.customer, sale.product, today)
+  require narrowed.after.stand_for(sale.after, sale.moved, sale.product, today)
   claim every day: Day {
-    every quantity: Quantity { are_alike(sale, narrowed, quantity, day) }
+    every quantity: Quantity { day < today or are_alike(sale, narrowed, quantity, day) }
   }
 
   prove every day: Day {
-    every quantity: Quantity { are_alike(sale, narrowed, quantity, day) }
+    every quantity: Quantity { day < today or are_alike(sale, narrowed, quantity, day) }
   } by {
-    order = sale.order(quantity, day)
-    pricing.same_among_fewer(sale.before, narrowed.before, order)
-    pricing.same_among_fewer(sale.after, narrowed.after, Order { ..order, customer: sale.moved })
+    if day >= today {
+      order = sale.order(quantity, day)
+      pricing.same_among_fewer(sale.before, narrowed.before, order, today)
+      pricing.same_among_fewer(
+        sale.after,
+        narrowed.after,
+        Order { ..order, customer: sale.moved },
+        today,
+      )
+    }
   }
 }
 

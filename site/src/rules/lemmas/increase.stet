@@ -103,6 +103,21 @@ pub proof fn adds_no_break(
   breaks: [money.Quantity],
 ) {
   require plan.turns_agreements_into(before, after) and plan.turns_product_into(product, raised)
-  require pricing.has_every_tier(breaks, before, customer, product)
-  claim pricing.has_every_tier(breaks, after, customer, raised)
+  require has_tiers_from(plan.start, breaks, before, customer, product)
+  claim has_tiers_from(plan.start, breaks, after, customer, raised)
+}
+
+// Whether these are all the breaks of a sale's agreements that haven't ended before `start`.
+spec fn has_tiers_from(
+  start: Day,
+  breaks: [money.Quantity],
+  all: Agreements,
+  customer: Customer,
+  product: Product,
+) -> Bool {
+  every _, one in all.by_id {
+    not one.is_for(customer, product)
+      or one.period.ends_before(start)
+      or every tier in one.tiers { breaks.has(tier.quantity) }
+  }
 }

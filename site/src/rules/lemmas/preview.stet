@@ -6,6 +6,44 @@ spec fn Sale.follows(self, plan: Increase) -> Bool {
     and plan.turns_product_into(@product, @raised)
 }
 
+spec fn are_by_product(found: [Deals?], before: Book, after: Book, plan: Increase) -> Bool {
+  found.size == before.products.size
+    and every at, deals in found { are_on_product(deals, before, after, plan, at) }
+}
+
+spec fn are_on_product(found: Deals?, before: Book, after: Book, plan: Increase, at: Int) -> Bool {
+  product = before.products.get(at) else return false
+  raised = after.products.get(at) else return false
+  deals = found else return not plan.products.has(product.id)
+  plan.products.has(product.id)
+    and deals.before.are_still_on(before.agreements, product, plan.start)
+    and deals.after.are_still_on(after.agreements, raised, plan.start)
+}
+
+spec fn Deals.are_for(self, sale: Sale, start: Day) -> Bool {
+  @before.are_still_for(sale.before.agreements, sale.customer, sale.product, start)
+    and @after.are_still_for(sale.after.agreements, sale.customer, sale.raised, start)
+}
+
+spec fn Deals.suffice(self, sale: Sale, from: Day) -> Bool {
+  @before.stand_for(sale.before.agreements, sale.customer, sale.product, from)
+    and @after.stand_for(sale.after.agreements, sale.customer, sale.raised, from)
+}
+
+proof fn same_among_fewer(sale: Sale, deals: Deals, quantity: Quantity, day: Day) {
+  spec order = sale.order(quantity, day)
+  spec later = Order { ..order, product: sale.raised }
+
+  claim if deals.suffice(sale, day) {
+    pricing.quote(deals.before, order) == sale.old_quote(quantity, day)
+      and pricing.quote(deals.after, later).price == sale.new_price(quantity, day)
+  }
+
+  if not deals.suffice(sale, day) { return }
+  pricing.same_among_fewer(sale.before.agreements, deals.before, order, day)
+  pricing.same_among_fewer(sale.after.agreements, deals.after, later, day)
+}
+
 spec fn Point.prices(self, sale: Sale, quantity: Quantity) -> Bool {
   @was == sale.old_quote(quantity, @day) and @now == sale.new_price(quantity, @day)
 }
@@ -39,14 +77,15 @@ spec fn Sale.has_if_thin(self, found: [Point], quantity: Quantity, day: Day) -> 
 // The old book's breaks are enough for both books, since an increase adds none.
 proof fn same_since_break(
   sale: Sale,
+  deals: Deals,
   plan: Increase,
   day: Day,
   breaks: [Quantity],
   from: Quantity,
   to: Quantity,
 ) {
-  require sale.follows(plan)
-  require pricing.has_every_tier(breaks, sale.before.agreements, sale.customer, sale.product)
+  require sale.follows(plan) and deals.are_for(sale, plan.start) and day >= plan.start
+  require pricing.has_every_tier(breaks, deals.before, sale.customer, sale.product)
   require from <= to and every other in breaks { other <= from or other > to }
   claim sale.old_quote(to, day) == sale.old_quote(from, day)
   claim sale.new_price(to, day) == sale.new_price(from, day)
@@ -54,8 +93,10 @@ proof fn same_since_break(
   (before, after) = (sale.before.agreements, sale.after.agreements)
   order = sale.order(to, day)
   increase.adds_no_break(plan, before, after, sale.customer, sale.product, sale.raised, breaks)
-  pricing.same_since_break(before, order, breaks, from)
-  pricing.same_since_break(after, Order { ..order, product: sale.raised }, breaks, from)
+  same_among_fewer(sale, deals, from, day)
+  same_among_fewer(sale, deals, to, day)
+  pricing.same_since_break(deals.before, order, breaks, from)
+  pricing.same_since_break(deals.after, Order { ..order, product: sale.raised }, breaks, from)
 }
 
 proof fn turns_are_enough(sale: Sale, found: [Point], turns: [Day], start: Day, day: Day) {

@@ -60,10 +60,11 @@ pub proof fn same_since_turn(all: Agreements, order: Order, turns: [Day], from: 
   prove all.winner(order) == all.winner(earlier)
 }
 
-// Agreements for other customers or products make no difference to a quote.
-pub proof fn same_among_fewer(all: Agreements, fewer: Agreements, order: Order) {
-  require fewer.stand_for(all, order.customer, order.product)
-  claim quote(fewer, order) == quote(all, order)
+// Agreements for other customers or products make no difference to a quote, nor do ended ones.
+pub proof fn same_among_fewer(all: Agreements, fewer: Agreements, order: Order, from: Day) {
+  require fewer.stand_for(all, order.customer, order.product, from) and order.day >= from
+  claim fewer.winner(order) == all.winner(order) and quote(fewer, order) == quote(all, order)
 
+  prove every id, one in all.by_id { not one.covers(order) or fewer.by_id.get(id) == one }
   prove fewer.winner(order) == all.winner(order)
 }
