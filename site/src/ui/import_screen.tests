@@ -1,6 +1,6 @@
 import test_tabs { BrowserTab, css, open_tab }
 import unicode
-import ./pages { alerts, choose, figures, preview, price, rows, show_day, ten_headings }
+import ./pages { alerts, choose, figures, pick, preview, price, rows, show_day, ten_headings }
 
 with test_tabs
 
@@ -329,4 +329,43 @@ test "files of 500 products, 200 customers and 1,000 deals are imported, and the
     [Text("Customer,Group")] + List.filled_by(200, at => "Customer {at},Group {(at + 1) % 10}"),
   )
   expect alerts(tab)[0].ends_with("199 other customers are hit.")
+}
+
+fn add_wine(tab: BrowserTab, name: Str) {
+  tab.click("Price list")
+  tab.click("New product")
+  tab.type("Name", name)
+  tab.type("Product category", "Wine")
+  tab.type("New list price", "100")
+  pick(tab, "New cost", "60")
+}
+
+test "a name keeps its own apostrophe, in all three files" {
+  set_time_limit(2m)
+  tab = open_tab("/")
+  add_wine(tab, "'24 Rioja")
+  preview(tab, "Products", ["Product,Category,List price,Cost", "'24 Rioja,Wine,110,70"])
+  expect figures(tab) == ["0", "1", "0", "0"]
+  for target in ["Import this file", "Price list"] { tab.click(target) }
+
+  expect rows(tab).size == 17
+  expect rows(tab, having: "Rioja") == ["'24 Rioja Wine $110.00 $70.00 36.36%"]
+
+  preview(tab, "Agreements", [ten_headings, "Lock,Promise,,,'24 Rioja,,3/1/2027,6/30/2027,,90"])
+  tab.click("Import this file")
+  preview(tab, "Customers", ["Customer,Group", "'90s Diner,Cafés"])
+  tab.click("Import this file")
+  expect price(tab, "'90s Diner", "Rioja")
+    .starts_with("'24 Rioja Wine Lock through Jun 30, 2027 $110.00 $90.00")
+}
+
+test "names that differ by an apostrophe all come back from a download unchanged" {
+  set_time_limit(2m)
+  tab = open_tab("/")
+  for name in ["'24 Rioja", "24 Rioja", "90s", "00' flour", "007", "'007", "=1+1"] {
+    add_wine(tab, name)
+  }
+
+  choose(tab, "Products", downloaded(tab, "Products"))
+  expect figures(tab) == ["0", "0", "23", "0"]
 }
