@@ -74,3 +74,31 @@ test "so does any other name" (text: Text, signs: List<Few>) {
     if unicode.trim(typed) != "" { expect_round_trips(all_named(unicode.trim(typed)), 0) }
   }
 }
+
+const pieces: List<Text> = ["'", "24", "007", " Rioja", "=", ",", "s"]
+
+// What an import takes each of a row's names to be, in a file that was written by hand.
+fn names_read(written: Text) -> List<Text> {
+  var found = List<Text>()
+  for kind in FileKind.all {
+    var file = csv.Writer.for_programs(',')
+    file.write_row(kind.columns.map(column => Text(column.heading)))
+    file.write_row(kind.columns.map(_ => copy written))
+    cells = sheet.read(file.take_text(), kind).rows[0].cells
+    for column in [Column.agreement, :customer, :group, :product, :category] {
+      if cells.get(column) is some(name) { found.push(name) }
+    }
+  }
+
+  found
+}
+
+test "a name is read as it's written, unless that's just how a download writes another" (
+  parts: List<Few>,
+) {
+  written = unicode.trim("'" + parts.map(part => copy pieces[part]).join(""))
+  for name in names_read(written) {
+    downloaded = csv.rows(file_of(all_named(name), :customers, 0), ',')[1][0]
+    expect name == written or downloaded == written
+  }
+}
