@@ -2,6 +2,7 @@
 import csv
 import unicode
 import ./cells { Misread }
+import ./download
 import ./faults { BadRow, Fault }
 
 pub table Column | heading: Str {
@@ -17,6 +18,10 @@ pub table Column | heading: Str {
   amount         | "Amount"
   list           | "List price"
   cost           | "Cost"
+}
+
+pub fn Column.holds_names(self) -> Bool {
+  self is :agreement | :customer | :group | :product | :category
 }
 
 pub table FileKind | label: Str   | columns: List<Column> {
@@ -77,7 +82,8 @@ pub fn read(bytes: [u8], kind: FileKind) -> Sheet {
     for at, cell in texts {
       if cell.is_empty() { continue }
       used[at] = true
-      if places.get(at) is some(column) { row.cells[column] = cell }
+      column = places.get(at) else continue
+      row.cells[column] = if column.holds_names() { cleaned_name(reader.row[at]) } else { cell }
     }
 
     if not row.cells.is_empty() { sheet.rows.push(row) }
@@ -90,8 +96,11 @@ pub fn read(bytes: [u8], kind: FileKind) -> Sheet {
   sheet
 }
 
-// A download puts a ' before a name that a spreadsheet would run, or turn into a number.
+// A ' before a cell keeps a spreadsheet from running it, or turning it into a number.
 fn cleaned(cell: Text) -> Text { unicode.trim(csv.unescape_formula(cell)) }
+
+// Only a name can have a ' of its own.
+fn cleaned_name(cell: Text) -> Text { unicode.trim(download.name_in(unicode.trim(cell))) }
 
 fn places_of(kind: FileKind, headings: [Text]) -> Map<Int, Column> {
   keys = headings.map(heading => unicode.name_key(heading))

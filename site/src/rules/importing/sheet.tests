@@ -55,3 +55,12 @@ test "a file needs its columns, once each, but a products file needs only Produc
 test "no text under the headings makes it panic" (text: Text) {
   _ = customers("Customer,Group\n{text}")
 }
+
+test "a name loses an apostrophe only if a download would have added it" {
+  for kept in ["'24 Rioja", "'90s", "'00' flour", "'24'", "'12", "'Nduja", "''tis", "'"] {
+    expect described(customers("Customer,Group\n{kept}, {kept} ")) == ["2 {kept}|{kept}"]
+  }
+
+  expect described(customers("Customer,Group\n'007,'=1+1\n''24 Rioja,'24 \n"))
+    == ["2 007|=1+1", "3 '24 Rioja|'24"]
+}
