@@ -69,6 +69,7 @@ proof fn same_wins(
     }
   } by {
     if day >= from {
+      // What's left out covers none of these orders.
       pricing.same_among_fewer(all, fewer, Order { customer, product, quantity, day }, from)
     }
   }

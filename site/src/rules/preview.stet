@@ -84,9 +84,6 @@ fn deals_by_product(before: Book, after: Book, plan: Increase) -> List<Deals?> {
 
   var found = List<Deals?>()
   for at, product in before.products {
-    invariant found.size == at
-    invariant every done in 0..at { are_on_product(found[done], before, after, plan, done) }
-
     found.push(
       if plan.products.has(product.id) {
         Deals {
@@ -298,7 +295,6 @@ fn Sale.add_fixed_prices(self, deals: Deals, edit found: List<Point>, day: Day) 
 
   prove every quantity: Quantity { has_if_fixed(found, @before, @old_quote(quantity, day)) } by {
     same_among_fewer(self, deals, quantity, day)
-    prove pricing.has_step(steps, deals.before, @order(quantity, day))
   }
 }
 

@@ -69,7 +69,11 @@ pub view ReachMap(customers: List<Reach>, on.explain: Line) {
       match field {
         "customer" => "{row.customer}"
         "average" => "{percent(row.average)}"
-        else => <Strip cells={customers.get(row.at)?.cells else []} strides_passed={@strides_passed} on.explain={on.explain(value)}/>
+        else => <Strip
+          cells={customers.get(row.at)?.cells else []}
+          strides_passed={@strides_passed}
+          on.explain={on.explain(value)}
+        />
       }
     }
   </data_table.Table>

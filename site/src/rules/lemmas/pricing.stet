@@ -65,6 +65,5 @@ pub proof fn same_among_fewer(all: Agreements, fewer: Agreements, order: Order, 
   require fewer.stand_for(all, order.customer, order.product, from) and order.day >= from
   claim fewer.winner(order) == all.winner(order) and quote(fewer, order) == quote(all, order)
 
-  prove every id, one in all.by_id { not one.covers(order) or fewer.by_id.get(id) == one }
   prove fewer.winner(order) == all.winner(order)
 }
