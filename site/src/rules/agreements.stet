@@ -87,7 +87,10 @@ pub fn Agreements.only_for(self, customer: Customer) -> Agreements {
 
 // Those on a product that haven't ended before `from`.
 pub fn Agreements.only_on(self, product: Product, from: Day) -> Agreements {
-  claim result.are_still_on(self, product, from)
+  claim result.is_part_of(self)
+  claim every id, one in @by_id {
+    result.by_id.has(id) == (one.goods.has(product) and from <= (one.period.last else from))
+  }
 
   by_id = @by_id.filter((_, one) => one.goods.has(product) and not one.period.ends_before(from))
   Agreements { by_id, next_id: @next_id }

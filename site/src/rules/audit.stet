@@ -45,7 +45,7 @@ data Sale {
   day: Day,
 }
 
-fn Sale.in_book(book: Book, customer: Customer, product: Product, day: Day) -> Sale {
+spec fn Sale.in_book(book: Book, customer: Customer, product: Product, day: Day) -> Sale {
   Sale { all: book.agreements, floor: book.margin_floor, customer, product, day }
 }
 
@@ -96,9 +96,8 @@ fn for_customer(
 
   var found = List<Finding>()
   for at, product in book.products {
-    found.append(
-      examine_among(Sale.in_book(book, customer, product, day), by_product[at].only_for(customer))
-    )
+    sale = Sale { all: book.agreements, floor: book.margin_floor, customer, product, day }
+    found.append(examine_among(sale, by_product[at].only_for(customer)))
   }
 
   found
