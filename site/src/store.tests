@@ -1,6 +1,6 @@
 import random
 import test_tabs { BrowserTab, css, open_tab, wait }
-import ./ui/pages { alerts, pick, rename, rows, write_oil_promise }
+import ./ui/pages { add_group, alerts, pick, rename, rows, share_book, write_oil_promise }
 
 with test_tabs
 
@@ -31,14 +31,6 @@ table Editor | address: Str    | opener: Str         | field: Str           | en
   list_price | "/products"     | "Cane sugar, 50 lb" | "New list price"     | "40"
 }
 
-// Has the first tab find the second's book in its storage, perhaps before it's told of that.
-fn share_book(tab: BrowserTab, other: BrowserTab) -> Text? {
-  saved = other.stored(:unsent, "book")
-  expect saved is not none
-  tab.store(:unsent, "book", saved, is_heard: each(true, false))
-  saved
-}
-
 test "no editor saves over a change that was made after it opened" {
   set_time_limit(3m)
   editor = Editor.all[each(0..Editor.all.size)]
@@ -48,7 +40,7 @@ test "no editor saves over a change that was made after it opened" {
   other.click(editor.opener)
   other.type(editor.field, editor.entry)
   other.click("Save")
-  saved = share_book(tab, other)
+  saved = share_book(tab, other, each(true, false))
   tab.click("Save")
   expect tab.stored(:unsent, "book") == saved
   expect alerts(tab) == ["This has changed since you opened it. Cancel, and open it again."]
@@ -60,7 +52,7 @@ test "an agreement isn't deleted if it has changed since its editor opened" {
   other.click("Juniper opening offer")
   other.type("Promised through", "2028-12-31")
   other.click("Save")
-  saved = share_book(tab, other)
+  saved = share_book(tab, other, each(true, false))
   tab.click("Delete")
   expect tab.stored(:unsent, "book") == saved
   expect alerts(tab) == [
@@ -85,7 +77,7 @@ test "no deletion takes an agreement that was made after it asked" {
   pick(other, "Who it's for", buyers)
   pick(other, "What it's on", "butter")
   pick(other, "Percent off, row 1", "10")
-  saved = share_book(tab, other)
+  saved = share_book(tab, other, each(true, false))
   tab.click("Delete all")
   expect tab.stored(:unsent, "book") == saved
   expect tab.is_visible("The book changed in another tab, so nothing was deleted.")
@@ -104,8 +96,7 @@ test "no editor breaks a promise that it hadn't heard of, without warning first"
     tab.type("Group", "No group")
   }
 
-  saved = other.stored(:unsent, "book")
-  tab.store(:unsent, "book", saved, is_heard: false)
+  saved = share_book(tab, other, false)
   expect alerts(tab).is_empty()
   tab.click("Save")
   expect tab.stored(:unsent, "book") == saved and alerts(tab)[0].contains("“Olive harvest lock”")
@@ -158,18 +149,12 @@ fn stored_groups(tab: BrowserTab) -> List<Text> {
   (backup.from_text(text) else panic("it can be read")).groups.map(group => copy group.name)
 }
 
-fn add_group(tab: BrowserTab, name: Str) {
-  tab.click("New group")
-  tab.type("Name", name)
-  tab.click("Save")
-}
-
 test "whichever saves fail, no tab saves over a change of another's" {
   set_time_limit(5m)
   var rng = random.new(each(1, 2, 3, 4))
   tabs = [open_tab("/"), open_tab("/", browser: "other")]
   add_group(tabs[0], "First")
-  tabs[1].store(:unsent, "book", tabs[0].stored(:unsent, "book"))
+  share_book(tabs[1], tabs[0], true)
 
   // The groups that each tab has added since the other last saved, which only it may take back.
   var own: List<List<Text>> = [["First"], []]
@@ -190,7 +175,7 @@ test "whichever saves fail, no tab saves over a change of another's" {
       == before.filter(name => not own[at].has(name))
     if after != before {
       own[1 - at].clear()
-      tabs[1 - at].store(:unsent, "book", tab.stored(:unsent, "book"), is_heard: rng.below(2) == 0)
+      share_book(tabs[1 - at], tab, rng.below(2) == 0)
     }
   }
 }

@@ -1,5 +1,7 @@
 import test_tabs { BrowserTab, css, in_row, open_tab }
-import ./pages { alerts, pick, price, rows, write_oil_promise }
+import ./pages {
+  after_increase, alerts, butter_row, pick, price, rows, share_book, write_oil_promise,
+}
 
 with test_tabs
 
@@ -108,7 +110,7 @@ test "an agreement isn't saved for a customer whose deletion this tab hasn't hea
   write_discount(tab, "northside", "dairy")
   other.click("Edit customer")
   other.click("Delete")
-  tab.store(:unsent, "book", other.stored(:unsent, "book"), is_heard: false)
+  share_book(tab, other, false)
   tab.click("Save")
   expect alerts(tab) == ["Pick who it's for from the list."]
 }
@@ -135,24 +137,12 @@ test "cutting a group's promise short names one customer, and counts the others"
   ]
 }
 
-// Applies 5% on everything from April 1, with net prices.
-fn after_increase() -> BrowserTab {
-  tab = open_tab("/increase")
-  for target in ["Raise net prices too", "Apply increase", "Apply", "Agreements"] {
-    tab.click(target)
-  }
-
-  tab
-}
-
 fn open_butter(tab: BrowserTab) { tab.click(in_row("$38.00", "Blue Door butter handshake")) }
-
-fn butter(tab: BrowserTab, day: Str) -> Text { price(tab, "Blue Door Bakery", "Butter", day: day) }
 
 const butter_follows = "Another net price takes over on Apr 1, 2027: $39.90."
 
 test "the editor gives the net price that follows, and warns if that's lower than what's typed" {
-  tab = after_increase()
+  tab = after_increase("Agreements")
   open_butter(tab)
   expect tab.has_text(css("dialog"), butter_follows)
   tab.type("Price each, row 1", "39.90")
@@ -160,12 +150,12 @@ test "the editor gives the net price that follows, and warns if that's lower tha
   tab.type("Price each, row 1", "45")
   expect alerts(tab) == ["This net price would fall to $39.90 on Apr 1, 2027, as already planned."]
   tab.click("Save")
-  expect butter(tab, "2027-03-31").contains("handshake $47.50 $45.00")
-  expect butter(tab, "2027-04-01").contains("handshake $49.88 $39.90")
+  expect butter_row(tab, "2027-03-31").contains("handshake $47.50 $45.00")
+  expect butter_row(tab, "2027-04-01").contains("handshake $49.88 $39.90")
 }
 
 test "a fall is found at a break too" {
-  tab = after_increase()
+  tab = after_increase("Agreements")
   tab.click(in_row("$36.00, $32.50 from 25", "Alder oat milk price"))
   expect tab.has_text(css("dialog"), "on Apr 1, 2027: $37.80, $34.13 from 25.")
   tab.type("Price each, row 2", "35")
@@ -175,7 +165,7 @@ test "a fall is found at a break too" {
 
 test "deleting a net price that another follows asks first, and deletes only that one" {
   set_time_limit(2m)
-  tab = after_increase()
+  tab = after_increase("Agreements")
   before = tab.stored(:unsent, "book")
   open_butter(tab)
   tab.click("Delete")
@@ -185,8 +175,8 @@ test "deleting a net price that another follows asks first, and deletes only tha
 
   tab.click("Delete")
   tab.click("Delete it")
-  expect butter(tab, "2027-03-01").contains("Café terms $47.50 $45.60")
-  expect butter(tab, "2027-04-01").contains("handshake $49.88 $39.90")
+  expect butter_row(tab, "2027-03-01").contains("Café terms $47.50 $45.60")
+  expect butter_row(tab, "2027-04-01").contains("handshake $49.88 $39.90")
 
   for target in ["Agreements", "Hotel terms", "Delete"] { tab.click(target) }
 
@@ -194,7 +184,7 @@ test "deleting a net price that another follows asks first, and deletes only tha
 }
 
 test "the price that follows is given while the form is unfinished, until the last day is changed" {
-  tab = after_increase()
+  tab = after_increase("Agreements")
   open_butter(tab)
   tab.type("Price each, row 1", "45")
   tab.click("Add a quantity break")
@@ -207,7 +197,7 @@ test "the price that follows is given while the form is unfinished, until the la
 }
 
 test "a net price isn't deleted if another tab changes the book during the question" {
-  (tab, other) = (after_increase(), open_tab("/agreements"))
+  (tab, other) = (after_increase("Agreements"), open_tab("/agreements"))
   open_butter(tab)
   tab.click("Delete")
   other.click(in_row("$39.90", "Blue Door butter handshake"))

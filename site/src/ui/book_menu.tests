@@ -1,5 +1,5 @@
 import test_tabs { css, open_tab }
-import ./pages { rows }
+import ./pages { empty_the_book, rows }
 
 with test_tabs
 
@@ -31,9 +31,7 @@ test "a file that isn't a backup changes nothing" {
 
 test "each screen has something to say about an empty book" {
   tab = open_tab("/")
-  tab.click("This book")
-  tab.click("Start an empty book")
-  tab.click("Replace")
+  empty_the_book(tab)
   expect tab.is_visible("No customers yet")
   tab.visit("/products")
   expect tab.is_visible("There are no products yet.")

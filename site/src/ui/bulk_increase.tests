@@ -2,15 +2,17 @@ import random
 import test_tabs { BrowserTab, css, open_tab, role, wait }
 import unicode
 import ../rules/sample { sample_book }
-import ./pages { alerts, figures, pick, preview, rows, show_day }
+import ./pages {
+  add_product, after_increase, alerts, apply_plan, butter_row, chips, figures, pick, pick_to_raise,
+  preview, price, question, rows, show_day,
+}
 
 with test_tabs
 
 fn plan(goods: Str) -> BrowserTab {
   tab = open_tab("/increase")
   tab.type("Raise prices by, in %", "10")
-  tab.type("On", goods)
-  tab.click(role(:option, goods))
+  pick_to_raise(tab, goods)
   tab
 }
 
@@ -48,8 +50,7 @@ test "applying raises prices from the start, keeps promises, and can't be done t
   tab = open_tab("/increase")
   tab.click("Raise net prices too")
   tab.type("Round new prices", "Up to 10 cents")
-  tab.click("Apply increase")
-  tab.click("Apply")
+  apply_plan(tab)
   expect tab.is_disabled("Apply increase")
   expect tab.texts(css(".applied small"))
     == ["5% on 16 products from Apr 1, 2027, net prices included"]
@@ -111,8 +112,7 @@ test "each price that the preview shows is the one that's charged once it's appl
   expect rows(tab, having: "Alder")[0].contains("$36.00 $39.60")
   expect rows(tab, having: "Alder")[1].contains("25 or more Alder oat milk price $32.50 $35.80")
 
-  tab.click("Apply increase")
-  tab.click("Apply")
+  apply_plan(tab)
   tab.visit("/")
   tab.reload()
   show_day(tab, "2027-04-01")
@@ -180,23 +180,13 @@ test "a margin that the increase makes thin only on a later day is shown, with t
   expect rows(tab).size == 1
 }
 
-fn add_product(tab: BrowserTab, name: Str) {
-  tab.click("Price list")
-  tab.click("New product")
-  tab.type("Name", name)
-  tab.type("Product category", "Sundries")
-  tab.type("New list price", "20")
-  pick(tab, "New cost", "9")
-}
-
 test "the plan doesn't name one product while it raises another" {
   tab = open_tab("/")
-  add_product(tab, "Cocoa")
+  add_product(tab, "Cocoa", "Sundries")
   tab.click("Increase")
-  tab.type("On", "Cocoa")
-  tab.click(role(:option, "Cocoa"))
+  pick_to_raise(tab, "Cocoa")
   tab.click("Undo")
-  add_product(tab, "Salt")
+  add_product(tab, "Salt", "Sundries")
   tab.click("Increase")
   expect tab.has_text(css("aside form"), "Salt") == tab.texts(css(".names span")).has("Salt")
 }
@@ -254,24 +244,7 @@ test "the keyboard reaches a price that neither rises nor is shielded" {
   expect tab.texts(css(".answer dd")) == ["$38.00", "$27.30", "28.15%"]
 }
 
-fn apply_plan(tab: BrowserTab) {
-  tab.click("Apply increase")
-  tab.click("Apply")
-}
-
-// The row for a product on a customer's sheet.
-fn sheet_row(tab: BrowserTab, customer: Str, product: Str, day: Str) -> Text {
-  tab.click("Customers")
-  tab.click(role(:link, customer))
-  show_day(tab, day)
-  rows(tab, having: product)[0]
-}
-
-fn butter_row(tab: BrowserTab, day: Str) -> Text {
-  sheet_row(tab, "Blue Door Bakery", "Butter", day)
-}
-
-fn oat_row(tab: BrowserTab, day: Str) -> Text { sheet_row(tab, "Alder Street Coffee", "Oat", day) }
+fn oat_row(tab: BrowserTab, day: Str) -> Text { price(tab, "Alder Street Coffee", "Oat", day: day) }
 
 test "an increase leaves a net price alone if a person gave it a last day" {
   tab = open_tab("/agreements")
@@ -340,9 +313,9 @@ fn withdraw_last(tab: BrowserTab) -> Text {
   tab.visit("/increase")
   tab.reload()
   tab.click("Withdraw")
-  question = tab.texts(css("dialog p"))[0]
+  detail = question(tab)[1]
   tab.click("Withdraw it")
-  question
+  detail
 }
 
 test "increases are withdrawn from the last back, after a reload, and Undo takes that back" {
@@ -370,10 +343,7 @@ test "increases are withdrawn from the last back, after a reload, and Undo takes
 }
 
 test "a withdrawal names a product that was changed by hand, and leaves it whole" {
-  tab = open_tab("/increase")
-  tab.click("Raise net prices too")
-  apply_plan(tab)
-  tab.click("Price list")
+  tab = after_increase("Price list")
   tab.click("Butter, 10 lb")
   tab.type("New list price", "55")
   expect alerts(tab) == ["This list price would fall to $49.88 on Apr 1, 2027, as already planned."]
@@ -483,10 +453,10 @@ fn use_on(tab: BrowserTab, edit rng: random.Rng) {
 // The products that someone who reads the field would expect to rise.
 fn shown_in_on(tab: BrowserTab) -> List<Text> {
   if unicode.trim(tab.value("On")) != "" { return [] }
-  chips = tab.texts(css(".chip")).map(chip => chip.replace(" ×", ""))
-  is_all = chips.is_empty() or chips.has("All products")
+  named = chips(tab)
+  is_all = named.is_empty() or named.has("All products")
   sample_book(20_000).products
-    .filter(it => is_all or chips.has(it.name) or chips.has(it.category))
+    .filter(it => is_all or named.has(it.name) or named.has(it.category))
     .map(it => copy it.name)
 }
 

@@ -1,10 +1,11 @@
 import test_tabs { BrowserTab, css, open_tab, role }
 import time { Date }
-import ./pages { alerts, figures, pick, preview, price, rename, rows, show_day, ten_headings }
+import ./pages {
+  add_product, alerts, apply_plan, chips, empty_the_book, figures, pick, pick_to_raise, preview,
+  price, question, rename, rows, share_book, show_day, ten_headings,
+}
 
 with test_tabs
-
-fn question(tab: BrowserTab) -> List<Text> { tab.texts(css("dialog.confirm h2, dialog.confirm p")) }
 
 fn is_closed(tab: BrowserTab) -> Bool { tab.count(css("dialog")) == 0 }
 
@@ -18,14 +19,9 @@ fn agreement(tab: BrowserTab, name: Str) -> Text {
   rows(tab, having: name)[0]
 }
 
-fn raise(tab: BrowserTab, category: Str) {
-  tab.type("On", category)
-  tab.click(role(:option, category))
-}
-
 fn picked(tab: BrowserTab) -> List<Text> {
   tab.click("Increase")
-  tab.texts(css(".chip")).map(chip => chip.replace(" ×", ""))
+  chips(tab)
 }
 
 // What a picker offers for "r", which Beverages and Drinks both have.
@@ -143,9 +139,8 @@ test "a merge that would leave an overlap, even in the past, names both agreemen
 
 test "for a withdrawal, a rename isn't a change by hand" {
   tab = open_tab("/increase")
-  raise(tab, "Dairy")
-  tab.click("Apply increase")
-  tab.click("Apply")
+  pick_to_raise(tab, "Dairy")
+  apply_plan(tab)
   rename(tab, "Dairy", "Chilled")
   show_day(tab, "2027-04-01")
   expect rows(tab, having: "Butter")[0].contains("Chilled $49.88")
@@ -178,14 +173,8 @@ test "a merge saves nothing if another tab changed the book during the question"
   set_time_limit(2m)
   (tab, other) = (open_tab("/"), open_tab("/products", browser: "other"))
   rename(tab, "Dry goods", "Pantry")
-  other.click("New product")
-  other.type("Name", "Oats")
-  other.type("Product category", "Dry goods")
-  other.type("New list price", "20")
-  other.type("New cost", "9")
-  other.click("Save")
-  saved = other.stored(:unsent, "book")
-  tab.store(:unsent, "book", saved, is_heard: each(true, false))
+  add_product(other, "Oats", "Dry goods")
+  saved = share_book(tab, other, each(true, false))
   tab.click("Merge")
   expect alerts(tab) == ["The book changed in another tab, so nothing was renamed."]
   expect tab.stored(:unsent, "book") == saved and rows(tab, having: "Dry goods").size == 5
@@ -202,8 +191,7 @@ test "Save goes by another tab's rename, even one that this tab hasn't heard of"
   tab.type("New name", "Chilled")
   theirs = each("Dairy", "Pantry")
   rename(other, theirs, "CHILLED")
-  saved = other.stored(:unsent, "book")
-  tab.store(:unsent, "book", saved, is_heard: false)
+  saved = share_book(tab, other, false)
   tab.click("Save")
   expect tab.stored(:unsent, "book") == saved
   if theirs == "Dairy" {
@@ -218,15 +206,15 @@ test "a category has to be picked, and an empty book has none to rename" {
   tab.click("Rename a category")
   pick(tab, "New name", "Chilled")
   expect alerts(tab) == ["Pick a category from the list."]
-  for target in ["Cancel", "This book", "Start an empty book", "Replace"] { tab.click(target) }
-
+  tab.click("Cancel")
+  empty_the_book(tab)
   expect tab.is_disabled("Rename a category")
 }
 
 test "the pick on the Increase screen follows a rename, and its Undo and Redo" {
   set_time_limit(2m)
   tab = open_tab("/increase")
-  raise(tab, "Dairy")
+  pick_to_raise(tab, "Dairy")
   before = figures(tab)
   expect before.size == 4
   rename(tab, "Dairy", "Chilled")
@@ -234,7 +222,7 @@ test "the pick on the Increase screen follows a rename, and its Undo and Redo" {
   tab.click("Undo")
   expect picked(tab) == ["Dairy"] and figures(tab) == before
   tab.click("Redo")
-  raise(tab, "Pantry")
+  pick_to_raise(tab, "Pantry")
   expect picked(tab) == ["Chilled", "Pantry"]
   tab.click("Undo")
   expect picked(tab) == ["Dairy", "Pantry"]
@@ -243,8 +231,8 @@ test "the pick on the Increase screen follows a rename, and its Undo and Redo" {
 test "a pick follows a merge only once that's saved, and Undo puts back what was picked" {
   set_time_limit(2m)
   tab = open_tab("/increase")
-  raise(tab, "Dry goods")
-  if each(false, true) { raise(tab, "Pantry") }
+  pick_to_raise(tab, "Dry goods")
+  if each(false, true) { pick_to_raise(tab, "Pantry") }
   before = picked(tab)
   rename(tab, "Dry goods", "Pantry")
   tab.click(css("dialog.confirm button", text: "Cancel"))

@@ -1,5 +1,5 @@
 import test_tabs { css, open_tab }
-import ./pages { alerts, rows }
+import ./pages { add_group, alerts, rows }
 
 with test_tabs
 
@@ -18,9 +18,7 @@ test "a new customer is opened, with their group's prices" {
 
 test "a customer who moves to a new group loses the old one's terms" {
   tab = open_tab("/")
-  tab.click("New group")
-  tab.type("Name", "Roasters")
-  tab.click("Save")
+  add_group(tab, "Roasters")
   tab.click("Edit customer")
   tab.type("Group", "Roasters")
   tab.click("Save")

@@ -1,4 +1,5 @@
 import test_tabs { open_tab }
+import ./pages { add_group }
 
 with test_tabs
 
@@ -40,9 +41,7 @@ test "each editor asks before a reload, just while something in it has been chan
 test "the page asks before a reload if a change couldn't be stored" {
   tab = open_tab("/")
   tab.set_storage_full(true)
-  tab.click("New group")
-  tab.type("Name", "Roasters")
-  tab.click("Save")
+  add_group(tab, "Roasters")
   tab.click("Price list")
   expect tab.address() == "/products"
   tab.reload()

@@ -1,6 +1,9 @@
 import test_tabs { BrowserTab, css, open_tab }
 import unicode
-import ./pages { alerts, choose, figures, pick, preview, price, rows, show_day, ten_headings }
+import ./pages {
+  add_product, after_increase, alerts, choose, empty_the_book, figures, pick, preview, price,
+  question, rows, share_book, show_day, ten_headings,
+}
 
 with test_tabs
 
@@ -8,8 +11,7 @@ const new_costs: List<Text> = ["Product,Cost", `"mozzarella, 6 lb",20.00`, `"But
 
 fn with_empty_book() -> BrowserTab {
   tab = open_tab("/import")
-  for target in ["This book", "Start an empty book", "Replace"] { tab.click(target) }
-
+  empty_the_book(tab)
   tab.reload()
   tab
 }
@@ -171,8 +173,8 @@ test "nothing is saved if the book has changed since the preview, which is then 
   other.click("Mozzarella, 6 lb")
   other.type("New cost", "19.50")
   other.click("Save")
-  (saved, is_heard) = (other.stored(:unsent, "book"), each(true, false))
-  tab.store(:unsent, "book", saved, is_heard: is_heard)
+  is_heard = each(true, false)
+  saved = share_book(tab, other, is_heard)
   expect tab.is_visible("Preview again") == is_heard
 
   tab.click("Import this file")
@@ -219,17 +221,8 @@ test "a promise is judged by the whole file, and a new customer has none to brea
   expect figures(tab) == ["1", "1", "0", "0"] and alerts(tab).is_empty()
 }
 
-// Raises all list and net prices by 5% from April 1.
-fn after_increase(cost_rise: Str) -> BrowserTab {
-  tab = open_tab("/increase")
-  tab.type("Your costs rise by, in %", cost_rise)
-  for target in ["Raise net prices too", "Apply increase", "Apply"] { tab.click(target) }
-
-  tab
-}
-
 test "each new amount that would fall gets a warning" {
-  tab = after_increase("10")
+  tab = after_increase("Import", cost_rise: "10")
   preview(tab, "Products", [
     "Product,List price,Cost",
     `"Butter, 10 lb",55,39`,
@@ -253,7 +246,7 @@ fn downloaded(tab: BrowserTab, kind: Str) -> Text {
 
 test "downloads come back unchanged, and an edit to one counts as made by hand" {
   set_time_limit(2m)
-  tab = after_increase("0")
+  tab = after_increase("Import")
   for (kind, count) in [("Products", "16"), ("Customers", "12"), ("Agreements", "26")] {
     choose(tab, kind, downloaded(tab, kind))
     expect figures(tab) == ["0", "0", count, "0"] and alerts(tab) == ["This file changes nothing."]
@@ -267,12 +260,12 @@ test "downloads come back unchanged, and an edit to one counts as made by hand" 
   ]
   for target in ["Import this file", "Increase", "Withdraw"] { tab.click(target) }
 
-  expect tab.texts(css("dialog p"))[0]
+  expect question(tab)[1]
     .ends_with("were. But “Butter, 10 lb” has been changed by hand since, and stays as it is.")
 }
 
 test "products are downloaded with their amounts on the As of day" {
-  tab = after_increase("10")
+  tab = after_increase("Import", cost_rise: "10")
   show_day(tab, "2027-04-01")
   expect downloaded(tab, "Products").lines().has(`"Butter, 10 lb",Dairy,49.88,38.50`)
   expect tab.downloads()[0].name == "products-2027-04-01.csv"
@@ -331,19 +324,10 @@ test "files of 500 products, 200 customers and 1,000 deals are imported, and the
   expect alerts(tab)[0].ends_with("199 other customers are hit.")
 }
 
-fn add_wine(tab: BrowserTab, name: Str) {
-  tab.click("Price list")
-  tab.click("New product")
-  tab.type("Name", name)
-  tab.type("Product category", "Wine")
-  tab.type("New list price", "100")
-  pick(tab, "New cost", "60")
-}
-
 test "a name keeps its own apostrophe, in all three files" {
   set_time_limit(2m)
   tab = open_tab("/")
-  add_wine(tab, "'24 Rioja")
+  add_product(tab, "'24 Rioja", "Wine", list: "100", cost: "60")
   preview(tab, "Products", ["Product,Category,List price,Cost", "'24 Rioja,Wine,110,70"])
   expect figures(tab) == ["0", "1", "0", "0"]
   for target in ["Import this file", "Price list"] { tab.click(target) }
@@ -363,7 +347,7 @@ test "names that differ by an apostrophe all come back from a download unchanged
   set_time_limit(2m)
   tab = open_tab("/")
   for name in ["'24 Rioja", "24 Rioja", "90s", "00' flour", "007", "'007", "=1+1"] {
-    add_wine(tab, name)
+    add_product(tab, name, "Wine")
   }
 
   choose(tab, "Products", downloaded(tab, "Products"))

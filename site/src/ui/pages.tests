@@ -1,5 +1,5 @@
 // What the page tests share. They open the sample book, on Monday, March 1, 2027.
-import test_tabs { BrowserTab, css }
+import test_tabs { BrowserTab, css, open_tab, role }
 
 // The text of each row that has this in it.
 pub fn rows(tab: BrowserTab, having: Str = "") -> List<Text> {
@@ -15,6 +15,16 @@ pub fn pick(tab: BrowserTab, field: Str, typed: Str) {
 
 pub fn alerts(tab: BrowserTab) -> List<Text> { tab.texts(css(".alert")) }
 
+// The title and the detail of the question that's open.
+pub fn question(tab: BrowserTab) -> List<Text> {
+  tab.texts(css("dialog.confirm h2, dialog.confirm p"))
+}
+
+// What's picked in "On", on the Increase screen.
+pub fn chips(tab: BrowserTab) -> List<Text> {
+  tab.texts(css(".chip")).map(chip => chip.replace(" ×", ""))
+}
+
 pub fn show_day(tab: BrowserTab, date: Str) { pick(tab, "As of", date) }
 
 pub fn rename(tab: BrowserTab, from: Str, typed: Str) {
@@ -23,6 +33,54 @@ pub fn rename(tab: BrowserTab, from: Str, typed: Str) {
   pick(tab, "Category to rename", from)
   tab.type("New name", typed)
   tab.click("Save")
+}
+
+pub fn add_product(tab: BrowserTab, name: Str, category: Str, list: Str = "20", cost: Str = "9") {
+  tab.click("Price list")
+  tab.click("New product")
+  tab.type("Name", name)
+  tab.type("Product category", category)
+  tab.type("New list price", list)
+  pick(tab, "New cost", cost)
+}
+
+pub fn add_group(tab: BrowserTab, name: Str) {
+  tab.click("New group")
+  tab.type("Name", name)
+  tab.click("Save")
+}
+
+pub fn empty_the_book(tab: BrowserTab) {
+  for target in ["This book", "Start an empty book", "Replace"] { tab.click(target) }
+}
+
+pub fn pick_to_raise(tab: BrowserTab, goods: Str) {
+  tab.type("On", goods)
+  tab.click(role(:option, goods))
+}
+
+pub fn apply_plan(tab: BrowserTab) {
+  tab.click("Apply increase")
+  tab.click("Apply")
+}
+
+// Applies 5% on everything from April 1, with net prices, and then opens this section.
+pub fn after_increase(section: Str, cost_rise: Str = "0") -> BrowserTab {
+  tab = open_tab("/increase")
+  tab.type("Your costs rise by, in %", cost_rise)
+  tab.click("Raise net prices too")
+  apply_plan(tab)
+  tab.click(section)
+  tab
+}
+
+// Has the first tab find the second's book in its storage, and returns that. Unless `is_heard`, the
+// first hasn't been told of it yet.
+pub fn share_book(tab: BrowserTab, other: BrowserTab, is_heard: Bool) -> ignorable Text? {
+  saved = other.stored(:unsent, "book")
+  expect saved is not none
+  tab.store(:unsent, "book", saved, is_heard: is_heard)
+  saved
 }
 
 // Fills in a promise on olive oil for the customer who's open, and leaves it unsaved.
@@ -45,10 +103,15 @@ pub fn price(
   quantity: Int = 1,
 ) -> Text {
   tab.click("Customers")
-  tab.click(customer)
+  tab.click(role(:link, customer))
   show_day(tab, day)
   tab.type("Quantity", "{quantity}")
   rows(tab, having: product)[0]
+}
+
+// Blue Door has a net price of $38.00 for it.
+pub fn butter_row(tab: BrowserTab, day: Str) -> Text {
+  price(tab, "Blue Door Bakery", "Butter", day: day)
 }
 
 pub const ten_headings =

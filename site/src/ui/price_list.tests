@@ -1,5 +1,5 @@
 import test_tabs { css, open_tab }
-import ./pages { alerts, rows, show_day }
+import ./pages { alerts, apply_plan, rows, show_day }
 
 with test_tabs
 
@@ -48,8 +48,7 @@ test "undoing a product's deletion doesn't reopen its editor" {
 test "a cost that's left blank keeps an increase that comes before the new price" {
   tab = open_tab("/increase")
   tab.type("Your costs rise by, in %", "10")
-  tab.click("Apply increase")
-  tab.click("Apply")
+  apply_plan(tab)
   tab.click("Price list")
   tab.click("Butter, 10 lb")
   tab.type("New list price", "55")
@@ -72,8 +71,7 @@ test "a deleted product takes its agreements with it" {
 test "an amount that's higher than the next one planned gets a warning, and can be saved" {
   tab = open_tab("/increase")
   tab.type("Your costs rise by, in %", "10")
-  tab.click("Apply increase")
-  tab.click("Apply")
+  apply_plan(tab)
   tab.click("Price list")
   tab.click("Butter, 10 lb")
   for price in ["48", "49.88"] {
