@@ -1,5 +1,5 @@
 import ./agreement { AgreementId }
-import ./fixtures { Few, Sketch, ann, bob, book_with, cafes, deal, saved, sketched }
+import ./fixtures { Few, Sketch, ann, bob, book_with, cafes, deal, no_increase, saved, sketched }
 import ./model
 import ./money { Rise }
 
@@ -24,14 +24,13 @@ test "joining a group can break a promise too, and the earliest order may be any
 
 // The days on which the plain model has one of this customer's promised orders dearer.
 fn dearer_days(before: Book, after: Book, at: Int, today: Day) -> List<Day> {
-  no_rise = increase.Increase { start: 0, products: Set(), rise: Rise { rate: 0 } }
   var days = List<Day>()
   for product in before.products {
     for day in today..=13 {
       for quantity in 1..=7 {
         order = Order { customer: before.customers[at], product, quantity, day }
-        was = model.figures(before, no_rise, order)
-        now = model.figures(after, no_rise, Order { ..order, customer: after.customers[at] })
+        was = model.figures(before, no_increase(), order)
+        now = model.figures(after, no_increase(), Order { ..order, customer: after.customers[at] })
         if was.kind == :promise and now.before > was.before { days.push(day) }
       }
     }

@@ -4,7 +4,8 @@ import ./agreements { Agreements }
 import ./book { Book }
 import ./catalog { Customer, CustomerId, Group, GroupId, Product, ProductId }
 import ./days { Day, Period }
-import ./money { Price, Quantity }
+import ./increase { Increase }
+import ./money { Price, Quantity, Rate, Rise }
 import ./schedule { Schedule }
 
 pub const cafes = GroupId(1)
@@ -93,6 +94,32 @@ pub fn sketched(sketches: [Sketch]) -> Agreements {
   }
 
   all
+}
+
+// A generated increase, on tea and perhaps on jam.
+pub data PlanSketch {
+  start: Few,
+  picks_jam: Bool,
+  rise: Rise,
+  cost_rate: Rate,
+  raises_net_prices: Bool,
+}
+
+pub fn PlanSketch.increase(self, earliest: Day = 0) -> Increase {
+  var products = Set.of([tea().id])
+  if @picks_jam { products.add(jam().id) }
+  Increase {
+    start: earliest + @start,
+    products,
+    rise: @rise,
+    cost_rate: @cost_rate,
+    raises_net_prices: @raises_net_prices,
+  }
+}
+
+// With this, the plain model gives a book's prices as they are.
+pub fn no_increase() -> Increase {
+  Increase { start: 0, products: Set(), rise: Rise { rate: 0 } }
 }
 
 pub fn book_with(agreements: Agreements) -> Book {

@@ -1,5 +1,5 @@
 import ./agreement { Agreement }
-import ./fixtures { Few, Sketch, ann, book_with, deal, jam, saved, sketched, tea }
+import ./fixtures { Few, PlanSketch, Sketch, ann, book_with, deal, jam, saved, sketched, tea }
 import ./model
 import ./money { Rate, Rise }
 import ./reach
@@ -43,17 +43,7 @@ test "a promise that begins after the start is shown too" {
 }
 
 // A generated book and increase. Tea may be so cheap that two discounts round to one price.
-data Trial {
-  sketches: List<Sketch>,
-  list: Few,
-  repriced: Few,
-  floor: Rate,
-  start: Few,
-  picks_jam: Bool,
-  rise: Rise,
-  cost_rate: Rate,
-  raises_net_prices: Bool,
-}
+data Trial { sketches: List<Sketch>, list: Few, repriced: Few, floor: Rate, plan: PlanSketch }
 
 fn Trial.book(self) -> Book {
   lists: List<Price> = [10, 0.12, 0.20, 0.31, 7.55, 9.99, 0]
@@ -63,18 +53,6 @@ fn Trial.book(self) -> Book {
   product.list.set(@repriced + 2, 12)
   product.cost.set(@repriced, 3)
   book
-}
-
-fn Trial.plan(self) -> Increase {
-  var products = Set.of([tea().id])
-  if @picks_jam { products.add(jam().id) }
-  Increase {
-    start: @start,
-    products,
-    rise: @rise,
-    cost_rate: @cost_rate,
-    raises_net_prices: @raises_net_prices,
-  }
 }
 
 fn Line.is_of(self, order: Order) -> Bool {
@@ -90,7 +68,7 @@ fn expect_figures(line: Line, plain: model.Figures, floor: Rate) {
 }
 
 test "the preview agrees with a plain model about every order" (trial: Trial) {
-  (book, plan) = (trial.book(), trial.plan())
+  (book, plan) = (trial.book(), trial.plan.increase())
   found = lines(book, book.increased(plan, 0), plan)
   expect found.all(line => plan.products.has(line.product_id))
   expect Set.of(found.map(it => (it.customer_id, it.product_id, it.quantity, it.day))).size
@@ -124,7 +102,7 @@ test "the preview agrees with a plain model about every order" (trial: Trial) {
 test "the map has one square for each customer and picked product, which sums up its prices" (
   trial: Trial,
 ) {
-  (book, plan) = (trial.book(), trial.plan())
+  (book, plan) = (trial.book(), trial.plan.increase())
   found = lines(book, book.increased(plan, 0), plan)
   rows = reach.by_customer(found)
   expect rows.map(row => row.id) == book.customers.map(customer => customer.id)
@@ -155,7 +133,7 @@ test "the map has one square for each customer and picked product, which sums up
 test "warnings are of later thin margins, and the floor changes no price that's counted" (
   trial: Trial,
 ) {
-  (book, plan) = (trial.book(), trial.plan())
+  (book, plan) = (trial.book(), trial.plan.increase())
   lax = Book { ..book, margin_floor: 0 }
   found = lines(book, book.increased(plan, 0), plan)
   expect found.all(it => not it.is_warning or (it.is_thin and it.day > plan.start))

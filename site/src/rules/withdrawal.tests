@@ -1,7 +1,9 @@
 import ./backup
 import ./catalog { CustomerId }
 import ./edits { ProductEntry }
-import ./fixtures { Few, Sketch, ann, bob, book_with, cafes, deal, jam, saved, sketched, tea }
+import ./fixtures {
+  Few, PlanSketch, Sketch, ann, bob, book_with, cafes, deal, jam, saved, sketched, tea,
+}
 import ./increase { Increase }
 import ./money { Rate, Rise }
 
@@ -88,30 +90,16 @@ test "a receipt that was edited by hand can't put a clash or a stray id in the b
   expect backup.from_text(backup.to_text(book)) is none
 }
 
-data Plan { start: Few, picks_jam: Bool, rise: Rise, cost_rate: Rate, raises_net_prices: Bool }
-
-fn Plan.increase(self) -> Increase {
-  var products = Set.of([tea().id])
-  if @picks_jam { products.add(jam().id) }
-  Increase {
-    start: @start + 1,
-    products,
-    rise: @rise,
-    cost_rate: @cost_rate,
-    raises_net_prices: @raises_net_prices,
-  }
-}
-
 test "withdrawing each increase in turn from a backup gives each earlier book" (
   sketches: List<Sketch>,
   repriced: Few,
-  plans: [Plan; 3],
+  plans: [PlanSketch; 3],
 ) {
   var book = book_with(sketched(sketches)), earlier = List<Book>()
   book.products[0].list.set(repriced, 12)
   for plan in plans {
     earlier.push(book)
-    book = book.increased(plan.increase(), 0)
+    book = book.increased(plan.increase(earliest: 1), 0)
   }
 
   for was in reverse earlier {
@@ -136,11 +124,11 @@ fn make(edit book: Book, change: Edit) {
 
 test "after any edits, each product is wholly as it was or wholly as it is" (
   sketches: List<Sketch>,
-  plan: Plan,
+  plan: PlanSketch,
   changes: List<Edit>,
 ) {
   first = book_with(sketched(sketches))
-  var book = first.increased(plan.increase(), 0)
+  var book = first.increased(plan.increase(earliest: 1), 0)
   for change in changes {
     make(edit book, change) catch _ { continue }
   }
@@ -149,7 +137,12 @@ test "after any edits, each product is wholly as it was or wholly as it is" (
   expect after.products.size == book.products.size
   for at, product in after.products {
     is_named = edited_products(book).any(it => it.id == product.id)
-    source = if is_named or not plan.increase().products.has(product.id) { book } else { first }
+    source = if is_named or not plan.increase(earliest: 1).products.has(product.id) {
+      book
+    } else {
+      first
+    }
+
     expect product == source.products[at]
     expect after.agreements.by_id.filter((_, one) => one.is_net_price_on(product.id))
       == source.agreements.by_id.filter(

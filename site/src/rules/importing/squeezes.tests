@@ -1,4 +1,4 @@
-import ../fixtures { Few, Sketch, ann, book_with, deal, saved, sketched }
+import ../fixtures { Few, Sketch, ann, book_with, deal, no_increase, saved, sketched }
 import ../increase { Increase }
 import ../model
 import ../money { Rise }
@@ -25,7 +25,7 @@ test "a new category can turn a price thin, and so can being new" {
 
 // The model's price in cents, if that's thin.
 fn thin_price(book: Book, order: Order) -> Int? {
-  it = model.figures(book, Increase { start: 0, products: Set(), rise: Rise { rate: 0 } }, order)
+  it = model.figures(book, no_increase(), order)
   if (it.before - it.cost_before) * 100 < 15 * it.before { it.before } else { none }
 }
 
