@@ -191,7 +191,7 @@ test "a tab that has taken up another's book goes on following it, with nothing 
   expect tab.browser_messages().is_empty()
 }
 
-test "it can then save the very book that it lost, or the one from before" {
+test "a tab that has taken up another's book can save the very book that it lost, or the one before" {
   set_time_limit(2m)
   (tab, other) = (open_tab("/"), open_tab("/"))
   rename(tab, "Beverages", "Drinks")
@@ -204,7 +204,7 @@ test "it can then save the very book that it lost, or the one from before" {
   expect categories(other) == [name, "Drinks", "Pantry"]
 }
 
-test "a save that fails after that is reported too, and so is its loss" {
+test "a tab reports each failed save and its loss, even after it has taken up another's book" {
   set_time_limit(2m)
   (tab, other) = (open_tab("/"), open_tab("/"))
   for name in ["Roasters", "Bakers"] {

@@ -14,7 +14,7 @@ test "a form says what it lacks" {
   expect form.agreement() fails :tier
 }
 
-test "an amount is kept only while it means the same" {
+test "a form keeps its amounts through a change of kind only if their unit stays" {
   var form = Form.from(deal(:net, [(1, 9)]))
   form.set_kind(:promise)
   expect form.tiers[0].amount == 9

@@ -1,7 +1,6 @@
 import ./agreement { AgreementId }
 import ./fixtures { Few, Sketch, ann, bob, book_with, cafes, deal, no_increase, saved, sketched }
 import ./model
-import ./money { Rise }
 
 test "a promise that becomes a discount is broken on the day that the list price rises" {
   var before = book_with(saved([deal(:promise, [(1, 9.50), (5, 9)], last: 20)]))
@@ -12,7 +11,7 @@ test "a promise that becomes a discount is broken on the day that the list price
   expect find(before, after, 20)?.earliest.day == 20 and find(before, after, 21) is none
 }
 
-test "joining a group can break a promise too, and the earliest order may be anyone's" {
+test "joining a group can break a promise, and the earliest order may be anyone's" {
   dearer = deal(:promise, [(1, 9)], buyers: :group(cafes), first: 3, last: 6)
   before = book_with(saved([deal(:promise, [(1, 8)], last: 20), dearer]))
   var after = copy before
@@ -39,7 +38,7 @@ fn dearer_days(before: Book, after: Book, at: Int, today: Day) -> List<Day> {
   days
 }
 
-test "the warning agrees with a plain model that tries every order" (
+test "the search for broken promises agrees with a plain model that tries every order" (
   sketches: List<Sketch>,
   replaced: Few?,
   new: Sketch,

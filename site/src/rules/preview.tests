@@ -36,7 +36,7 @@ test "a promise that ends before the start shields nobody" {
   expect preview([deal(:promise, [(1, 8)], last: 9)]).all(line => line.rises())
 }
 
-test "a promise that begins after the start is shown too" {
+test "the preview shows a promise that begins after the increase does" {
   found = preview([deal(:promise, [(1, 8.50)], buyers: :customer(ann.id), first: 30, last: 40)])
   expect found.filter(line => line.is_thin).map(line => line.summary())
     == ["Ann 1+ on 30: 8.50 to 8.50"]

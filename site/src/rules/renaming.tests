@@ -90,7 +90,7 @@ test "a rename is the same as replacing the name in a backup, and is refused if 
   }
 }
 
-test "a new name changes no price" (
+test "a category's new name changes no price" (
   sketches: List<Sketch>,
   on_pantry: List<Sketch>,
   more: Few,

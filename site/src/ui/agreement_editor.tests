@@ -154,7 +154,7 @@ test "the editor gives the net price that follows, and warns if that's lower tha
   expect butter_row(tab, "2027-04-01").contains("handshake $49.88 $39.90")
 }
 
-test "a fall is found at a break too" {
+test "the editor warns of a net price that would fall only at a break" {
   tab = after_increase("Agreements")
   tab.click(in_row("$36.00, $32.50 from 25", "Alder oat milk price"))
   expect tab.has_text(css("dialog"), "on Apr 1, 2027: $37.80, $34.13 from 25.")

@@ -208,7 +208,7 @@ test "what's picked is named as the book has it now, however that has changed" {
   expect tab.is_disabled("Apply increase") == (name == "A deleted product")
 }
 
-test "several things can be picked, and dropped again" {
+test "several things can be picked in On, and dropped again" {
   tab = plan("Dairy")
   tab.type("On", "Olive")
   tab.click(role(:option, "Olive oil, 3 L"))

@@ -29,7 +29,7 @@ test "the explanation follows its quantity" {
   expect tab.texts(css(".answer dd")) == ["$385.00", "$32.00", "16.88%"]
 }
 
-test "a list price is explained too" {
+test "an order that no agreement covers is explained by the list price" {
   tab = open_tab("/customers/21")
   tab.click("Butter, 10 lb")
   expect tab.texts(css(".ladder li")) == ["List price $47.50 Applies"]

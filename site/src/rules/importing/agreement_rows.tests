@@ -66,7 +66,7 @@ test "every row of a clash is bad, even where the other is bad for another reaso
   ]
 }
 
-test "one that the book has is unchanged whoever ended it, and is never edited" {
+test "an imported agreement that the book has is unchanged whoever ended it, and is never edited" {
   ended = Agreement { ..deal(:net, [(5, 8), (1, 9)], last: 4), is_ended_by_increase: true }
   book = book_with(saved([ended]))
   same = "NET PRICE,Net price,,,Tea,,1/1/1970,1/5/1970"

@@ -11,7 +11,7 @@ test "an amount needs no decimals, and can't have three" {
   expect percent("7.125%") fails :too_fine
 }
 
-test "what could be another amount isn't guessed at" {
+test "a cell that could mean two amounts is refused" {
   expect dollars(
     each(
       "12,50",
@@ -54,7 +54,7 @@ test "a date has its month first, and all of its year" {
   ) fails :not_day
 }
 
-test "a kind matches whatever its case" {
+test "a cell names a kind of agreement whatever its case" {
   expect kind("NET PRICE") == :net and kind("promise") == :promise
   expect kind("Net") fails :not_kind
 }

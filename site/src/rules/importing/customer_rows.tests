@@ -20,7 +20,7 @@ test "a customer needs a name, and can't be given twice, even alike" {
 const customer_names: List<Text> = ["Ann", "Bob", "Cy", "Di", "Ed", "Flo", "Cafés"]
 const group_names: List<Text> = ["", "Cafés", "Inns", "Ann"]
 
-test "everyone ends up in their row's group, the book reads back, and again changes nothing" (
+test "a customers file puts everyone in their row's group, and changes nothing the second time" (
   lines: List<(Few, Few)>,
 ) {
   wanted =

@@ -69,7 +69,7 @@ test "a name that a spreadsheet would run or convert is marked, and comes back w
 
 const awkward: List<Text> = ["'", "\"", ",", "=", " ", "\n", "0"]
 
-test "so does any other name" (text: Text, signs: List<Few>) {
+test "any name comes back from a download unchanged" (text: Text, signs: List<Few>) {
   for typed in [copy text, signs.map(sign => copy awkward[sign]).join("")] {
     if unicode.trim(typed) != "" { expect_round_trips(all_named(unicode.trim(typed)), 0) }
   }

@@ -36,7 +36,7 @@ test "a quote that isn't closed is blamed on the row that opens it" {
   expect sheet.rows.size == 1 and sheet.bad_rows == [BadRow { number: 4, fault: :not_csv }]
 }
 
-test "other encodings are refused" {
+test "a file that isn't UTF-8 is refused" {
   utf16: List<u8> = "Customer,Group".bytes.flat_map(byte => [byte, 0])
   expect read(utf16, :customers) fails :not_utf8
   expect read([u8(0xff), 0xfe] + utf16, :customers) fails :not_utf8
@@ -52,7 +52,7 @@ test "a file needs its columns, once each, but a products file needs only Produc
   expect read("Product,Note,Note", :products).rows.is_empty()
 }
 
-test "no text under the headings makes it panic" (text: Text) {
+test "reading a file never panics, whatever is under its headings" (text: Text) {
   _ = customers("Customer,Group\n{text}")
 }
 

@@ -1,7 +1,5 @@
 import ../fixtures { Few, Sketch, ann, book_with, deal, no_increase, saved, sketched }
-import ../increase { Increase }
 import ../model
-import ../money { Rise }
 import ./files { planned }
 
 fn listed(book: Book, line: Text) -> List<Text> {
