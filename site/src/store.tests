@@ -1,6 +1,8 @@
 import random
 import test_tabs { BrowserTab, css, open_tab, wait }
-import ./ui/pages { add_group, alerts, pick, rename, rows, share_book, write_oil_promise }
+import ./ui/pages {
+  add_group, alerts, pick, rename, rows, share_book, write_discount, write_oil_promise,
+}
 
 with test_tabs
 
@@ -72,11 +74,8 @@ test "no deletion takes an agreement that was made after it asked" {
   (tab, other) = (open_tab(address), open_tab("/agreements", browser: "other"))
   tab.click(opener)
   tab.click("Delete")
-  other.click("New agreement")
-  other.type("Name", "Spring offer")
-  pick(other, "Who it's for", buyers)
-  pick(other, "What it's on", "butter")
-  pick(other, "Percent off, row 1", "10")
+  write_discount(other, buyers, "butter")
+  other.click("Save")
   saved = share_book(tab, other, each(true, false))
   tab.click("Delete all")
   expect tab.stored(:unsent, "book") == saved
@@ -133,6 +132,23 @@ test "a tab whose save failed takes up another tab's book, and says what's gone"
     one.reload()
     expect categories(one) == ["Dairy", "Drinks", "Larder"]
   }
+}
+
+test "a tab whose save failed applies no increase if another tab saves during the question" {
+  set_time_limit(2m)
+  (tab, other) = (with_unsaved_rename(), open_tab("/"))
+  tab.click("Increase")
+  tab.click("Apply increase")
+  rename(other, "Pantry", "Larder")
+  tab.click("Apply")
+  expect tab.is_visible("The book changed in another tab. Check the preview again.")
+  expect tab.is_visible(lost_notice)
+
+  tab.reload()
+  tab.click("Price list")
+  pages.show_day(tab, "2027-04-01")
+  expect rows(tab, having: "Butter")[0].contains("Dairy $47.50")
+  expect rows(tab, having: "Olive oil")[0].contains("Larder $42.00")
 }
 
 test "until another tab saves, a change that couldn't be stored is saved with the next one" {

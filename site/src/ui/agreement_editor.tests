@@ -1,17 +1,10 @@
 import test_tabs { BrowserTab, css, in_row, open_tab }
 import ./pages {
-  after_increase, alerts, butter_row, pick, price, rows, share_book, write_oil_promise,
+  after_increase, after_two_increases, alerts, butter_row, pick, price, rows, share_book,
+  write_discount, write_oil_promise,
 }
 
 with test_tabs
-
-fn write_discount(tab: BrowserTab, buyers: Str, goods: Str) {
-  tab.click("New agreement")
-  tab.type("Name", "Spring offer")
-  pick(tab, "Who it's for", buyers)
-  pick(tab, "What it's on", goods)
-  tab.type("Percent off, row 1", "10")
-}
 
 test "a new promise sets the customer's price, and outlasts a reload" {
   tab = open_tab("/")
@@ -137,7 +130,9 @@ test "cutting a group's promise short names one customer, and counts the others"
   ]
 }
 
-fn open_butter(tab: BrowserTab) { tab.click(in_row("$38.00", "Blue Door butter handshake")) }
+fn open_butter(tab: BrowserTab, amount: Str = "$38.00") {
+  tab.click(in_row(amount, "Blue Door butter handshake"))
+}
 
 const butter_follows = "Another net price takes over on Apr 1, 2027: $39.90."
 
@@ -200,9 +195,29 @@ test "a net price isn't deleted if another tab changes the book during the quest
   (tab, other) = (after_increase("Agreements"), open_tab("/agreements"))
   open_butter(tab)
   tab.click("Delete")
-  other.click(in_row("$39.90", "Blue Door butter handshake"))
+  open_butter(other, amount: "$39.90")
   other.click("Delete")
   tab.click("Delete it")
   expect tab.is_visible("The book changed in another tab, so nothing was deleted.")
   expect rows(other, having: "handshake").size == 1
+}
+
+test "after two increases each net price gives only the next, and the last is deleted unasked" {
+  set_time_limit(2m)
+  tab = after_two_increases()
+  tab.click("Agreements")
+  for (amount, next) in [("$38.00", "Apr 1, 2027: $38.76."), ("$38.76", "Jun 1, 2027: $40.70.")] {
+    open_butter(tab, amount: amount)
+    expect tab.has_text(css("dialog"), "Another net price takes over on {next}")
+    tab.click("Cancel")
+  }
+
+  open_butter(tab, amount: "$40.70")
+  expect not tab.has_text(css("dialog"), "takes over")
+  tab.click("Delete")
+  expect tab.count(css("dialog")) == 0
+  open_butter(tab, amount: "$38.76")
+  expect not tab.has_text(css("dialog"), "takes over")
+  tab.click("Cancel")
+  expect butter_row(tab, "2027-06-01").contains("Café terms $50.88 $48.84")
 }

@@ -1,5 +1,5 @@
 import test_tabs { css, open_tab }
-import ./pages { empty_the_book, rows }
+import ./pages { empty_the_book, question, rows }
 
 with test_tabs
 
@@ -18,6 +18,20 @@ test "a backup brings back a book that was emptied" {
   tab.type(css("input[type=file]"), file.name)
   tab.click("Replace")
   expect rows(tab).size == 22
+}
+
+test "going back to the sample asks first, and is undone like any other change" {
+  tab = open_tab("/agreements")
+  empty_the_book(tab)
+  if not tab.is_visible("Go back to the sample") { tab.click("This book") }
+  tab.click("Go back to the sample")
+  expect question(tab)[0] == "Replace this book with the sample?"
+  tab.click("Replace")
+  expect rows(tab).size == 22
+  tab.click("Undo")
+  expect tab.is_visible("There are no agreements, so everyone pays the list price.")
+  tab.click("Undo")
+  expect rows(tab).size == 22 and tab.is_disabled("Undo")
 }
 
 test "a file that isn't a backup changes nothing" {

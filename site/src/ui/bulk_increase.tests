@@ -3,8 +3,8 @@ import test_tabs { BrowserTab, css, open_tab, role, wait }
 import unicode
 import ../rules/sample { sample_book }
 import ./pages {
-  add_product, after_increase, alerts, apply_plan, butter_row, chips, figures, pick, pick_to_raise,
-  preview, price, question, rows, show_day,
+  add_product, after_increase, after_two_increases, alerts, apply_plan, butter_row, chips, figures,
+  pick, pick_to_raise, preview, price, question, rows, set_amount, show_day,
 }
 
 with test_tabs
@@ -126,6 +126,30 @@ test "a plan that can't be applied says why" {
     and tab.is_disabled("Apply increase")
   tab.type("Raise prices by, in %", "-3")
   expect tab.is_visible("Enter a rise from 0 to 100% to see whom it would reach.")
+}
+
+fn expect_refused(tab: BrowserTab, reason: Str) {
+  expect tab.is_visible(reason) and tab.is_disabled("Apply increase")
+}
+
+test "an increase has to change something, and can take a price to $1,000,000 but no further" {
+  set_time_limit(2m)
+  tab = open_tab("/increase")
+  tab.type("Raise prices by, in %", "0")
+  expect_refused(tab, "A rise of 0% would change nothing.")
+  tab.type("Raise prices by, in %", "5")
+  tab.type("Your costs rise by, in %", "101")
+  expect_refused(tab, "Enter a rise in your costs from 0 to 100%.")
+  tab.type("Your costs rise by, in %", "0")
+  set_amount(tab, "Vanilla extract, 1 qt", "New list price", "952380.96")
+  tab.click("Increase")
+  expect_refused(tab, "That would take an amount over $1,000,000.")
+
+  set_amount(tab, "Vanilla extract, 1 qt", "New list price", "952380.95")
+  tab.click("Increase")
+  apply_plan(tab)
+  tab.click("Price list")
+  expect rows(tab, having: "Vanilla")[0].contains("$1,000,000.00 from Apr 1, 2027 $952,380.95")
 }
 
 test "the map has a square for each customer and product, which opens its explanation" {
@@ -266,19 +290,6 @@ test "an increase leaves a net price alone if a person gave it a last day" {
     and shielded[0].contains("through Oct 31, 2027 $38.00 $38.00 $47.88 from Nov 1, 2027")
 }
 
-// Applies 5% from June 1 and then 2% from April 1, both with net prices.
-fn after_two_increases() -> BrowserTab {
-  tab = open_tab("/increase")
-  tab.click("Raise net prices too")
-  for (rate, start) in [("5", "2027-06-01"), ("2", "2027-04-01")] {
-    tab.type("Raise prices by, in %", rate)
-    tab.type("Starting", start)
-    apply_plan(tab)
-  }
-
-  tab
-}
-
 test "a last day that only an increase gave a net price promises nothing" {
   tab = after_two_increases()
   expect butter_row(tab, "2027-03-01").contains("handshake $47.50 $38.00")
@@ -352,6 +363,22 @@ test "a withdrawal names a product that was changed by hand, and leaves it whole
     .ends_with("were. But “Butter, 10 lb” has been changed by hand since, and stays as it is.")
   expect butter_row(tab, "2027-04-01").contains("$49.88 $39.90")
   expect oat_row(tab, "2027-04-01").contains("$39.00 $36.00")
+}
+
+test "a withdrawal names every product that was changed by hand, in the book's order" {
+  set_time_limit(2m)
+  tab = open_tab("/increase")
+  apply_plan(tab)
+  set_amount(tab, "Cane sugar, 50 lb", "New cost", "25")
+  set_amount(tab, "Butter, 10 lb", "New list price", "48")
+  expect withdraw_last(tab).ends_with(
+    "But “Butter, 10 lb” and “Cane sugar, 50 lb” have been changed by hand since, and stay as they are."
+  )
+  tab.click("Price list")
+  show_day(tab, "2027-04-01")
+  expect rows(tab, having: "Butter")[0].contains("Dairy $49.88")
+  expect rows(tab, having: "sugar")[0].contains("Dry goods $39.90")
+  expect rows(tab, having: "Espresso")[0].contains("Beverages $58.00")
 }
 
 test "an increase can't be withdrawn on its first day, even if that comes during the question" {

@@ -246,16 +246,34 @@ test "a pick follows a merge only once that's saved, and Undo puts back what was
   expect picked(tab) == before
 }
 
-test "the price list's filter follows a rename, and its Undo" {
-  set_time_limit(2m)
+fn filtered_to(category: Str) -> BrowserTab {
   tab = open_tab("/products")
   tab.click("Filter by Category")
-  tab.click(role(:checkbox, "Beverages"))
+  tab.click(role(:checkbox, category))
   tab.press("escape")
+  tab
+}
+
+test "the price list's filter follows a rename, and its Undo" {
+  set_time_limit(2m)
+  tab = filtered_to("Beverages")
   rename(tab, "Beverages", "Drinks")
   expect rows(tab).size == 4 and rows(tab, having: "Drinks").size == 4
   tab.click("Undo")
   expect rows(tab).size == 4 and rows(tab, having: "Beverages").size == 4
+}
+
+test "the price list's filter follows a merge, and its Undo and Redo" {
+  set_time_limit(2m)
+  tab = filtered_to("Dry goods")
+  expect rows(tab).size == 4
+  rename(tab, "Dry goods", "Pantry")
+  tab.click("Merge")
+  expect rows(tab).size == 8
+  tab.click("Undo")
+  expect rows(tab).size == 4 and rows(tab, having: "Dry goods").size == 4
+  tab.click("Redo")
+  expect rows(tab).size == 8
 }
 
 test "a filtered price list keeps its page and its search through a rename" {

@@ -1,4 +1,5 @@
 import test_tabs { css, open_tab }
+import ./pages { price, rows, show_day }
 
 with test_tabs
 
@@ -50,4 +51,22 @@ test "the chart draws the totals, and marks a larger order that costs less" {
   tab.click("50+ at $22.36")
   expect tab.texts(css(".answer strong")) == ["$22.36"]
   expect tab.attribute(css(".here"), "cx") == "317" and tab.attribute(css(".here"), "cy") == "60"
+}
+
+test "a promise that has ended is still explained, and is in force as of its last day" {
+  set_time_limit(2m)
+  tab = open_tab("/")
+  expect price(tab, "Juniper Café", "Chai").contains("$24.00 $22.08")
+  tab.click("Chai syrup, 1 gal")
+  expect tab.texts(css(".ladder li"))[0].starts_with("Juniper opening offer")
+  expect tab.texts(css(".verdict"))[0] == "Ended Nov 1, 2026"
+  tab.click("Close")
+  expect price(tab, "Juniper Café", "Chai", day: "2026-11-01").contains("$24.00 $19.00")
+
+  tab.click("Saved views")
+  tab.click(css("aside a", showing: "Promises ending soon"))
+  expect rows(tab, having: "Juniper")[0]
+    .contains("$19.00 through Nov 1, 2026, then $22.08 under “Café coffee program”.")
+  show_day(tab, "2026-11-02")
+  expect rows(tab, having: "Juniper").is_empty()
 }

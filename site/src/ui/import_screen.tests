@@ -2,7 +2,7 @@ import test_tabs { BrowserTab, css, open_tab }
 import unicode
 import ./pages {
   add_product, after_increase, alerts, choose, empty_the_book, figures, pick, preview, price,
-  question, rows, share_book, show_day, ten_headings,
+  question, rows, share_book, show_day, ten_headings, write_discount,
 }
 
 with test_tabs
@@ -116,6 +116,29 @@ test "every bad row is listed, and blocks the whole file" {
   expect figures(tab) == ["1", "0", "0", "3"] and tab.is_disabled("Import this file")
   tab.click("Price list")
   expect rows(tab).size == 16
+}
+
+test "a file's agreements are refused in the editor's words" {
+  tab = open_tab("/agreements")
+  write_discount(tab, "northside", "dairy", percent: "3")
+  tab.type("First day", "2027-04-02")
+  tab.type("Last day, if any", "2027-04-01")
+  tab.click("Save")
+  expect alerts(tab) == ["Its last day is before its first."]
+  tab.click("Cancel")
+
+  preview(tab, "Agreements", [
+    ten_headings,
+    "Spring offer,Discount,Northside Catering,,,Dairy,2027-04-02,2027-04-01,,3",
+    "Dairy price,Net price,Northside Catering,,,Dairy,2027-04-01,,,20",
+    `Butter lock,Promise,Northside Catering,,"Butter, 10 lb",,2027-04-01,,,45`,
+  ])
+  expect figures(tab)[3] == "3"
+  expect rows(tab) == [
+    "Row 2 Its last day is before its first.",
+    "Row 3 A net price or a promise has to be on one product.",
+    "Row 4 A promise needs a last day.",
+  ]
 }
 
 test "a clash names the other agreement or its row" {

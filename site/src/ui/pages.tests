@@ -44,6 +44,13 @@ pub fn add_product(tab: BrowserTab, name: Str, category: Str, list: Str = "20", 
   pick(tab, "New cost", cost)
 }
 
+// Changes one field of a product, from the As of day.
+pub fn set_amount(tab: BrowserTab, product: Str, field: Str, amount: Str) {
+  tab.click("Price list")
+  tab.click(product)
+  pick(tab, field, amount)
+}
+
 pub fn add_group(tab: BrowserTab, name: Str) {
   tab.click("New group")
   tab.type("Name", name)
@@ -74,6 +81,19 @@ pub fn after_increase(section: Str, cost_rise: Str = "0") -> BrowserTab {
   tab
 }
 
+// Applies 5% from June 1 and then 2% from April 1, both with net prices.
+pub fn after_two_increases() -> BrowserTab {
+  tab = open_tab("/increase")
+  tab.click("Raise net prices too")
+  for (rate, start) in [("5", "2027-06-01"), ("2", "2027-04-01")] {
+    tab.type("Raise prices by, in %", rate)
+    tab.type("Starting", start)
+    apply_plan(tab)
+  }
+
+  tab
+}
+
 // Has the first tab find the second's book in its storage, and returns that. Unless `is_heard`, the
 // first hasn't been told of it yet.
 pub fn share_book(tab: BrowserTab, other: BrowserTab, is_heard: Bool) -> ignorable Text? {
@@ -81,6 +101,15 @@ pub fn share_book(tab: BrowserTab, other: BrowserTab, is_heard: Bool) -> ignorab
   expect saved is not none
   tab.store(:unsent, "book", saved, is_heard: is_heard)
   saved
+}
+
+// Fills in a discount, and leaves it unsaved.
+pub fn write_discount(tab: BrowserTab, buyers: Str, goods: Str, percent: Str = "10") {
+  tab.click("New agreement")
+  tab.type("Name", "Spring offer")
+  pick(tab, "Who it's for", buyers)
+  pick(tab, "What it's on", goods)
+  tab.type("Percent off, row 1", percent)
 }
 
 // Fills in a promise on olive oil for the customer who's open, and leaves it unsaved.
