@@ -77,6 +77,10 @@ pub fn Agreements.with_only(self, by_id: Map<AgreementId, Agreement>) -> Agreeme
   if are_sound { Agreements { ..self, by_id } } else { none }
 }
 
+pub fn Agreements.filter(self, is_kept: pure fn(Agreement) -> Bool) -> Agreements {
+  Agreements { by_id: @by_id.filter((_, one) => is_kept(one)), next_id: @next_id }
+}
+
 // Each quote reads every agreement, so a search of many orders first narrows them down by these.
 pub fn Agreements.only_for(self, customer: Customer) -> Agreements {
   claim result.is_part_of(self)
@@ -115,7 +119,7 @@ pub spec fn Agreements.are_still_for(
   }
 }
 
-spec fn Agreements.is_part_of(self, all: Agreements) -> Bool {
+pub spec fn Agreements.is_part_of(self, all: Agreements) -> Bool {
   every id, one in @by_id { all.by_id.get(id) == one }
 }
 

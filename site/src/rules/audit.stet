@@ -8,6 +8,7 @@ import ./days { Day }
 import ./money { Price, Quantity, Rate }
 import ./pricing { Quote }
 import ./saved_view { Check }
+import ./shortlist { Shortlist, is_shortlist }
 
 part lemmas/audit
 
@@ -45,7 +46,7 @@ data Sale {
   day: Day,
 }
 
-spec fn Sale.in_book(book: Book, customer: Customer, product: Product, day: Day) -> Sale {
+spec fn Sale.whole(book: Book, customer: Customer, product: Product, day: Day) -> Sale {
   Sale { all: book.agreements, floor: book.margin_floor, customer, product, day }
 }
 
@@ -57,64 +58,54 @@ pub fn findings(book: Book, day: Day) -> List<Finding> {
   // No order's trouble is left out.
   claim every customer in book.customers {
     every product in book.products {
-      are_complete(result, Sale.in_book(book, customer, product, day))
+      are_complete(result, Sale.whole(book, customer, product, day))
     }
   }
 
   // Nothing is made up.
   claim every it in result {
     any customer in book.customers {
-      any product in book.products { it.is_true(Sale.in_book(book, customer, product, day)) }
+      any product in book.products { it.is_true(Sale.whole(book, customer, product, day)) }
     }
   }
 
-  by_product = book.products.map(product => book.agreements.only_on(product, day))
+  shortlists = book.products.map(product => Shortlist(book.agreements, product, day))
   var found = List<Finding>()
-  for customer in book.customers { found.append(for_customer(book, by_product, customer, day)) }
+  for row, customer in book.customers {
+    invariant every done in book.customers[..row] {
+      every list in shortlists {
+        are_complete(found, Sale.whole(book, done, list.product, day))
+      }
+    }
+
+    found.append(for_customer(book, shortlists, customer, day))
+  }
 
   found
 }
 
 fn for_customer(
   book: Book,
-  by_product: [Agreements],
+  shortlists: [Shortlist],
   customer: Customer,
   day: Day,
 ) -> List<Finding> {
-  proved require by_product.size == book.products.size
-  proved require every at, product in book.products {
-    by_product[at].are_still_on(book.agreements, product, day)
-  }
-
-  claim every product in book.products {
-    are_complete(result, Sale.in_book(book, customer, product, day))
+  proved require every list in shortlists { list.is_from(book.agreements, day) }
+  claim every list in shortlists {
+    are_complete(result, Sale.whole(book, customer, list.product, day))
   }
 
   claim every it in result {
-    any product in book.products { it.is_true(Sale.in_book(book, customer, product, day)) }
+    any list in shortlists { it.is_true(Sale.whole(book, customer, list.product, day)) }
   }
 
   var found = List<Finding>()
-  for at, product in book.products {
-    sale = Sale { all: book.agreements, floor: book.margin_floor, customer, product, day }
-    found.append(examine_among(sale, by_product[at].only_for(customer)))
-  }
-
-  found
-}
-
-fn examine_among(sale: Sale, fewer: Agreements) -> List<Finding> {
-  proved require fewer.stand_for(sale.all, sale.customer, sale.product, sale.day)
-  claim are_complete(result, sale)
-  claim every it in result { it.is_true(sale) }
-
-  narrowed = Sale { ..sale, all: fewer }
-  found = examine(narrowed)
-  prove every it in found { it.is_true(sale) } by { true_among_all(sale, fewer, it) }
-  prove every check: Check {
-    every quantity: Quantity { reports(found, check, sale, quantity) }
-  } by {
-    reported_among_all(sale, fewer, found, check, quantity)
+  for list in shortlists {
+    fewer = list.for_customer(customer)
+    sale = Sale { all: fewer, floor: book.margin_floor, customer, product: list.product, day }
+    theirs = examine(sale)
+    proof same_findings(sale, Sale.whole(book, customer, list.product, day), theirs)
+    found.append(theirs)
   }
 
   found

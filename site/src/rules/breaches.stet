@@ -8,6 +8,7 @@ import ./days { Day }
 import ./increase { is_promised }
 import ./money { Price, Quantity }
 import ./pricing { Quote, quote }
+import ./shortlist { Shortlist, is_shortlist }
 
 part lemmas/breaches
 
@@ -37,7 +38,7 @@ pub fn find(before: Book, after: Book, today: Day) -> Breaches? {
   // No promised order is dearer on an earlier day, or on any day if nothing is found.
   claim every at in 0..before.customers.size {
     every product in before.products {
-      Sale.at(before, after, at, product).is_kept_until(result?.earliest.day, today)
+      Sale.whole(before, after, at, product).is_kept_until(result?.earliest.day, today)
     }
   }
 
@@ -48,7 +49,7 @@ pub fn find(before: Book, after: Book, today: Day) -> Breaches? {
     invariant (first is none) == (count == 0)
     invariant every done in 0..at {
       every product in before.products {
-        Sale.at(before, after, done, product).is_kept_until(first?.day, today)
+        Sale.whole(before, after, done, product).is_kept_until(first?.day, today)
       }
     }
 
@@ -79,15 +80,46 @@ fn first_for(before: Book, after: Book, at: Int, changed: [Agreement], today: Da
   claim (result is not none) == is_hit(before, after, at, today)
   claim if result is some(it) { it.is_true_for(before, after, at, today) }
   claim every product in before.products {
-    Sale.at(before, after, at, product).is_kept_until(result?.day, today)
+    Sale.whole(before, after, at, product).is_kept_until(result?.day, today)
   }
 
   var first: Breach? = none
   for product in before.products {
-    first = earlier(first, Sale.at(before, after, at, product).first_breach(changed, today))
+    first = earlier(first, first_on(before, after, at, product, changed, today))
   }
 
   first
+}
+
+fn first_on(
+  before: Book,
+  after: Book,
+  at: Int,
+  product: Product,
+  changed: [Agreement],
+  today: Day,
+) -> Breach? {
+  require 0 <= at < before.customers.size and at < after.customers.size
+  proved require has_changes(changed, before.agreements, after.agreements)
+
+  spec whole = Sale.whole(before, after, at, product)
+
+  claim if result is some(it) { it.day >= today and it.is_true(whole) }
+  claim whole.is_kept_until(result?.day, today)
+
+  // This runs at each key in an editor, and few sales are touched by any one change.
+  (customer, moved) = (before.customers[at], after.customers[at])
+  if customer == moved and not changed.any(one => one.is_for(customer, product)) {
+    proof same_promises_are_kept(whole, changed, today)
+    return none
+  }
+
+  // An import can touch every sale at once.
+  was = Shortlist(before.agreements, product, today).for_customer(customer)
+  now = Shortlist(after.agreements, product, today).for_customer(moved)
+  sale = Sale { before: was, after: now, customer, moved, product }
+  proof same_breaches(sale, whole, today)
+  sale.search(today)
 }
 
 fn earlier(one: Breach?, other: Breach?) -> Breach? {
@@ -103,7 +135,7 @@ data Sale {
   product: read Product,
 }
 
-fn Sale.at(before: Book, after: Book, at: Int, product: Product) -> Sale {
+spec fn Sale.whole(before: Book, after: Book, at: Int, product: Product) -> Sale {
   require 0 <= at < before.customers.size and at < after.customers.size
 
   Sale {
@@ -117,24 +149,6 @@ fn Sale.at(before: Book, after: Book, at: Int, product: Product) -> Sale {
 
 fn Sale.order(self, quantity: Quantity, day: Day) -> Order {
   Order { customer: @customer, product: @product, quantity, day }
-}
-
-fn Sale.first_breach(self, changed: [Agreement], today: Day) -> Breach? {
-  proved require has_changes(changed, @before, @after)
-  claim if result is some(it) { it.day >= today and it.is_true(self) }
-  claim @is_kept_until(result?.day, today)
-
-  // This runs at each key in an editor, and few sales are touched by any one change.
-  if @customer == @moved and not changed.any(one => one.is_for(@customer, @product)) {
-    proof same_promises_are_kept(self, changed, today)
-    return none
-  }
-
-  // An import can touch every sale at once.
-  (before, after) = (@before.only_on(@product, today), @after.only_on(@product, today))
-  narrowed = Sale { ..self, before, after }
-  proof same_among_fewer(self, narrowed, today)
-  narrowed.search(today)
 }
 
 fn Sale.search(self, today: Day) -> Breach? {
@@ -223,7 +237,7 @@ spec fn is_hit(before: Book, after: Book, at: Int, today: Day) -> Bool {
   opaque
 
   0 <= at < before.customers.size and at < after.customers.size and any product in before.products {
-    not Sale.at(before, after, at, product).is_kept_until(none, today)
+    not Sale.whole(before, after, at, product).is_kept_until(none, today)
   }
 }
 
@@ -238,5 +252,6 @@ spec fn Breach.is_true(self, sale: Sale) -> Bool {
 spec fn Breach.is_true_for(self, before: Book, after: Book, at: Int, today: Day) -> Bool {
   require 0 <= at < before.customers.size and at < after.customers.size
 
-  @day >= today and any product in before.products { @is_true(Sale.at(before, after, at, product)) }
+  @day >= today
+    and any product in before.products { @is_true(Sale.whole(before, after, at, product)) }
 }

@@ -5,7 +5,9 @@ import ./book { Book }
 import ./catalog { Customer, Order, Product }
 import ./days { Day }
 import ./money { Quantity }
-import ./pricing
+import ./shortlist { Shortlist, is_shortlist }
+
+part lemmas/idle
 
 pub type Reason = ended | no_customers | no_products | outranked(by: List<AgreementId>)
 
@@ -38,41 +40,16 @@ fn wins_on(
 ) -> Bool {
   claim result == any customer in customers { wins_some_order(all, id, customer, product, from) }
 
-  fewer = all.only_on(product, from)
+  // So few orders are tried for each customer that taking out their own agreements wouldn't pay.
+  fewer = Shortlist(all, product, from).agreements
   prove every customer in customers {
     wins_some_order(fewer, id, customer, product, from)
       == wins_some_order(all, id, customer, product, from)
   } by {
-    same_wins(all, fewer, id, customer, product, from)
+    same_wins(fewer, all, id, customer, product, from)
   }
 
   customers.any(customer => wins_a_trial(fewer, id, customer, product, from))
-}
-
-proof fn same_wins(
-  all: Agreements,
-  fewer: Agreements,
-  id: AgreementId,
-  customer: Customer,
-  product: Product,
-  from: Day,
-) {
-  require fewer.are_still_on(all, product, from)
-  claim wins_some_order(fewer, id, customer, product, from)
-    == wins_some_order(all, id, customer, product, from)
-
-  prove every quantity: Quantity {
-    every day: Day {
-      day < from
-        or fewer.winner(Order { customer, product, quantity, day })
-          == all.winner(Order { customer, product, quantity, day })
-    }
-  } by {
-    if day >= from {
-      // What's left out covers none of these orders.
-      pricing.same_among_fewer(all, fewer, Order { customer, product, quantity, day }, from)
-    }
-  }
 }
 
 spec fn wins_some_order(
@@ -137,45 +114,6 @@ fn trial_days(
   days
 }
 
-spec fn are_openings(
-  days: [Day],
-  all: Agreements,
-  customer: Customer,
-  product: Product,
-  start: Int,
-) -> Bool {
-  days.any(day => day == start) and days.all(day => day >= start) and every _, rival in all.by_id {
-    if rival.is_for(customer, product) and rival.period.day_after() is some(day) {
-      day <= start or days.has(day)
-    } else {
-      true
-    }
-  }
-}
-
-proof fn trials_are_enough(
-  all: Agreements,
-  id: AgreementId,
-  one: Agreement,
-  order: Order,
-  from: Day,
-  days: [Day],
-) {
-  require all.by_id.get(id) == one
-  require are_openings(days, all, order.customer, order.product, max(from, one.period.first))
-  claim if order.day >= from and all.winner(order) == id {
-    any day in days {
-      all.winner(Order { ..order, quantity: one.minimum(), day }) == id
-    }
-  }
-
-  if order.day < from or all.winner(order) != id { return }
-  latest = days.filter(day => day <= order.day).max() else never
-  trial = Order { ..order, quantity: one.minimum(), day: latest }
-  prove one.covers(trial)
-  prove every _, rival in all.by_id { rival.covers(order) or not rival.covers(trial) }
-}
-
 // The agreements that win in place of one that never does.
 fn rivals(
   all: Agreements,
@@ -184,13 +122,13 @@ fn rivals(
   products: [Product],
   from: Day,
 ) -> List<AgreementId> {
-  by_product = products.map(product => all.only_on(product, from))
+  shortlists = products.map(product => Shortlist(all, product, from))
   var found = Set<AgreementId>()
   for customer in customers {
-    for at, product in products {
-      for day in trial_days(by_product[at], one, customer, product, from) {
-        order = Order { customer, product, quantity: one.minimum(), day }
-        if one.covers(order) and by_product[at].winner(order) is some(rival) { found.add(rival) }
+    for list in shortlists {
+      for day in trial_days(list.agreements, one, customer, list.product, from) {
+        order = Order { customer, product: list.product, quantity: one.minimum(), day }
+        if one.covers(order) and list.agreements.winner(order) is some(rival) { found.add(rival) }
       }
     }
   }

@@ -7,6 +7,7 @@ import ./catalog { Customer, Order, ProductId }
 import ./days { Day }
 import ./money { Percent, Price, Quantity, Usd }
 import ./pricing { Step }
+import ./shortlist { Shortlist }
 
 // With no `kind`, the price is the list price. `next_step` is where a larger order's price changes.
 pub data Line {
@@ -50,7 +51,7 @@ fn line(book: Book, order: Order) -> Line {
 
   quote = pricing.quote(book.agreements, order)
   source = book.agreement(quote.source)
-  deals = book.agreements.only_on(order.product, order.day)
+  deals = Shortlist(book.agreements, order.product, order.day).agreements
   steps = pricing.steps(deals, order.customer, order.product, order.day)
   Line {
     id: order.product.id,

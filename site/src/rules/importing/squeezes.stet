@@ -6,6 +6,9 @@ import ../catalog { Customer, CustomerId, Order, Product, ProductId }
 import ../days { Day }
 import ../money { Percent, Price, Quantity, Rate }
 import ../pricing { quote }
+import ../shortlist { Shortlist, is_shortlist }
+
+part lemmas/squeezes
 
 // A customer's price for a product, from a quantity up.
 pub data Squeeze {
@@ -46,13 +49,13 @@ fn on_product(book: Book, was: read Product?, now: Product, day: Day) -> List<Sq
   }
 
   // A new category brings other agreements.
-  (old_deals, new_deals) =
-    (book.agreements.only_on(was else now, day), book.agreements.only_on(now, day))
+  old_list = Shortlist(book.agreements, was else now, day)
+  new_list = Shortlist(book.agreements, now, day)
   var found = List<Squeeze>()
   for customer in book.customers {
-    (before, after) = (old_deals.only_for(customer), new_deals.only_for(customer))
+    (before, after) = (old_list.for_customer(customer), new_list.for_customer(customer))
     sale = Sale { before, after, customer, was, now, day, floor: book.margin_floor }
-    proof same_among_fewer(whole_sale(book, customer, was, now, day), sale)
+    proof same_squeezes(sale, Sale.whole(book, customer, was, now, day))
     found.append(sale.squeezes())
   }
 
@@ -150,8 +153,7 @@ spec fn Squeeze.is_true(self, sale: Sale) -> Bool {
     and @margin == money.margin(@price, sale.now.cost.on(sale.day))
 }
 
-// A sale under all of the book's agreements.
-spec fn whole_sale(
+spec fn Sale.whole(
   book: Book,
   customer: Customer,
   was: read Product?,
@@ -178,54 +180,11 @@ spec fn are_complete(
 ) -> Bool {
   every customer in book.customers {
     every quantity: Quantity {
-      whole_sale(book, customer, was, now, day).is_shown_in(found, quantity)
+      Sale.whole(book, customer, was, now, day).is_shown_in(found, quantity)
     }
   }
 }
 
 spec fn Squeeze.is_true_on(self, book: Book, was: read Product?, now: Product, day: Day) -> Bool {
-  any customer in book.customers { @is_true(whole_sale(book, customer, was, now, day)) }
-}
-
-proof fn same_among_fewer(whole: Sale, sale: Sale) {
-  require identical(sale, Sale { ..whole, before: sale.before, after: sale.after })
-  require sale.before.stand_for(whole.before, sale.customer, sale.was else sale.now, sale.day)
-  require sale.after.stand_for(whole.after, sale.customer, sale.now, sale.day)
-  claim every quantity: Quantity { are_alike(whole, sale, quantity) }
-
-  prove every quantity: Quantity { are_alike(whole, sale, quantity) } by {
-    pricing.same_among_fewer(
-      whole.before,
-      sale.before,
-      sale.order(sale.was else sale.now, quantity),
-      sale.day,
-    )
-    pricing.same_among_fewer(whole.after, sale.after, sale.order(sale.now, quantity), sale.day)
-  }
-}
-
-spec fn are_alike(one: Sale, other: Sale, quantity: Quantity) -> Bool {
-  one.price(quantity) == other.price(quantity)
-    and one.turns_thin(quantity) == other.turns_thin(quantity)
-}
-
-proof fn same_product_is_no_thinner(book: Book, was: Product, now: Product, day: Day) {
-  require was == now
-  claim every customer in book.customers {
-    every quantity: Quantity {
-      not whole_sale(book, customer, was, now, day).turns_thin(quantity)
-    }
-  }
-
-  prove was.cost.last_change(day) == now.cost.last_change(day)
-  prove was.list.on(day) == now.list.on(day) and was.cost.on(day) == now.cost.on(day)
-  prove every customer in book.customers {
-    every quantity: Quantity {
-      not whole_sale(book, customer, was, now, day).turns_thin(quantity)
-    }
-  } by {
-    order = Order { customer, product: was, quantity, day }
-    prove book.agreements.winner(order) == book.agreements.winner(Order { ..order, product: now })
-    prove quote(book.agreements, order) == quote(book.agreements, Order { ..order, product: now })
-  }
+  any customer in book.customers { @is_true(Sale.whole(book, customer, was, now, day)) }
 }

@@ -63,26 +63,25 @@ proof fn same_since_turn(sale: Sale, turns: [Day], today: Day, quantity: Quantit
   pricing.same_since_turn(sale.after, Order { ..order, customer: sale.moved }, turns, today)
 }
 
-proof fn same_among_fewer(sale: Sale, narrowed: Sale, today: Day) {
-  require identical(narrowed, Sale { ..sale, before: narrowed.before, after: narrowed.after })
-  require narrowed.before.stand_for(sale.before, sale.customer, sale.product, today)
-  require narrowed.after.stand_for(sale.after, sale.moved, sale.product, today)
+spec fn Sale.narrows(self, whole: Sale, today: Day) -> Bool {
+  identical(self, Sale { ..whole, before: @before, after: @after })
+    and is_shortlist(@before, whole.before, @customer, @product, today)
+    and is_shortlist(@after, whole.after, @moved, @product, today)
+}
+
+proof fn same_breaches(sale: Sale, whole: Sale, today: Day) {
+  require sale.narrows(whole, today)
   claim every day: Day {
-    every quantity: Quantity { day < today or are_alike(sale, narrowed, quantity, day) }
+    every quantity: Quantity { day < today or are_alike(whole, sale, quantity, day) }
   }
 
   prove every day: Day {
-    every quantity: Quantity { day < today or are_alike(sale, narrowed, quantity, day) }
+    every quantity: Quantity { day < today or are_alike(whole, sale, quantity, day) }
   } by {
     if day >= today {
-      order = sale.order(quantity, day)
-      pricing.same_among_fewer(sale.before, narrowed.before, order, today)
-      pricing.same_among_fewer(
-        sale.after,
-        narrowed.after,
-        Order { ..order, customer: sale.moved },
-        today,
-      )
+      order = whole.order(quantity, day)
+      shortlist.same_quote(sale.before, whole.before, order, today)
+      shortlist.same_quote(sale.after, whole.after, Order { ..order, customer: sale.moved }, today)
     }
   }
 }
