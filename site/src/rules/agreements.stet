@@ -2,7 +2,6 @@
 import json { Json }
 import ./agreement { Agreement, AgreementId, Buyers, Flaw, Goods }
 import ./catalog { Customer, Order, Product }
-import ./days { Day }
 
 pub type Agreements {
   pub readonly by_id: Map<AgreementId, Agreement> = Map(),
@@ -81,60 +80,8 @@ pub fn Agreements.filter(self, is_kept: pure fn(Agreement) -> Bool) -> Agreement
   Agreements { by_id: @by_id.filter((_, one) => is_kept(one)), next_id: @next_id }
 }
 
-// Each quote reads every agreement, so a search of many orders first narrows them down by these.
-pub fn Agreements.only_for(self, customer: Customer) -> Agreements {
-  claim result.is_part_of(self)
-  claim every id, one in @by_id { result.by_id.has(id) == one.buyers.has(customer) }
-
-  Agreements { by_id: @by_id.filter((_, one) => one.buyers.has(customer)), next_id: @next_id }
-}
-
-// Those on a product that haven't ended before `from`.
-pub fn Agreements.only_on(self, product: Product, from: Day) -> Agreements {
-  claim result.is_part_of(self)
-  claim every id, one in @by_id {
-    result.by_id.has(id) == (one.goods.has(product) and from <= (one.period.last else from))
-  }
-
-  by_id = @by_id.filter((_, one) => one.goods.has(product) and not one.period.ends_before(from))
-  Agreements { by_id, next_id: @next_id }
-}
-
-pub spec fn Agreements.are_still_on(self, all: Agreements, product: Product, from: Day) -> Bool {
-  @is_part_of(all) and every id, one in all.by_id {
-    @by_id.has(id) == (one.goods.has(product) and not one.period.ends_before(from))
-  }
-}
-
-// Whether these are just those of `all` that are for this customer and product on `from` or later.
-pub spec fn Agreements.are_still_for(
-  self,
-  all: Agreements,
-  customer: Customer,
-  product: Product,
-  from: Day,
-) -> Bool {
-  @is_part_of(all) and every id, one in all.by_id {
-    @by_id.has(id) == (one.is_for(customer, product) and not one.period.ends_before(from))
-  }
-}
-
 pub spec fn Agreements.is_part_of(self, all: Agreements) -> Bool {
   every id, one in @by_id { all.by_id.get(id) == one }
-}
-
-// Whether these are some of `all`, and include each that's for this customer and product on `from`
-// or later.
-pub spec fn Agreements.stand_for(
-  self,
-  all: Agreements,
-  customer: Customer,
-  product: Product,
-  from: Day,
-) -> Bool {
-  @is_part_of(all) and every id, one in all.by_id {
-    @by_id.has(id) or not one.is_for(customer, product) or one.period.ends_before(from)
-  }
 }
 
 pub fn Agreements.remove(edit self, id: AgreementId) {

@@ -36,18 +36,6 @@ pub fn Book.product(self, id: ProductId) -> read Product? {
 
 pub fn Book.agreement(self, id: AgreementId?) -> read Agreement? { @agreements.by_id.get(try id) }
 
-// Whether a line's kind, name and last day are those of the agreement behind an order's price. A
-// last day that an increase gave a net price is left out.
-pub spec fn Book.credits(self, order: Order, kind: Kind?, name: Str, last_day: Day?) -> Bool {
-  id = quote(@agreements, order).source
-    else return kind is none and name == "List price" and last_day is none
-  one = @agreements.by_id.get(id) else return false
-  is_left_out = one.kind == :net and one.is_ended_by_increase
-  kind == one.kind
-    and name == one.name
-    and last_day == if is_left_out { none } else { one.period.last }
-}
-
 pub fn Book.has_buyers(self, buyers: Buyers) -> Bool {
   match buyers {
     :everyone => true
@@ -183,7 +171,7 @@ pub proof fn increases_keep_dated_prices(
 
   spec order = Order { customer, product: book.products[at], quantity, day }
 
-  require kind != :discount and book.credits(order, kind, name, through)
+  require kind != :discount and pricing.credits(book.agreements, order, kind, name, through)
 
   claim if book.increased(plan, today) returns after {
     quote(after.agreements, Order { ..order, product: after.products[at] })

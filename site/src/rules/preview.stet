@@ -1,13 +1,14 @@
 // Whom an increase would reach, found by pricing the same orders in the book before it and after.
 import fields
-import ./agreement { Kind }
+import ./agreement { Agreement, Kind }
 import ./agreements { Agreements }
 import ./book { Book }
 import ./catalog { Customer, CustomerId, Order, Product, ProductId }
 import ./days { Day }
 import ./increase { Increase }
-import ./money { Percent, Price, Quantity }
+import ./money { Percent, Price, Quantity, Rate }
 import ./pricing { Quote }
+import ./shortlist { Shortlist, is_shortlist }
 
 part lemmas/preview
 
@@ -60,72 +61,65 @@ pub fn lines(before: Book, after: Book, plan: Increase) -> List<Line> {
     any customer in before.customers { line.is_right(before, after, plan, customer) }
   }
 
-  by_product = deals_by_product(before, after, plan)
+  picked = picked_products(before, after, plan)
   var found = List<Line>()
   for row, customer in before.customers {
     invariant if before.turns_into(after, plan) {
       every done in before.customers[..row] { are_complete(found, before, after, plan, done) }
     }
 
-    found.append(lines_for(before, after, by_product, plan, customer))
+    found.append(lines_for(before, after, picked, plan, customer))
   }
 
   found
 }
 
-// The agreements in each book that could set a product's prices from the start on. Every quote
-// reads all that it's given, so a sale is priced among just these.
-data Deals { before: Agreements, after: Agreements }
+// A product that the increase is on: its position, and its shortlist in each book.
+data Picked { at: Size, before: Shortlist, after: Shortlist }
 
-// It's none for a product that isn't picked.
-fn deals_by_product(before: Book, after: Book, plan: Increase) -> List<Deals?> {
+fn picked_products(before: Book, after: Book, plan: Increase) -> List<Picked> {
   require after.products.size == before.products.size
-  claim are_by_product(result, before, after, plan)
+  claim are_picked(result, before, after, plan)
 
-  var found = List<Deals?>()
+  var found = List<Picked>()
   for at, product in before.products {
-    found.push(
-      if plan.products.has(product.id) {
-        Deals {
-          before: before.agreements.only_on(product, plan.start),
-          after: after.agreements.only_on(after.products[at], plan.start),
-        }
-      } else {
-        none
-      }
-    )
+    if not plan.products.has(product.id) { continue }
+    found.push(Picked {
+      at,
+      before: Shortlist(before.agreements, product, plan.start),
+      after: Shortlist(after.agreements, after.products[at], plan.start),
+    })
   }
 
   found
-}
-
-fn Deals.only_for(self, customer: Customer) -> Deals {
-  Deals { before: @before.only_for(customer), after: @after.only_for(customer) }
 }
 
 fn lines_for(
   before: Book,
   after: Book,
-  by_product: [Deals?],
+  picked: [Picked],
   plan: Increase,
   customer: Customer,
 ) -> List<Line> {
   require after.products.size == before.products.size
-  proved require are_by_product(by_product, before, after, plan)
+  proved require are_picked(picked, before, after, plan)
   claim if before.turns_into(after, plan) { are_complete(result, before, after, plan, customer) }
   claim every line in result { line.is_right(before, after, plan, customer) }
 
   var found = List<Line>()
-  for at in 0..before.products.size {
+  for row, it in picked {
     invariant if before.turns_into(after, plan) {
-      every done in 0..at {
-        Sale.at(before, after, customer, done).is_shown_in(found, plan)
+      every done in picked[..row] {
+        Sale.whole(before, after, customer, done.at).is_shown_in(found, plan)
       }
     }
 
-    if by_product[at] is some(deals) {
-      found.append(Sale.at(before, after, customer, at).lines(deals.only_for(customer), plan))
-    }
+    (was, now) = (it.before.for_customer(customer), it.after.for_customer(customer))
+    (product, raised) = (it.before.product, it.after.product)
+    sale = Sale { before: was, after: now, customer, product, raised, floor: before.margin_floor }
+    theirs = sale.lines(plan)
+    proof same_lines(sale, Sale.whole(before, after, customer, it.at), plan, theirs)
+    found.append(theirs)
   }
 
   found
@@ -133,33 +127,40 @@ fn lines_for(
 
 // One product's sale to one customer, in both books. `raised` is the product in the later one.
 data Sale {
-  before: read Book,
-  after: read Book,
+  before: read Agreements,
+  after: read Agreements,
   customer: read Customer,
   product: read Product,
   raised: read Product,
+  floor: Rate,
 }
 
-fn Sale.at(before: Book, after: Book, customer: Customer, at: Int) -> Sale {
+spec fn Sale.whole(before: Book, after: Book, customer: Customer, at: Int) -> Sale {
   require 0 <= at < before.products.size and at < after.products.size
 
-  Sale { before, after, customer, product: before.products[at], raised: after.products[at] }
+  Sale {
+    before: before.agreements,
+    after: after.agreements,
+    customer,
+    product: before.products[at],
+    raised: after.products[at],
+    floor: before.margin_floor,
+  }
 }
 
 fn Sale.order(self, quantity: Quantity, day: Day) -> Order {
   Order { customer: @customer, product: @product, quantity, day }
 }
 
-fn Sale.lines(self, deals: Deals, plan: Increase) -> List<Line> {
-  proved require deals.are_for(self, plan.start)
-  claim if @follows(plan) { @is_shown_in(result, plan) }
-  claim every line in result {
-    line.day >= plan.start and line.describes(self, line.quantity, line.day)
-  }
+// The agreement behind a quote from before the increase.
+fn Sale.source(self, quote: Quote) -> read Agreement? { @before.by_id.get(try quote.source) }
 
-  points = @points_from(deals, plan)
-  prove every point in points { deals.suffice(self, point.day) }
-  found = points.map(point => @line(deals, point))
+fn Sale.lines(self, plan: Increase) -> List<Line> {
+  claim if @follows(plan) { @is_shown_in(result, plan) }
+  claim every line in result { line.is_true(self, plan) }
+
+  points = @points_from(plan)
+  found = points.map(point => @line(point))
   prove every point in points {
     any line in found {
       line.describes(self, line.quantity, line.day)
@@ -175,28 +176,25 @@ fn Sale.lines(self, deals: Deals, plan: Increase) -> List<Line> {
 // What a sale costs at one quantity on one day, before the increase and after it.
 data Point { quantity: Quantity, day: Day, was: Quote, now: Price, is_warning: Bool = false }
 
-fn Sale.point(self, deals: Deals, quantity: Quantity, day: Day) -> Point {
-  proved require deals.suffice(self, day)
+fn Sale.point(self, quantity: Quantity, day: Day) -> Point {
   claim (result.quantity, result.day) == (quantity, day) and result.prices(self, quantity)
   claim not result.is_warning
 
-  proof same_among_fewer(self, deals, quantity, day)
   order = @order(quantity, day)
-  was = pricing.quote(deals.before, order)
-  now = pricing.quote(deals.after, Order { ..order, product: @raised })
+  was = pricing.quote(@before, order)
+  now = pricing.quote(@after, Order { ..order, product: @raised })
   Point { quantity, day, was, now: now.price }
 }
 
 // Two discounts can round to one price until the list price rises, so a break counts if it changes
 // the price in either book.
-fn Sale.first_points(self, deals: Deals, plan: Increase) -> List<Point> {
-  proved require deals.are_for(self, plan.start)
+fn Sale.first_points(self, plan: Increase) -> List<Point> {
   claim every it in result { it.day == plan.start and it.prices(self, it.quantity) }
   claim if @follows(plan) {
     every quantity: Quantity { @has_point(result, quantity, plan.start) }
   }
 
-  tried = pricing.breaks(deals.before, @customer, @product)
+  tried = pricing.breaks(@before, @customer, @product)
   var found = List<Point>()
   for at, quantity in tried {
     invariant every it in found { it.day == plan.start and it.prices(self, it.quantity) }
@@ -208,10 +206,10 @@ fn Sale.first_points(self, deals: Deals, plan: Increase) -> List<Point> {
     prove if @follows(plan) and at > 0 and tried[at - 1] < quantity {
       found[found.size - 1].prices(self, quantity - 1)
     } by {
-      same_since_break(self, deals, plan, plan.start, tried, tried[at - 1], quantity - 1)
+      same_since_break(self, plan, plan.start, tried, tried[at - 1], quantity - 1)
     }
 
-    next = @point(deals, quantity, plan.start)
+    next = @point(quantity, plan.start)
     if found.last() is some(last) and last.was == next.was and last.now == next.now { continue }
     found.push(next)
   }
@@ -220,9 +218,9 @@ fn Sale.first_points(self, deals: Deals, plan: Increase) -> List<Point> {
     if @follows(plan) { @has_point(found, quantity, plan.start) }
   } by {
     from = pricing.last_break(tried, quantity)
-    same_since_break(self, deals, plan, plan.start, tried, from, quantity)
+    same_since_break(self, plan, plan.start, tried, from, quantity)
     if from < quantity {
-      same_since_break(self, deals, plan, plan.start, tried, from, quantity - 1)
+      same_since_break(self, plan, plan.start, tried, from, quantity - 1)
     }
 
     prove @has_point(found, from, plan.start)
@@ -233,8 +231,7 @@ fn Sale.first_points(self, deals: Deals, plan: Increase) -> List<Point> {
 
 // Each quantity's price on the first day. A fixed price that takes over later is included too,
 // since the increase won't reach it, and so is a warning of each price that's thin only later.
-fn Sale.points_from(self, deals: Deals, plan: Increase) -> List<Point> {
-  proved require deals.are_for(self, plan.start)
+fn Sale.points_from(self, plan: Increase) -> List<Point> {
   claim every it in result { it.day >= plan.start and it.prices(self, it.quantity) }
   claim if @follows(plan) {
     every quantity: Quantity { @has_point(result, quantity, plan.start) }
@@ -248,14 +245,13 @@ fn Sale.points_from(self, deals: Deals, plan: Increase) -> List<Point> {
     if @follows(plan) and day >= plan.start { @has_thin_prices(result, day) }
   }
 
-  turns = pricing.turning_days(deals.before, @customer, @product, plan.start)
-  prove pricing.has_every_turn(turns, @before.agreements, @customer, @product, plan.start)
-  var found = @first_points(deals, plan)
+  turns = pricing.turning_days(@before, @customer, @product, plan.start)
+  var found = @first_points(plan)
   for at, day in turns {
     invariant every done in turns[..at] { @has_fixed_prices(found, done) }
 
-    @add_fixed_prices(deals, edit found, day)
-    @add_warnings(deals, edit found, plan, day)
+    @add_fixed_prices(edit found, day)
+    @add_warnings(edit found, plan, day)
   }
 
   prove every day: Day {
@@ -273,8 +269,7 @@ fn Sale.points_from(self, deals: Deals, plan: Increase) -> List<Point> {
   found
 }
 
-fn Sale.add_fixed_prices(self, deals: Deals, edit found: List<Point>, day: Day) {
-  proved require deals.suffice(self, day)
+fn Sale.add_fixed_prices(self, edit found: List<Point>, day: Day) {
   claim every it in old found { found.has(it) }
   claim every it in found {
     (old found).has(it) or (it.day == day and it.prices(self, it.quantity))
@@ -282,24 +277,17 @@ fn Sale.add_fixed_prices(self, deals: Deals, edit found: List<Point>, day: Day) 
 
   claim @has_fixed_prices(found, day)
 
-  steps = pricing.steps(deals.before, @customer, @product, day)
+  steps = pricing.steps(@before, @customer, @product, day)
   for at, step in steps {
     invariant every done in steps[..at] { has_if_fixed(found, @before, done.quote) }
 
-    proof same_among_fewer(self, deals, step.quantity, day)
     is_new = found.all(seen => seen.is_warning or seen.was != step.quote)
-    if is_new and is_fixed(@before.agreement(step.quote.source)?.kind) {
-      found.push(@point(deals, step.quantity, day))
-    }
-  }
-
-  prove every quantity: Quantity { has_if_fixed(found, @before, @old_quote(quantity, day)) } by {
-    same_among_fewer(self, deals, quantity, day)
+    if is_new and is_fixed(@source(step.quote)?.kind) { found.push(@point(step.quantity, day)) }
   }
 }
 
-fn Sale.add_warnings(self, deals: Deals, edit found: List<Point>, plan: Increase, day: Day) {
-  proved require deals.are_for(self, plan.start) and day >= plan.start
+fn Sale.add_warnings(self, edit found: List<Point>, plan: Increase, day: Day) {
+  proved require day >= plan.start
   claim every it in old found { found.has(it) }
   claim every it in found {
     (old found).has(it) or (it.day == day and it.prices(self, it.quantity))
@@ -307,11 +295,11 @@ fn Sale.add_warnings(self, deals: Deals, edit found: List<Point>, plan: Increase
 
   claim if @follows(plan) { @has_thin_prices(found, day) }
 
-  tried = pricing.breaks(deals.before, @customer, @product)
+  tried = pricing.breaks(@before, @customer, @product)
   for at, quantity in tried {
     invariant every done in tried[..at] { @has_if_thin(found, done, day) }
 
-    next = @point(deals, quantity, day)
+    next = @point(quantity, day)
     if @is_thin(next) and not found.any(seen => seen.stands_for(next) and @is_thin(seen)) {
       found.push(Point { ..next, is_warning: true })
     }
@@ -320,7 +308,7 @@ fn Sale.add_warnings(self, deals: Deals, edit found: List<Point>, plan: Increase
   prove every quantity: Quantity {
     if @follows(plan) { @has_if_thin(found, quantity, day) }
   } by {
-    same_since_break(self, deals, plan, day, tried, pricing.last_break(tried, quantity), quantity)
+    same_since_break(self, plan, day, tried, pricing.last_break(tried, quantity), quantity)
     prove @has_if_thin(found, pricing.last_break(tried, quantity), day)
   }
 }
@@ -330,22 +318,18 @@ fn Point.stands_for(self, other: Point) -> Bool {
 }
 
 fn Sale.is_thin(self, point: Point) -> Bool {
-  money.is_thin(point.now, @raised.cost.on(point.day), @before.margin_floor)
+  money.is_thin(point.now, @raised.cost.on(point.day), @floor)
 }
 
-fn Sale.next_price(self, deals: Deals, point: Point) -> NextPrice? {
-  proved require deals.suffice(self, point.day)
-
-  source = try @before.agreement(point.was.source)
+fn Sale.next_price(self, point: Point) -> NextPrice? {
+  source = try @source(point.was)
   if not is_fixed(source.kind) or point.now > point.was.price { return none }
   day = try source.period.day_after()
-  proof same_among_fewer(self, deals, point.quantity, day)
   order = Order { ..@order(point.quantity, day), product: @raised }
-  NextPrice { day, price: pricing.quote(deals.after, order).price }
+  NextPrice { day, price: pricing.quote(@after, order).price }
 }
 
-fn Sale.line(self, deals: Deals, point: Point) -> Line {
-  proved require deals.suffice(self, point.day)
+fn Sale.line(self, point: Point) -> Line {
   claim result.quantity == point.quantity and result.day == point.day
   claim (result.after, result.is_thin, result.is_warning)
     == (point.now, @is_thin(point), point.is_warning)
@@ -355,7 +339,7 @@ fn Sale.line(self, deals: Deals, point: Point) -> Line {
 
   (was, now) = (point.was.price, point.now)
   (old_cost, new_cost) = (@product.cost.on(point.day), @raised.cost.on(point.day))
-  source = @before.agreement(point.was.source)
+  source = @source(point.was)
   Line {
     customer_id: @customer.id,
     product_id: @product.id,
@@ -368,10 +352,10 @@ fn Sale.line(self, deals: Deals, point: Point) -> Line {
     last_day: source?.agreed_last_day(),
     before: was,
     after: now,
-    next: @next_price(deals, point),
+    next: @next_price(point),
     margin_before: money.margin(was, old_cost),
     margin: money.margin(now, new_cost),
-    was_thin: money.is_thin(was, old_cost, @before.margin_floor),
+    was_thin: money.is_thin(was, old_cost, @floor),
     is_thin: @is_thin(point),
     is_warning: point.is_warning,
   }
@@ -387,7 +371,7 @@ spec fn are_complete(
   require after.products.size == before.products.size
 
   every at in 0..before.products.size {
-    Sale.at(before, after, customer, at).is_shown_in(found, plan)
+    Sale.whole(before, after, customer, at).is_shown_in(found, plan)
   }
 }
 
@@ -395,7 +379,7 @@ spec fn Line.is_right(self, before: Book, after: Book, plan: Increase, customer:
   require after.products.size == before.products.size
 
   plan.products.has(@product_id) and @day >= plan.start and any at in 0..before.products.size {
-    @describes(Sale.at(before, after, customer, at), @quantity, @day)
+    @describes(Sale.whole(before, after, customer, at), @quantity, @day)
   }
 }
 
@@ -429,7 +413,7 @@ spec fn Sale.has_line_if_fixed(self, found: [Line], quantity: Quantity, day: Day
 // A thin price is listed as thin, by that day and from that quantity at the latest.
 spec fn Sale.has_line_if_thin(self, found: [Line], quantity: Quantity, day: Day) -> Bool {
   price = @new_price(quantity, day)
-  not money.is_thin(price, @raised.cost.on(day), @before.margin_floor) or any line in found {
+  not money.is_thin(price, @raised.cost.on(day), @floor) or any line in found {
     line.describes(self, line.quantity, line.day)
       and line.is_thin
       and line.after == price
@@ -449,36 +433,32 @@ spec fn Line.describes(self, sale: Sale, quantity: Quantity, day: Day) -> Bool {
   (@customer_id, @customer) == (sale.customer.id, sale.customer.name)
     and (@product_id, @product) == (sale.product.id, sale.product.name)
     and (@day, @before, @after) == (day, was.price, now)
-    and sale.before.credits(sale.order(quantity, day), @kind, @agreement, @last_day)
+    and pricing.credits(sale.before, sale.order(quantity, day), @kind, @agreement, @last_day)
     and @rises() == (now > was.price)
     and @is_shielded() == (now <= was.price and is_fixed_price(sale.before, was))
     and @has_right_next_price(sale, was)
     and @margin_before == money.margin(was.price, old_cost)
     and @margin == money.margin(now, new_cost)
-    and @was_thin == money.is_thin(was.price, old_cost, sale.before.margin_floor)
-    and @is_thin == money.is_thin(now, new_cost, sale.before.margin_floor)
+    and @was_thin == money.is_thin(was.price, old_cost, sale.floor)
+    and @is_thin == money.is_thin(now, new_cost, sale.floor)
 }
 
 spec fn Line.has_right_next_price(self, sale: Sale, was: Quote) -> Bool {
   if not @is_shielded() { return @next is none }
-  last = sale.before.agreement(was.source)?.period.last else return @next is none
+  id = was.source else return @next is none
+  last = sale.before.by_id.get(id)?.period.last else return @next is none
   day = Day.of(last + 1) else return @next is none
   @next == NextPrice { day, price: sale.new_price(@quantity, day) }
 }
 
-spec fn is_fixed_price(book: Book, quote: Quote) -> Bool {
-  quote.source is some(id) and book.agreements.by_id.get(id) is some(one) and one.kind != :discount
+spec fn is_fixed_price(all: Agreements, quote: Quote) -> Bool {
+  quote.source is some(id) and all.by_id.get(id) is some(one) and one.kind != :discount
 }
 
 spec fn Sale.old_quote(self, quantity: Quantity, day: Day) -> Quote {
-  pricing.quote(@before.agreements, Order { customer: @customer, product: @product, quantity, day })
+  pricing.quote(@before, Order { customer: @customer, product: @product, quantity, day })
 }
 
 spec fn Sale.new_price(self, quantity: Quantity, day: Day) -> Price {
-  pricing.quote(@after.agreements, Order {
-    customer: @customer,
-    product: @raised,
-    quantity,
-    day,
-  }).price
+  pricing.quote(@after, Order { customer: @customer, product: @raised, quantity, day }).price
 }

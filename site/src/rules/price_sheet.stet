@@ -41,7 +41,7 @@ spec fn Line.describes(self, book: Book, order: Order) -> Bool {
     and @list == order.product.list.on(order.day)
     and @price == pricing.quote(book.agreements, order).price
     and @total.units == @price.units * order.quantity
-    and book.credits(order, @kind, @agreement, @last_day)
+    and pricing.credits(book.agreements, order, @kind, @agreement, @last_day)
     and @margin == money.margin(@price, order.product.cost.on(order.day))
     and @is_thin == money.is_thin(@price, order.product.cost.on(order.day), book.margin_floor)
 }

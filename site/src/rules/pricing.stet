@@ -1,5 +1,5 @@
 // The one price of an order, and how that changes as the order grows.
-import ./agreement { Agreement, AgreementId, outranks }
+import ./agreement { Agreement, AgreementId, Kind, outranks }
 import ./agreements { Agreements }
 import ./catalog { Customer, Order, Product }
 import ./days { Day, Period }
@@ -36,6 +36,18 @@ spec fn is_unbeaten(all: Agreements, one: Agreement, order: Order) -> Bool {
 
 pub spec fn sets_price(all: Agreements, one: Agreement, order: Order, price: Price) -> Bool {
   one.flaw() is none and is_unbeaten(all, one, order) and one.price(order) == price
+}
+
+// Whether a line's kind, name and last day are those of the agreement behind an order's price. A
+// last day that an increase gave a net price is left out.
+pub spec fn credits(all: Agreements, order: Order, kind: Kind?, name: Str, last_day: Day?) -> Bool {
+  id = quote(all, order).source
+    else return kind is none and name == "List price" and last_day is none
+  one = all.by_id.get(id) else return false
+  is_left_out = one.kind == :net and one.is_ended_by_increase
+  kind == one.kind
+    and name == one.name
+    and last_day == if is_left_out { none } else { one.period.last }
 }
 
 // The quote that holds from this quantity up to the next step.

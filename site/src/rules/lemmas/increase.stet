@@ -92,32 +92,3 @@ spec fn is_same_order(a: Order, b: Order) -> Bool {
     and a.quantity == b.quantity
     and a.day == b.day
 }
-
-pub proof fn adds_no_break(
-  plan: Increase,
-  before: Agreements,
-  after: Agreements,
-  customer: Customer,
-  product: Product,
-  raised: Product,
-  breaks: [money.Quantity],
-) {
-  require plan.turns_agreements_into(before, after) and plan.turns_product_into(product, raised)
-  require has_tiers_from(plan.start, breaks, before, customer, product)
-  claim has_tiers_from(plan.start, breaks, after, customer, raised)
-}
-
-// Whether these are all the breaks of a sale's agreements that haven't ended before `start`.
-spec fn has_tiers_from(
-  start: Day,
-  breaks: [money.Quantity],
-  all: Agreements,
-  customer: Customer,
-  product: Product,
-) -> Bool {
-  every _, one in all.by_id {
-    not one.is_for(customer, product)
-      or one.period.ends_before(start)
-      or every tier in one.tiers { breaks.has(tier.quantity) }
-  }
-}

@@ -59,11 +59,3 @@ pub proof fn same_since_turn(all: Agreements, order: Order, turns: [Day], from: 
   prove every _, one in all.by_id { one.covers(order) == one.covers(earlier) }
   prove all.winner(order) == all.winner(earlier)
 }
-
-// Agreements for other customers or products make no difference to a quote, nor do ended ones.
-pub proof fn same_among_fewer(all: Agreements, fewer: Agreements, order: Order, from: Day) {
-  require fewer.stand_for(all, order.customer, order.product, from) and order.day >= from
-  claim fewer.winner(order) == all.winner(order) and quote(fewer, order) == quote(all, order)
-
-  prove fewer.winner(order) == all.winner(order)
-}
