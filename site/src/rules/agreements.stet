@@ -76,8 +76,8 @@ pub fn Agreements.with_only(self, by_id: Map<AgreementId, Agreement>) -> Agreeme
   if are_sound { Agreements { ..self, by_id } } else { none }
 }
 
-pub fn Agreements.filter(self, is_kept: pure fn(Agreement) -> Bool) -> Agreements {
-  Agreements { by_id: @by_id.filter((_, one) => is_kept(one)), next_id: @next_id }
+pub fn Agreements.filter(self, is_kept: pure fn(AgreementId, Agreement) -> Bool) -> Agreements {
+  Agreements { by_id: @by_id.filter(is_kept), next_id: @next_id }
 }
 
 pub spec fn Agreements.is_part_of(self, all: Agreements) -> Bool {

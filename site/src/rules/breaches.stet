@@ -114,10 +114,11 @@ fn first_on(
     return none
   }
 
-  // An import can touch every sale at once.
-  was = Shortlist(before.agreements, product, today).for_customer(customer)
-  now = Shortlist(after.agreements, product, today).for_customer(moved)
-  sale = Sale { before: was, after: now, customer, moved, product }
+  // An import can touch every sale at once. These shortlists serve just the one sale, so taking out
+  // the customer's own agreements wouldn't pay.
+  was = Shortlist(before.agreements, product, today)
+  now = Shortlist(after.agreements, product, today)
+  sale = Sale { before: was.agreements, after: now.agreements, customer, moved, product }
   proof same_breaches(sale, whole, today)
   sale.search(today)
 }

@@ -1,10 +1,13 @@
 // A quote reads every agreement that it's given, so a search of many orders prices each sale among
 // a shortlist. Each search does that in the same way:
 //
-// 1. It makes a `Shortlist` for a product, and takes one customer's agreements from that.
-// 2. It puts those in its `Sale`, and searches that as if they were all that the book had.
-// 3. Its claims are about the whole book, whose sale is `Sale.whole`. A lemma of its own, in
-//    lemmas/, shows from `same_quote` that the two sales give the same answers.
+// 1. It makes a `Shortlist` for the product. If it's to try many orders for each of many customers,
+//    it narrows that further, by `for_customer`.
+// 2. It searches a `Sale` that has those agreements, as if they were all that the book had.
+// 3. Its claims are about `Sale.whole`, which has all of the book's. One lemma of its own, such as
+//    `same_lines`, shows from `same_quote` that both sales give the same answers.
+//
+// idle.stet does the same, but has no need of a `Sale`.
 import ./agreements { Agreements }
 import ./catalog { Customer, Order, Product }
 import ./days { Day }
@@ -23,7 +26,7 @@ pub type Shortlist {
   }
 
 pub fn Shortlist.new(all: Agreements, product: Product, from: Day) -> Shortlist {
-  agreements = all.filter(one => one.goods.has(product) and not one.period.ends_before(from))
+  agreements = all.filter((_, one) => one.goods.has(product) and not one.period.ends_before(from))
   Shortlist { all, product, from, agreements }
 }
 
@@ -31,7 +34,7 @@ pub fn Shortlist.for_customer(self, customer: Customer) -> Agreements {
   claim is_shortlist(result, @all, customer, @product, @from)
   claim every id, one in @agreements.by_id { result.by_id.has(id) == one.buyers.has(customer) }
 
-  @agreements.filter(one => one.buyers.has(customer))
+  @agreements.filter((_, one) => one.buyers.has(customer))
 }
 
 pub spec fn Shortlist.is_from(self, all: Agreements, from: Day) -> Bool {

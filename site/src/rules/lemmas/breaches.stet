@@ -1,4 +1,4 @@
-// Why trying a few of a sale's orders is enough to find its first breach.
+// Why trying a few of a sale's orders, among its shortlists, is enough to find its first breach.
 part of breaches
 
 spec fn has_changes(changed: [Agreement], before: Agreements, after: Agreements) -> Bool {

@@ -1,4 +1,4 @@
-// What's known of a sale's points, on the way to its lines.
+// Why a sale's shortlists, and a few points among its orders, are enough to find its lines.
 part of preview
 
 spec fn are_picked(found: [Picked], before: Book, after: Book, plan: Increase) -> Bool {
@@ -31,7 +31,8 @@ spec fn Sale.is_raised_by(self, plan: Increase) -> Bool {
   plan.turns_agreements_into(@before, @after) and plan.turns_product_into(@product, @raised)
 }
 
-// What a search needs to know of the later book, which is still true of a shortlist.
+// All that the search needs of `is_raised_by`. Unlike that, this is still true among shortlists,
+// which leave out a net price that the increase has ended.
 spec fn Sale.follows(self, plan: Increase) -> Bool {
   plan.turns_product_into(@product, @raised) and every day: Day {
     every quantity: Quantity { day < plan.start or @is_repriced(plan, quantity, day) }
