@@ -1,7 +1,8 @@
 import random
 import test_tabs { BrowserTab, css, open_tab, wait }
+import ./rules/backup
 import ./ui/pages {
-  add_group, alerts, pick, rename, rows, share_book, write_discount, write_oil_promise,
+  add_group, alerts, pick, rename, rows, share_book, show_day, write_discount, write_oil_promise,
 }
 
 with test_tabs
@@ -146,7 +147,7 @@ test "a tab whose save failed applies no increase if another tab saves during th
 
   tab.reload()
   tab.click("Price list")
-  pages.show_day(tab, "2027-04-01")
+  show_day(tab, "2027-04-01")
   expect rows(tab, having: "Butter")[0].contains("Dairy $47.50")
   expect rows(tab, having: "Olive oil")[0].contains("Larder $42.00")
 }

@@ -5,6 +5,7 @@ import ../rules/agreement { AgreementId, Buyers, Kind }
 import ../rules/agreement_form { Form, Gap }
 import ../rules/succession
 import ../store
+import ../store/calendar
 import ./agreement_advice { advice_on }
 import ./editor { Editor, Subject, confirm_deletion, is_unseen }
 import ./pickers { Picker, buyer_choices, goods_choices }
@@ -16,7 +17,7 @@ data Editing { id: AgreementId?, form: Form }
 var editing: Editing? = none
 
 pub fn start(buyers: Buyers?) {
-  @editing = Editing { id: none, form: Form.blank(buyers, store.day) }
+  @editing = Editing { id: none, form: Form.blank(buyers, calendar.day) }
 }
 
 pub fn open(id: AgreementId) {
@@ -30,7 +31,7 @@ pub view AgreementEditor() {
 view Fields(id: AgreementId?, initial: Form) {
   var draft = initial
   var has_tried = false
-  live advice = advice_on(store.book, id, @draft, store.today)
+  live advice = advice_on(store.book, id, @draft, calendar.today)
 
   // Whenever this gives up, the advice says why.
   fn save(shown_breach: Text?) {

@@ -6,6 +6,7 @@ import ../rules/book { Book }
 import ../rules/days { Day }
 import ../rules/idle
 import ../store
+import ../store/calendar
 import ./agreement_editor
 import ./layout { Layout }
 import ./parts { KindMark }
@@ -49,7 +50,7 @@ fn row_for(book: Book, id: AgreementId, one: Agreement, day: Day) -> Row {
 
 view AgreementList() at "/agreements" in Layout {
   live rows = store.book.agreements.by_id
-    .map((id, one) => row_for(store.book, id, one, store.day))
+    .map((id, one) => row_for(store.book, id, one, calendar.day))
     .sorted_by(row => -row.rank)
   live kinds = Kind.all.map(kind => data_table.FilterOption { value: kind.name, label: kind.label })
   live columns = [

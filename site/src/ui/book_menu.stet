@@ -10,14 +10,16 @@ import ../rules/backup
 import ../rules/book { Book }
 import ../rules/sample { sample_book }
 import ../store
+import ../store/calendar
+import ../store/unreadable_book
 
 fn download() {
-  name = "pricebook-{Date.from_day_number(store.today)}.json"
+  name = "pricebook-{Date.from_day_number(calendar.today)}.json"
   Files.download(File([backup.to_text(store.book)], name))
 }
 
 fn download_unreadable() {
-  Files.download(File([store.unreadable_book() else return], "pricebook-unreadable.json"))
+  Files.download(File([unreadable_book.text() else return], "pricebook-unreadable.json"))
 }
 
 action restore(file: File) {
@@ -65,7 +67,7 @@ pub view BookMenu() {
     <div class="stack tight backups">
       <p class="muted">"This book is kept only in this browser. It begins as a made-up sample."</p>
       <button on.click={download()}>"Download a backup"</button>
-      if store.has_unreadable_book {
+      if unreadable_book.is_kept {
         <button on.click={download_unreadable()}>"Download the unreadable book"</button>
       }
       <uploads.FileButton
@@ -76,7 +78,7 @@ pub view BookMenu() {
         "Restore a backup"
       </uploads.FileButton>
       <button on.click={offer_book(Book {}, "an empty one")}>"Start an empty book"</button>
-      <button on.click={offer_book(sample_book(store.today), "the sample")}>
+      <button on.click={offer_book(sample_book(calendar.today), "the sample")}>
         "Go back to the sample"
       </button>
     </div>

@@ -14,6 +14,7 @@ import ../rules/preview { Line }
 import ../rules/renaming { Rename }
 import ../rules/withdrawal
 import ../store
+import ../store/calendar
 import ./impact { Impact }
 import ./layout { Layout }
 import ./margin_floor { MarginFloor }
@@ -23,7 +24,7 @@ import ./words { date, percent }
 // The plan is kept while someone looks at other screens.
 var rate: Rate? = 5
 var cost_rate: Rate? = 0
-var start: Date? = Date.from_day_number(store.today).with_day(1).plus_months(1)
+var start: Date? = Date.from_day_number(calendar.today).with_day(1).plus_months(1)
 var rounding = Rounding.cent
 var raises_net_prices = false
 var as_picked = List<Goods>()
@@ -86,7 +87,7 @@ fn current_preview(has_unpicked_text: Bool) -> Preview {
     raises_net_prices: @raises_net_prices,
   }
 
-  after = store.book.increased(plan, store.today) catch refusal {
+  after = store.book.increased(plan, calendar.today) catch refusal {
     return :waiting(refusal_text(refusal))
   }
 
@@ -125,7 +126,7 @@ action apply(shown: Preview) {
   // book that `change` passes is sure to be the latest.
   store.change(book => {
     if book != previewed { fail BookChanged {} }
-    book = previewed.increased(plan, store.today)
+    book = previewed.increased(plan, calendar.today)
   }) catch problem {
     message = match problem {
       BookChanged(_) => "The book changed in another tab. Check the preview again."
@@ -167,7 +168,7 @@ action withdraw() {
 
   store.change(book => {
     if book != asked_about { fail BookChanged {} }
-    book = withdrawal.withdrawn(asked_about, store.today)
+    book = withdrawal.withdrawn(asked_about, calendar.today)
   }) catch problem {
     message = match problem {
       BookChanged(_) => "The book changed in another tab, so nothing was withdrawn."
@@ -245,7 +246,7 @@ view Applied() {
     <h2>"Already applied"</h2>
     for at, plan in reverse store.book.increases key at {
       <small>{describe(plan)}</small>
-      if withdrawal.refusal(store.book, at, store.today) is some(refusal) {
+      if withdrawal.refusal(store.book, at, calendar.today) is some(refusal) {
         <p class="muted">{refusal.message}</p>
       } else {
         <button class="small" on.click={withdraw()}>"Withdraw"</button>

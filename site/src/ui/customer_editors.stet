@@ -4,6 +4,7 @@ import widgets/toasts
 import ../rules/catalog { Customer, Group, GroupId }
 import ../rules/edits
 import ../store
+import ../store/calendar
 import ./editor { Editor, Subject, is_unseen, may_delete }
 import ./words { by_name }
 
@@ -13,7 +14,7 @@ fn warning_on_move(customer: Customer, group: GroupId?) -> Text? {
     if one.id == customer.id { one.group = group }
   }
 
-  words.breach_warning(store.book, trial, store.today)
+  words.breach_warning(store.book, trial, calendar.today)
 }
 
 pub view CustomerEditor(customer: Customer?, on.close) {

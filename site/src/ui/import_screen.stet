@@ -10,6 +10,7 @@ import ../rules/importing/download { file_of }
 import ../rules/importing/plan { Plan }
 import ../rules/importing/sheet { FileKind }
 import ../store
+import ../store/calendar
 import ./import_preview { ImportPreview }
 import ./import_words { why_unreadable }
 import ./layout { Layout }
@@ -29,8 +30,8 @@ fn Upload.preview(self, kind: FileKind, start: Day?) -> Preview {
 
 fn download_file(kind: FileKind) {
   store.catch_up()
-  name = "{kind.name}-{Date.from_day_number(store.day)}.csv"
-  Files.download(File([file_of(store.book, kind, store.day)], name))
+  name = "{kind.name}-{Date.from_day_number(calendar.day)}.csv"
+  Files.download(File([file_of(store.book, kind, calendar.day)], name))
 }
 
 table hint(kind: FileKind) -> Str {
@@ -41,17 +42,17 @@ table hint(kind: FileKind) -> Str {
 
 view ImportScreen() at "/import" in Layout {
   var kind = FileKind.products
-  var start: Date? = Date.from_day_number(store.day)
+  var start: Date? = Date.from_day_number(calendar.day)
   var has_chosen_start = false
   var upload: Upload? = none
-  live start_day: Day? = if @kind == :products { @start?.day_number() } else { store.day }
+  live start_day: Day? = if @kind == :products { @start?.day_number() } else { calendar.day }
   live preview = @upload?.preview(@kind, @start_day)
 
   task follow_the_as_of_day {
     run while not @has_chosen_start
-    restart on store.day
+    restart on calendar.day
 
-    @start = Date.from_day_number(store.day)
+    @start = Date.from_day_number(calendar.day)
   }
 
   action open(file: File) {
@@ -65,7 +66,8 @@ view ImportScreen() at "/import" in Layout {
   }
 
   fn preview_again() {
-    if edit @upload is some(upload) { upload.book = copy store.book }
+    latest = copy store.book
+    if edit @upload is some(upload) { upload.book = latest }
   }
 
   fn save(shown: Plan) {
@@ -119,7 +121,7 @@ view ImportScreen() at "/import" in Layout {
     </div>
     if @upload is some(upload) { <h2>"Preview of {upload.name}"</h2> }
     match @preview {
-      some(:ready(plan)) => <ImportPreview plan={plan} today={store.today}>
+      some(:ready(plan)) => <ImportPreview plan={plan} today={calendar.today}>
         <Verdict plan={plan} on.save={save(plan)} on.refresh={preview_again()}/>
       </ImportPreview>
       some(:refused(message)) => <p class="alert danger" role="alert">{message}</p>

@@ -6,6 +6,7 @@ import widgets/dialog
 import widgets/toasts
 import widgets/tooltips
 import ../store
+import ../store/calendar
 import ./agreement_editor { AgreementEditor }
 import ./book_menu { BookMenu }
 import ./words { date }
@@ -47,10 +48,10 @@ pub view Layout(children: view()) {
           "From the ••• menu you can download it as it is, or restore a backup."
         </p>
       }
-      if store.day != store.today {
+      if calendar.day != calendar.today {
         <p class="banner" role="status">
-          "You're looking at the book as of {date(store.day)}. "
-          <button class="link" on.click={store.show_day(store.today)}>"Back to today"</button>
+          "You're looking at the book as of {date(calendar.day)}. "
+          <button class="link" on.click={calendar.show_day(calendar.today)}>"Back to today"</button>
         </p>
       }
       children()
@@ -90,8 +91,8 @@ view DayPicker() {
       type="date"
       aria-label="As of"
       required
-      value={time.Date.from_day_number(store.day)}
-      on.change={store.show_day(value.day_number())}
+      value={time.Date.from_day_number(calendar.day)}
+      on.change={calendar.show_day(value.day_number())}
     />
   </label>
 }

@@ -6,6 +6,7 @@ import ../rules/days { Day }
 import ../rules/money { Percent, Price, Rate }
 import ../rules/renaming { Rename }
 import ../store
+import ../store/calendar
 import ./category_editor { CategoryEditor }
 import ./layout { Layout }
 import ./parts { Margin }
@@ -60,7 +61,7 @@ view PriceList() at "/products" in Layout {
   var renames_when_asked = List<Rename>()
   live query = followed(@as_asked, @renames_when_asked)
   live rows =
-    store.book.products.map(product => row_for(product, store.day, store.book.margin_floor))
+    store.book.products.map(product => row_for(product, calendar.day, store.book.margin_floor))
   live product: Product? = store.book.products.first_where(one => @edited == one.id)
   live columns = [
     column("name", "Product"),

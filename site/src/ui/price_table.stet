@@ -7,6 +7,7 @@ import ../rules/catalog { Customer, ProductId }
 import ../rules/price_sheet { Line }
 import ../rules/promises
 import ../store
+import ../store/calendar
 import ./explanation { Explanation, Question }
 import ./parts { Margin, Source, Stat }
 import ./quantity_field { QuantityEntry, QuantityField }
@@ -17,7 +18,7 @@ var quantity = QuantityEntry(1)
 
 pub view PriceTable(customer: Customer) {
   var explained: ProductId? = none
-  live lines = price_sheet.lines(store.book, customer, @quantity.value(), store.day)
+  live lines = price_sheet.lines(store.book, customer, @quantity.value(), calendar.day)
   live columns = [
     column("product", "Product"),
     column("category", "Category", filter: true, hidden: true),
@@ -31,7 +32,7 @@ pub view PriceTable(customer: Customer) {
 
   fn download() {
     text = price_sheet.to_csv(@table.matching_rows(), @quantity.value())
-    Files.download(File([text], "{customer.name} {Date.from_day_number(store.day)}.csv"))
+    Files.download(File([text], "{customer.name} {Date.from_day_number(calendar.day)}.csv"))
   }
 
   <Summary customer={customer} lines={@lines}/>
@@ -64,7 +65,7 @@ pub view PriceTable(customer: Customer) {
       customer: customer.id,
       product,
       quantity: @quantity.value(),
-      day: store.day,
+      day: calendar.day,
     }
     <Explanation book={store.book} question={question} on.close={@explained = none}/>
   }
@@ -93,7 +94,7 @@ view Cell(line: Line, field: Str, on.explain) {
 }
 
 fn promises_note(customer: Customer) -> Text {
-  match promises.assurance(store.book, customer, @quantity.value(), store.day) {
+  match promises.assurance(store.book, customer, @quantity.value(), calendar.day) {
     :safe_through(last) => "safe through {date(last)}"
     :starts_at(least) => "a promise starts at {least} units"
     :nothing => "no promises"

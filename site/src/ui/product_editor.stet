@@ -8,13 +8,14 @@ import ../rules/edits { ProductEntry }
 import ../rules/money { Price }
 import ../rules/schedule { Schedule }
 import ../store
+import ../store/calendar
 import ./editor { Editor, Subject, may_delete }
 import ./words { date, dollars }
 
 pub view ProductEditor(product: Product?, on.close) {
   var name = product?.name else ""
   var category = product?.category else ""
-  var from = Date.from_day_number(store.day)
+  var from = Date.from_day_number(calendar.day)
   var list: Price? = none
   var cost: Price? = none
   var problem: Text? = none

@@ -2,6 +2,7 @@
 import extra/data_table { Column, DataTable, Query, column }
 import ../rules/saved_view { Check, SavedView }
 import ../store
+import ../store/calendar
 import ./agreement_editor
 import ./explanation { Explanation, Question }
 import ./findings { Row, amount_label }
@@ -19,7 +20,7 @@ view SavedViews(
   edit page: Int = 1,
   edit page_size: Int = 25,
 ) at "/views" in Layout {
-  live rows = findings.rows(store.book, store.day)
+  live rows = findings.rows(store.book, calendar.day)
   live current = SavedView { name: "", show, search: @search, filter: @filter, sort: @sort }
   live query = Query {
     search: @search,
