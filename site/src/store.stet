@@ -1,14 +1,11 @@
 // The book that every screen shows, and each change to it, as a step that can be undone.
 import extra/undo
 import ./rules/book { Book }
-import ./rules/renaming { Plan, Rename }
+import ./rules/renaming { Rename }
 import ./rules/sample { sample_book }
 import ./store/calendar
+import ./store/rename_log
 import ./store/saved_book { saved_book }
-
-// The renames that were made in this tab and haven't been undone, for picked categories to follow.
-pub var renames = List<Rename>()
-var saved_renames = List<Rename>()  // As of the last good save.
 
 data Version { book: Book, renames: List<Rename> }
 
@@ -20,7 +17,7 @@ live stored = saved_book(@sample, on.taken_up: start_afresh())
 // Once another tab has saved, an Undo here would erase its work.
 fn start_afresh() {
   @history.clear()
-  @renames = copy @saved_renames
+  rename_log.drop_unstored()
 }
 
 pub live book: Book = @stored.found else @sample
@@ -37,26 +34,21 @@ pub fn catch_up() {
 
 fn latest() -> Version {
   catch_up()
-  Version { book: @book, renames: @renames }
+  Version { book: @book, renames: rename_log.renames }
 }
 
 fn keep(take next: Version) {
-  @renames = copy next.renames
-  if @stored.save(take next.book) { @saved_renames = copy @renames }
+  is_stored = @stored.save(take next.book)
+  rename_log.keep(take next.renames, is_stored)
 }
 
-// Saves a change as one step that can be undone. If it fails, nothing is saved.
-pub fn change<E>(make_change: fn(edit Book) fails E) fails E {
-  var next = latest()
-  @history.change(edit next, it => make_change(edit it.book))
-  keep(next)
-}
-
-pub fn rename_category(plan: Plan) {
+// Saves a change as one step that can be undone. If it fails, nothing is saved. If it renames a
+// category, `rename` lets the picks follow.
+pub fn change<E>(make_change: fn(edit Book) fails E, rename: Rename? = none) fails E {
   var next = latest()
   @history.change(edit next, it => {
-    plan.save(edit it.book)
-    it.renames.push(plan.rename)
+    make_change(edit it.book)
+    if rename is some(made) { it.renames.push(made) }
   })
 
   keep(next)

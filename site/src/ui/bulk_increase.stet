@@ -11,10 +11,10 @@ import ../rules/book { Book }
 import ../rules/increase { Increase }
 import ../rules/money { Rate, Rise, Rounding }
 import ../rules/preview { Line }
-import ../rules/renaming { Rename }
 import ../rules/withdrawal
 import ../store
 import ../store/calendar
+import ../store/rename_log { following_pick }
 import ./impact { Impact }
 import ./layout { Layout }
 import ./margin_floor { MarginFloor }
@@ -27,16 +27,8 @@ var cost_rate: Rate? = 0
 var start: Date? = Date.from_day_number(calendar.today).with_day(1).plus_months(1)
 var rounding = Rounding.cent
 var raises_net_prices = false
-var as_picked = List<Goods>()
-var renames_when_picked = List<Rename>()
-
-// A merge can make two picks one.
-live picked: List<Goods> = Set.of(@as_picked.map(goods => followed(goods))).keys()
-
-fn followed(goods: Goods) -> Goods {
-  :category(name) = goods else return goods
-  :category(renaming.followed(name, @renames_when_picked, store.renames))
-}
+live on_field = following_pick()
+live picked = @on_field.goods
 
 fn option_for(goods: Goods) -> Option {
   value = match goods {
@@ -50,10 +42,11 @@ fn option_for(goods: Goods) -> Option {
 
 fn set_picked(options: [Option]) {
   known = @picked + goods_choices(store.book).map(choice => copy choice.value)
-  @as_picked = options.filter_map(
-    option => copy known.first_where(goods => option_for(goods).value == option.value)
+  @on_field.set(
+    options.filter_map(
+      option => copy known.first_where(goods => option_for(goods).value == option.value)
+    )
   )
-  @renames_when_picked = copy store.renames
 }
 
 live products = store.book.products.filter(

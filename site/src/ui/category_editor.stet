@@ -32,7 +32,7 @@ pub view CategoryEditor(on.close) {
     @problem = none
     if plan.rename.to == from { return on.close() }
     if plan.rename.is_merge and not await may_merge(plan) { return }
-    store.rename_category(plan) catch _ {
+    store.change(book => plan.save(edit book), rename: plan.rename) catch _ {
       @problem = "The book changed in another tab, so nothing was renamed."
       return
     }

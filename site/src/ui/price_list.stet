@@ -1,12 +1,13 @@
 // The screen with every product's list price and cost.
 import fields
 import extra/data_table { DataTable, Query, column }
+import ../rules/agreement { Goods }
 import ../rules/catalog { Product, ProductId }
 import ../rules/days { Day }
 import ../rules/money { Percent, Price, Rate }
-import ../rules/renaming { Rename }
 import ../store
 import ../store/calendar
+import ../store/rename_log { following_pick }
 import ./category_editor { CategoryEditor }
 import ./layout { Layout }
 import ./parts { Margin }
@@ -42,12 +43,11 @@ fn row_for(product: Product, day: Day, floor: Rate) -> Row {
   }
 }
 
-// Otherwise a filter on a category that's then renamed would keep the old name, and match nothing.
-fn followed(query: Query, earlier: [Rename]) -> Query {
+fn with_categories(query: Query, categories: [Goods]) -> Query {
   var now = query
   for name in query.filter_values("category") { now = now.with_filter("category", name, false) }
-  for name in query.filter_values("category") {
-    now = now.with_filter("category", renaming.followed(name, earlier, store.renames), true)
+  for goods in categories {
+    if goods is :category(name) { now = now.with_filter("category", name, true) }
   }
 
   now.with_page(query.page)
@@ -57,9 +57,11 @@ view PriceList() at "/products" in Layout {
   var is_adding = false
   var is_renaming = false
   var edited: ProductId? = none
-  var as_asked = Query {}
-  var renames_when_asked = List<Rename>()
-  live query = followed(@as_asked, @renames_when_asked)
+  var asked = Query {}
+
+  // Otherwise a filter on a category that's then renamed would match nothing.
+  live categories = following_pick()
+  live query = with_categories(@asked, @categories.goods)
   live rows =
     store.book.products.map(product => row_for(product, calendar.day, store.book.margin_floor))
   live product: Product? = store.book.products.first_where(one => @edited == one.id)
@@ -71,13 +73,13 @@ view PriceList() at "/products" in Layout {
     column("cost", "Cost"),
     column("margin", "Margin"),
   ]
-  live table = data_table.table(
-    @rows,
-    row => "{Int(row.id)}",
-    @columns,
-    @query,
-    on.query: (@as_asked, @renames_when_asked) = (value, store.renames),
-  )
+  live table =
+    data_table.table(@rows, row => "{Int(row.id)}", @columns, @query, on.query: ask(value))
+
+  fn ask(next: Query) {
+    @asked = next
+    @categories.set(next.filter_values("category").map(name => Goods.category(name)))
+  }
 
   <title>"Price list · Pricebook"</title>
   <div class="screen">
