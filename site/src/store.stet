@@ -45,7 +45,18 @@ fn keep(take next: Version) {
 // Saves a change as one step that can be undone. If it fails, nothing is saved. If it renames a
 // category, `rename` lets the picks follow.
 pub fn change<E>(make_change: fn(edit Book) fails E, rename: Rename? = none) fails E {
-  var next = latest()
+  take_step(latest(), make_change, rename)
+}
+
+// Returns false, and saves nothing, if the book is no longer the one that was expected.
+pub fn change_if_still<E>(expected: Book, make_change: fn(edit Book) fails E) -> Bool fails E {
+  now = latest()
+  if now.book != expected { return false }
+  take_step(now, make_change, none)
+  true
+}
+
+fn take_step<E>(take next: Version, make_change: fn(edit Book) fails E, rename: Rename?) fails E {
   @history.change(edit next, it => {
     make_change(edit it.book)
     if rename is some(made) { it.renames.push(made) }

@@ -3,11 +3,11 @@ import icons { Icon }
 import widgets/toasts
 import ../rules/agreement { AgreementId, Buyers, Kind }
 import ../rules/agreement_form { Form, Gap }
-import ../rules/succession
 import ../store
 import ../store/calendar
 import ./agreement_advice { advice_on }
-import ./editor { Editor, Subject, confirm_deletion, is_unseen }
+import ./deletion { delete_subject }
+import ./editor { Editor, Subject, is_unseen }
 import ./pickers { Picker, buyer_choices, goods_choices }
 import ./words
 
@@ -55,17 +55,7 @@ view Fields(id: AgreementId?, initial: Form) {
     skip if running
 
     known = id else return
-
-    // What's deleted is the saved agreement, whatever has been typed since.
-    if store.book.agreement(known) is some(saved)
-        and succession.successor(store.book.agreements, saved) is some(next) {
-      detail = "{words.takeover(next)} That one won't be deleted."
-      if not await confirm_deletion("“{initial.name}”", detail, "Delete it") { return }
-    }
-
-    store.change(book => book.agreements.remove(known))
-    toasts.show("Deleted “{initial.name}”.")
-    @editing = none
+    if await delete_subject(:agreement(known), initial.name) { @editing = none }
   }
 
   breach = @advice.breach

@@ -4,7 +4,6 @@ import text_search
 import time { Date }
 import unicode
 import widgets/combobox { MultiSelect, Option }
-import widgets/dialog
 import widgets/toasts
 import ../rules/agreement { Goods }
 import ../rules/book { Book }
@@ -15,6 +14,7 @@ import ../rules/withdrawal
 import ../store
 import ../store/calendar
 import ../store/rename_log { following_pick }
+import ./asking { ask_and_change }
 import ./impact { Impact }
 import ./layout { Layout }
 import ./margin_floor { MarginFloor }
@@ -100,35 +100,23 @@ fn describe(plan: Increase) -> Text {
   text
 }
 
-type BookChanged {}
-
 action apply(shown: Preview) {
   skip if running
 
   :ready(plan, _, _) = shown else return
   previewed = copy store.book
-  if not await dialog.confirm(
+  is_applied = await ask_and_change(
+    previewed,
     "Apply this increase?",
     detail: "{describe(plan)}.",
     accept: "Apply",
-  ) {
-    return
+    if_changed: "The book changed in another tab. Check the preview again.",
+    make_change: book => book = previewed.increased(plan, calendar.today),
+  ) catch refusal {
+    return toasts.show(refusal_text(refusal), kind: :warning)
   }
 
-  // While the question was open, the day may have ended, or another tab may have saved. Only the
-  // book that `change` passes is sure to be the latest.
-  store.change(book => {
-    if book != previewed { fail BookChanged {} }
-    book = previewed.increased(plan, calendar.today)
-  }) catch problem {
-    message = match problem {
-      BookChanged(_) => "The book changed in another tab. Check the preview again."
-      increase.Refusal(refusal) => refusal_text(refusal)
-    }
-
-    return toasts.show(message, kind: :warning)
-  }
-
+  if not is_applied { return }
   toasts.show("The increase has been applied.", kind: :success)
 
   // Otherwise the same increase would be on offer again, on top of itself.
@@ -150,28 +138,21 @@ action withdraw() {
 
   asked_about = copy store.book
   plan = asked_about.increases.last() else return
-  if not await dialog.confirm(
+  is_withdrawn = await ask_and_change(
+    asked_about,
     "Withdraw this increase?",
     detail: withdrawal_detail(asked_about, plan),
     accept: "Withdraw it",
+    if_changed: "The book changed in another tab, so nothing was withdrawn.",
+    make_change: book => book = withdrawal.withdrawn(asked_about, calendar.today),
     is_destructive: true,
-  ) {
-    return
+  ) catch refusal {
+    return toasts.show(refusal.message, kind: :warning)
   }
 
-  store.change(book => {
-    if book != asked_about { fail BookChanged {} }
-    book = withdrawal.withdrawn(asked_about, calendar.today)
-  }) catch problem {
-    message = match problem {
-      BookChanged(_) => "The book changed in another tab, so nothing was withdrawn."
-      withdrawal.Refusal(refusal) => refusal.message
-    }
-
-    return toasts.show(message, kind: :warning)
+  if is_withdrawn {
+    toasts.show("The increase has been withdrawn.", kind: :success)
   }
-
-  toasts.show("The increase has been withdrawn.", kind: :success)
 }
 
 view BulkIncrease() at "/increase" in Layout {

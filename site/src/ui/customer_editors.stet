@@ -1,11 +1,11 @@
 // The dialogs that add, change and delete customers and their groups.
 import router
-import widgets/toasts
 import ../rules/catalog { Customer, Group, GroupId }
 import ../rules/edits
 import ../store
 import ../store/calendar
-import ./editor { Editor, Subject, is_unseen, may_delete }
+import ./deletion { delete_subject }
+import ./editor { Editor, Subject, is_unseen }
 import ./words { by_name }
 
 fn warning_on_move(customer: Customer, group: GroupId?) -> Text? {
@@ -43,11 +43,7 @@ pub view CustomerEditor(customer: Customer?, on.close) {
   action delete(known: Customer) {
     skip if running
 
-    theirs = store.book.agreements.by_id.count((_, one) => one.buyers == :customer(known.id))
-    if not await may_delete(known.name, theirs) { return }
-    store.change(book => edits.delete_customer(edit book, known.id))
-    toasts.show("Deleted “{known.name}”.")
-    router.push("/")
+    if await delete_subject(:customer(known.id), known.name) { router.push("/") }
   }
 
   shown = @warning
@@ -91,10 +87,7 @@ pub view GroupEditor(group: Group?, on.close) {
   action delete(known: Group) {
     skip if running
 
-    theirs = store.book.agreements.by_id.count((_, one) => one.buyers == :group(known.id))
-    if not await may_delete(known.name, theirs) { return }
-    store.change(book => edits.delete_group(edit book, known.id))
-    toasts.show("Deleted “{known.name}”.")
+    _ = await delete_subject(:group(known.id), known.name)
   }
 
   <Editor

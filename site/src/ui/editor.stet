@@ -1,7 +1,6 @@
 // The dialog that every editor's fields go in.
 import router
 import widgets/dialog
-import widgets/toasts
 import ../rules/agreement { AgreementId }
 import ../rules/book { Book }
 import ../rules/catalog { CustomerId, GroupId, ProductId }
@@ -85,23 +84,3 @@ pub view Editor(
 // Save may be the first that this tab hears of another's promise. Its warning has to be drawn
 // before anything is saved.
 pub fn is_unseen(warning: Text?, shown: Text?) -> Bool { warning is not none and warning != shown }
-
-// A deletion can be undone, so this only asks if agreements would go along with it.
-pub fn may_delete(name: Text, agreements: Int) -> Bool {
-  if agreements == 0 { return true }
-  detail = "This also deletes {agreements.with_noun("agreement", "agreements")}."
-  await confirm_deletion(name, detail, "Delete all")
-}
-
-// It's false if the book has changed by the time of the answer.
-pub fn confirm_deletion(name: Text, detail: Text, accept: Text) -> Bool {
-  asked_about = copy store.book
-  is_accepted =
-    await dialog.confirm("Delete {name}?", detail: detail, accept: accept, is_destructive: true)
-  if not is_accepted { return false }
-
-  store.catch_up()
-  if store.book == asked_about { return true }
-  toasts.show("The book changed in another tab, so nothing was deleted.", kind: :warning)
-  false
-}

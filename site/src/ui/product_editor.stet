@@ -2,14 +2,14 @@
 import text_search
 import time { Date }
 import widgets/combobox { Combobox }
-import widgets/toasts
 import ../rules/catalog { Product }
 import ../rules/edits { ProductEntry }
 import ../rules/money { Price }
 import ../rules/schedule { Schedule }
 import ../store
 import ../store/calendar
-import ./editor { Editor, Subject, may_delete }
+import ./deletion { delete_subject }
+import ./editor { Editor, Subject }
 import ./words { date, dollars }
 
 pub view ProductEditor(product: Product?, on.close) {
@@ -49,11 +49,7 @@ pub view ProductEditor(product: Product?, on.close) {
   action delete(known: Product) {
     skip if running
 
-    count = store.book.agreements.by_id.count((_, one) => one.goods == :product(known.id))
-    if not await may_delete(known.name, count) { return }
-    store.change(book => edits.delete_product(edit book, known.id))
-    toasts.show("Deleted “{known.name}”.")
-    await on.close()
+    if await delete_subject(:product(known.id), known.name) { await on.close() }
   }
 
   <Editor
