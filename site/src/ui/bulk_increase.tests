@@ -1,6 +1,7 @@
 import random
 import test_tabs { BrowserTab, css, open_tab, role, wait }
 import unicode
+import ../rules/money
 import ../rules/sample { sample_book }
 import ./pages {
   add_product, after_increase, after_two_increases, alerts, apply_plan, butter_row, chips, figures,

@@ -30,6 +30,15 @@ pub fn goods_choices(book: Book) -> List<Choice<Goods>> {
     + by_name(products, one => one.label)
 }
 
+const max_offered = 100
+
+// What a picker offers for the text that's typed in it.
+pub fn matching<T: Copy + Owned>(choices: [Choice<T>], typed: Str) -> List<Choice<T>> {
+  var found = choices.filter(choice => text_search.contains(choice.label, typed))
+  found.truncate(max_offered)
+  found
+}
+
 // Typing clears `chosen`, so the field never shows one name while it holds another.
 pub view Picker<T: Copy + Equal + Owned>(
   label: Str,
@@ -39,7 +48,7 @@ pub view Picker<T: Copy + Equal + Owned>(
 ) {
   var typed = ""
   live picked: Choice<T>? = choices.first_where(choice => @chosen == choice.value)
-  live offered = choices.filter(choice => text_search.contains(choice.label, @typed))
+  live offered = matching(choices, @typed)
 
   <label>
     {label}
@@ -47,7 +56,7 @@ pub view Picker<T: Copy + Equal + Owned>(
       aria-label={label}
       placeholder={placeholder}
       text={@picked?.label else @typed}
-      options={@offered[..min(@offered.size, 100)]}
+      options={@offered}
       mode={:auto_highlight}
       on.input={(@typed, @chosen) = (value, none)}
       on.pick={(@typed, @chosen) = ("", value.value)}

@@ -7,6 +7,7 @@ import ../rules/breaches
 import ../rules/catalog { GroupId }
 import ../rules/days { Day, Period }
 import ../rules/idle
+import ../rules/increase { Increase }
 import ../rules/money { Percent, Usd }
 
 pub fn dollars(amount: Usd) -> Text { locale.money(amount, "USD") }
@@ -58,6 +59,15 @@ pub fn period(span: Period) -> Text {
   } else {
     "From {date(span.first)}"
   }
+}
+
+// Such as "5% on 16 products from Apr 1, 2027, net prices included".
+pub fn increase_summary(plan: Increase) -> Text {
+  var text = "{percent(plan.rise.rate)} on {plan.products.size.with_noun("product", "products")}"
+  text += " from {date(plan.start)}"
+  if plan.raises_net_prices { text += ", net prices included" }
+  if plan.cost_rate > 0 { text += ", with costs up {percent(plan.cost_rate)}" }
+  text
 }
 
 pub fn why_idle(book: Book, reason: idle.Reason) -> Text {
