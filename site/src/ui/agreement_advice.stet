@@ -3,6 +3,7 @@ import ../rules/agreement { AgreementId, Flaw }
 import ../rules/agreement_form { Form, Gap }
 import ../rules/agreements { Refusal }
 import ../rules/book { Book }
+import ../rules/breaches
 import ../rules/days { Day }
 import ../rules/idle
 import ../rules/money
@@ -58,7 +59,8 @@ fn advice_on_saving(book: Book, id: AgreementId?, form: Form, today: Day) -> Adv
     }
   }
 
-  Advice { breach: words.breach_warning(book, trial, today), warnings }
+  breach = breaches.find(book, trial, today).map(found => words.breach_warning(book, found))
+  Advice { breach, warnings }
 }
 
 fn refusal_text(book: Book, refusal: Refusal) -> Text {

@@ -1,5 +1,6 @@
 // The dialogs that add, change and delete customers and their groups.
 import router
+import ../rules/breaches
 import ../rules/catalog { Customer, Group, GroupId }
 import ../rules/edits
 import ../store
@@ -14,7 +15,7 @@ fn warning_on_move(customer: Customer, group: GroupId?) -> Text? {
     if one.id == customer.id { one.group = group }
   }
 
-  words.breach_warning(store.book, trial, calendar.today)
+  words.breach_warning(store.book, try breaches.find(store.book, trial, calendar.today))
 }
 
 pub view CustomerEditor(customer: Customer?, on.close) {

@@ -70,17 +70,9 @@ fn fall_lines(plan: Plan) -> List<Line> {
   })
 }
 
-// This is about the whole file, so it waits until every row is good. No change to a product can
-// break a promise, and nothing has been promised to a new customer.
-fn breach_warning(plan: Plan, today: Day) -> Text? {
-  if plan.kind == :products or not plan.bad_rows.is_empty() { return none }
-  after = Book { ..plan.after, customers: plan.after.customers[..plan.before.customers.size] }
-  words.breach_warning(plan.before, after, today)
-}
-
 // The children go above the lists.
 pub view ImportPreview(plan: Plan, today: Day, children: view()) {
-  live breach = breach_warning(plan, today)
+  live breach = plan.broken_promises(today).map(found => words.breach_warning(plan.before, found))
   live falling = fall_lines(plan)
   live thin = squeezes.find(plan.before, plan.after.products, plan.start)
   live errors = plan.bad_rows.map(row => Line {

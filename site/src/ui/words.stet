@@ -3,7 +3,7 @@ import locale
 import time
 import ../rules/agreement { Agreement, Buyers, Goods, Kind, Tier }
 import ../rules/book { Book }
-import ../rules/breaches
+import ../rules/breaches { Breaches }
 import ../rules/catalog { GroupId }
 import ../rules/days { Day, Period }
 import ../rules/idle
@@ -82,14 +82,12 @@ pub fn why_idle(book: Book, reason: idle.Reason) -> Text {
   }
 }
 
-// What an editor says if turning one book into the other would make a promised order dearer.
-pub fn breach_warning(before: Book, after: Book, today: Day) -> Text? {
-  found = try breaches.find(before, after, today)
+// The book is the one from before the change that would break the promises.
+pub fn breach_warning(book: Book, found: Breaches) -> Text {
   first = found.earliest
-  promise =
-    before.agreement(first.promised.source) else panic("a breach is of a promise in the book")
-  customer = buyers_name(before, :customer(first.customer))
-  order = with_minimum(goods_name(before, :product(first.product)), first.quantity)
+  promise = book.agreement(first.promised.source) else panic("a breach is of a promise in the book")
+  customer = buyers_name(book, :customer(first.customer))
+  order = with_minimum(goods_name(book, :product(first.product)), first.quantity)
   others = match found.other_customers {
     0 => "No other customer is"
     count => count.with_noun("other customer is", "other customers are")

@@ -1,5 +1,6 @@
 // An import that has been worked out on a copy of the book, to be previewed and then saved.
 import ../book { Book }
+import ../breaches { Breaches }
 import ../days { Day }
 import ./agreement_rows
 import ./customer_rows
@@ -50,6 +51,14 @@ pub fn Plan.new(book: Book, kind: FileKind, bytes: [u8], start: Day) -> Plan {
 
 pub fn Plan.changes_nothing(self) -> Bool {
   @shown.new_count() == 0 and @shown.changes().is_empty()
+}
+
+// This is about the whole file, so it waits until every row is good. No change to a product can
+// break a promise, and nothing has been promised to a new customer.
+pub fn Plan.broken_promises(self, today: Day) -> Breaches? {
+  if @kind == :products or not @bad_rows.is_empty() { return none }
+  after = Book { ..@after, customers: @after.customers[..@before.customers.size] }
+  breaches.find(@before, after, today)
 }
 
 pub table Refusal | message: Str {
