@@ -61,14 +61,8 @@ pub fn Form.add_tier(edit self) {
   @tiers.push(TierRow { id, quantity: none })
 }
 
-pub table Gap | message: Str {
-  buyers      | "Pick who it's for from the list."
-  goods       | "Pick what it's on from the list."
-  first_day   | "Give it a first day."
-  backward    | "Its last day is before its first."
-  tier        | "Each row needs a quantity and an amount."
-  unnamed     | "Give it a name."
-}
+// What a form lacks. If it's `backward`, its last day is before its first.
+pub type Gap = buyers | goods | first_day | backward | tier | unnamed
 
 pub fn Form.agreement(self) -> Agreement {
   if unicode.trim(@name).is_empty() { fail Gap.unnamed }

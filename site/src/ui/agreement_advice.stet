@@ -1,13 +1,13 @@
 // What the editor says about an agreement while it's being written.
-import ../rules/agreement { AgreementId, Flaw }
-import ../rules/agreement_form { Form, Gap }
-import ../rules/agreements { Refusal }
+import ../rules/agreement { AgreementId }
+import ../rules/agreement_form { Form }
 import ../rules/book { Book }
 import ../rules/breaches
 import ../rules/days { Day }
 import ../rules/idle
 import ../rules/money
 import ../rules/succession
+import ./agreement_words { gap_text, refusal_text }
 import ./words
 
 // A gap or a refusal stops the save, and a warning doesn't. `breach` warns of a broken promise.
@@ -34,9 +34,9 @@ pub fn advice_on(book: Book, id: AgreementId?, form: Form, today: Day) -> Advice
 }
 
 fn advice_on_saving(book: Book, id: AgreementId?, form: Form, today: Day) -> Advice {
-  new = form.agreement() catch gap { return Advice { gap: gap.message } }
-  if not book.has_buyers(new.buyers) { return Advice { gap: Gap.buyers.message } }
-  if not book.has_goods(new.goods) { return Advice { gap: Gap.goods.message } }
+  new = form.agreement() catch gap { return Advice { gap: gap_text(gap) } }
+  if not book.has_buyers(new.buyers) { return Advice { gap: gap_text(:buyers) } }
+  if not book.has_goods(new.goods) { return Advice { gap: gap_text(:goods) } }
 
   var trial = copy book
   saved = trial.agreements.save(id, new) catch refusal {
@@ -61,24 +61,4 @@ fn advice_on_saving(book: Book, id: AgreementId?, form: Form, today: Day) -> Adv
 
   breach = breaches.find(book, trial, today).map(found => words.breach_warning(book, found))
   Advice { breach, warnings }
-}
-
-fn refusal_text(book: Book, refusal: Refusal) -> Text {
-  match refusal {
-    :flawed(flaw) => flaw_text(flaw)
-    :deleted => "This agreement has been deleted in another tab."
-    :clash(id) => {
-      other = book.agreement(id) else panic("a clash is with an agreement in the book")
-      "This overlaps “{other.name}” ({words.period(other.period)}), which has the same rank. "
-        + "Change the dates of one of them."
-    }
-  }
-}
-
-pub table flaw_text(flaw: Flaw) -> Str {
-  :no_tiers          => "Add at least one row."
-  :repeated_quantity => "Two rows start at the same quantity."
-  :discount_over_100 => "A discount can't be over 100%."
-  :no_product        => "A net price or a promise has to be on one product."
-  :no_last_day       => "A promise needs a last day."
 }

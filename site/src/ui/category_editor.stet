@@ -1,13 +1,12 @@
 // The dialog that renames a category, or merges it into another.
 import widgets/dialog
 import widgets/toasts
-import ../rules/agreement { AgreementId }
 import ../rules/book { Book }
 import ../rules/renaming { Plan, Refusal }
 import ../store
+import ./agreement_words { overlap_in_merge }
 import ./editor { Editor }
 import ./pickers { Choice, Picker }
-import ./words
 
 pub view CategoryEditor(on.close) {
   var category: Text? = none
@@ -83,12 +82,7 @@ fn refusal_text(book: Book, refusal: Refusal) -> Text {
   match refusal {
     :unnamed => "Give it a name."
     :gone => "That category is no longer in the book."
-    :clash(moving, staying) => "These can't be merged, since {described(book, moving)} would overlap {described(book, staying)}, "
-      + "which has the same rank. Change the dates of one of them, or delete it."
+    :clash(moving, staying) =>
+      "{overlap_in_merge(book, moving, staying)} Change the dates of one of them, or delete it."
   }
-}
-
-fn described(book: Book, id: AgreementId) -> Text {
-  one = book.agreement(id) else panic("a clash is between agreements in the book")
-  "“{one.name}” ({words.period(one.period)})"
 }

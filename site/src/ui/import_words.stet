@@ -3,8 +3,7 @@ import locale
 import ../rules/book { Book }
 import ../rules/importing/faults { Fault }
 import ../rules/importing/sheet { FileKind, Unreadable }
-import ./agreement_advice { flaw_text }
-import ./words
+import ./agreement_words { flaw_text, gap_text, overlap_in_book, overlap_in_file }
 
 pub fn why_unreadable(kind: FileKind, problem: Unreadable) -> Text {
   match problem {
@@ -28,14 +27,10 @@ pub fn why_bad(book: Book, fault: Fault) -> Text {
     :new_product_lacks(column) => "A new product needs a {column.heading.lower_ascii()}."
     :unknown(column, name) => "The book has no {column.name} named “{name}”."
     :both(one, other) => "Give a {one.heading} or a {other.heading}, but not both."
-    :backward => "Its last day is before its first."
+    :backward => gap_text(:backward)
     :flawed(flaw) => flaw_text(flaw)
-    :clashes_in_file(name, row) => "This overlaps “{name}” in row {row}, which has the same rank."
-    :clashes_in_book(id) => {
-      other = book.agreement(id) else panic("a clash is with an agreement in the book")
-      "This overlaps “{other.name}” ({words.period(other.period)}), which has the same rank. "
-        + "An import never edits an agreement."
-    }
+    :clashes_in_file(name, row) => overlap_in_file(name, row)
+    :clashes_in_book(id) => "{overlap_in_book(book, id)} An import never edits an agreement."
   }
 }
 
