@@ -5,6 +5,7 @@ import ../agreement { Agreement }
 import ../book { Book }
 import ../catalog { Customer, Product }
 import ../days { Day }
+import ./apostrophes
 import ./sheet { Column, FileKind }
 
 type Cells = Map<Column, Text>
@@ -28,21 +29,7 @@ pub fn file_of(book: Book, kind: FileKind, day: Day) -> Text {
 }
 
 fn format_of(column: Column) -> csv.ColumnFormat {
-  if column.holds_names() { :words } else { :general }
-}
-
-// The name that a download writes as this cell, or else the cell itself. `unescape_formula` takes
-// every cell to be from a download, so by itself it would make '24 Rioja into 24 Rioja.
-pub fn name_in(cell: Str) -> Text {
-  name = csv.unescape_formula(cell)
-  if name == cell or as_written(name) == cell { name } else { cell }
-}
-
-fn as_written(name: Text) -> Text {
-  var out = csv.Writer.for_people(',', [:words])
-  out.write_row([name])
-  rows = csv.rows(out.take_text(), ',') catch _ { panic("a Writer's text can be read") }
-  rows[0][0]
+  if column.holds_names() { apostrophes.name_format } else { :general }
 }
 
 fn product_row(one: Product, day: Day) -> Cells {

@@ -1,8 +1,8 @@
 // The three kinds of CSV file, and their rows as a spreadsheet numbers them.
 import csv
 import unicode
+import ./apostrophes { name_in, plain_text }
 import ./cells { Misread }
-import ./download
 import ./faults { BadRow, Fault }
 
 pub table Column | heading: Str {
@@ -51,18 +51,10 @@ pub data Sheet {
 pub type Unreadable = not_utf8 | bad_headings | missing(List<Column>) | repeated(Column)
 
 pub fn read(bytes: [u8], kind: FileKind) -> Sheet {
-  text = bytes.utf8() else fail Unreadable.not_utf8
-
-  // Without its byte order mark, UTF-16 can pass for UTF-8 that has a zero beside each letter.
-  if text.cut('\n').0.has(0) { fail Unreadable.not_utf8 }
-
-  strict = csv.repair(text, ',', csv.Leniency { quotes: :allow_bare, trim_around_quotes: true })
-  var reader = csv.reader(strict, ',')
+  text = strict_csv(bytes)
+  var reader = csv.reader(text, ',')
   _ = reader.next() catch _ { fail Unreadable.bad_headings }
-  headings = reader.row.map(cleaned)
-  places = places_of(kind, headings)
-
-  var sheet = Sheet {}, used = headings.map(heading => not heading.is_empty())
+  var headings = Headings(kind, reader.row), sheet = Sheet {}
   loop {
     has_row = reader.next() catch _ {
       sheet.bad_rows.push(BadRow { number: reader.row_number, fault: :not_csv })
@@ -70,37 +62,67 @@ pub fn read(bytes: [u8], kind: FileKind) -> Sheet {
     }
 
     if not has_row { break }
-    texts = reader.row.map(cleaned)
-
-    // An unquoted $1,250.00 would otherwise be a list price of $1 and a cost of $250.
-    if texts.find_last_where(cell => not cell.is_empty()) is some(last) and last >= headings.size {
-      sheet.bad_rows.push(BadRow { number: reader.row_number, fault: :too_wide })
+    cells = headings.cells_in(reader.row) catch fault {
+      sheet.bad_rows.push(BadRow { number: reader.row_number, fault })
       continue
     }
 
-    var row = Row { number: reader.row_number, cells: Map() }
-    for at, cell in texts {
-      if cell.is_empty() { continue }
-      used[at] = true
-      column = places.get(at) else continue
-      row.cells[column] = if column.holds_names() { cleaned_name(reader.row[at]) } else { cell }
-    }
-
-    if not row.cells.is_empty() { sheet.rows.push(row) }
+    if not cells.is_empty() { sheet.rows.push(Row { number: reader.row_number, cells }) }
   }
 
-  for at, heading in headings {
-    if used[at] and not places.has(at) { sheet.ignored[at] = heading }
-  }
-
+  sheet.ignored = headings.ignored()
   sheet
 }
 
-// A ' before a cell keeps a spreadsheet from running it, or turning it into a number.
-fn cleaned(cell: Text) -> Text { unicode.trim(csv.unescape_formula(cell)) }
+// The file's text, with the stray quotes that people type put right.
+fn strict_csv(bytes: [u8]) -> Text {
+  text = bytes.utf8() else fail Unreadable.not_utf8
 
-// Only a name can have a ' of its own.
-fn cleaned_name(cell: Text) -> Text { unicode.trim(download.name_in(unicode.trim(cell))) }
+  // Without its byte order mark, UTF-16 can pass for UTF-8 that has a zero beside each letter.
+  if text.cut('\n').0.has(0) { fail Unreadable.not_utf8 }
+
+  csv.repair(text, ',', csv.Leniency { quotes: :allow_bare, trim_around_quotes: true })
+}
+
+// Row 1. Each field goes by position, and a column is used once it has a heading or a cell.
+data Headings { texts: List<Text>, places: Map<Int, Column>, is_used: List<Bool> }
+
+fn Headings.new(kind: FileKind, row: [Text]) -> Headings {
+  texts = row.map(cell => plain_text(cell))
+  Headings {
+    texts,
+    places: places_of(kind, texts),
+    is_used: texts.map(text => not text.is_empty()),
+  }
+}
+
+fn Headings.cells_in(edit self, row: [Text]) -> Map<Column, Text> {
+  texts = row.map(cell => plain_text(cell))
+
+  // An unquoted $1,250.00 would otherwise be a list price of $1 and a cost of $250.
+  if texts.find_last_where(text => not text.is_empty()) is some(last) and last >= @texts.size {
+    fail Fault.too_wide
+  }
+
+  var cells = Map<Column, Text>()
+  for at, text in texts {
+    if text.is_empty() { continue }
+    @is_used[at] = true
+    column = @places.get(at) else continue
+    cells[column] = if column.holds_names() { name_in(row[at]) } else { text }
+  }
+
+  cells
+}
+
+fn Headings.ignored(self) -> Map<Int, Text> {
+  var found = Map<Int, Text>()
+  for at, text in @texts {
+    if @is_used[at] and not @places.has(at) { found[at] = text }
+  }
+
+  found
+}
 
 fn places_of(kind: FileKind, headings: [Text]) -> Map<Int, Column> {
   keys = headings.map(heading => unicode.name_key(heading))

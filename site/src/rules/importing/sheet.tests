@@ -64,3 +64,7 @@ test "a name loses an apostrophe only if a download would have added it" {
   expect described(customers("Customer,Group\n'007,'=1+1\n''24 Rioja,'24 \n"))
     == ["2 007|=1+1", "3 '24 Rioja|'24"]
 }
+
+test "a name's mark comes off whatever spaces are round it, and so do those behind it" {
+  expect described(customers("Customer,Group\n '007 ,'\tAnn")) == ["2 007|Ann"]
+}
