@@ -117,10 +117,7 @@ proof fn still_describes(
 
   if not line.describes(sale, quantity, day) { return }
   same_prices(sale, whole, start, quantity, day)
-  if line.next is some(next) {
-    prove next.day > day
-    same_prices(sale, whole, start, line.quantity, next.day)
-  }
+  if line.next is some(next) { same_prices(sale, whole, start, line.quantity, next.day) }
 }
 
 proof fn still_has_line(sale: Sale, whole: Sale, start: Day, found: [Line], quantity: Quantity) {
