@@ -126,9 +126,10 @@ fn rivals(
   var found = Set<AgreementId>()
   for customer in customers {
     for list in shortlists {
-      for day in trial_days(list.agreements, one, customer, list.product, from) {
-        order = Order { customer, product: list.product, quantity: one.minimum(), day }
-        if one.covers(order) and list.agreements.winner(order) is some(rival) { found.add(rival) }
+      (fewer, product) = (list.agreements, list.product)
+      for day in trial_days(fewer, one, customer, product, from) {
+        order = Order { customer, product, quantity: one.minimum(), day }
+        if one.covers(order) and fewer.winner(order) is some(rival) { found.add(rival) }
       }
     }
   }
